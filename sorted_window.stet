@@ -1,0 +1,83 @@
+// Keeps the readings of a sliding window in stably sorted order.
+//
+// It sorts a batch of the list, a few windows long, which gives each reading there a slot. From
+// then on it needs no comparisons: the window is a tally of slots, which readings enter and leave.
+// When the window runs off the end of the batch, it sorts the next one.
+
+import ./tally { Tally }
+import ./windows { Ruler, Span }
+
+// Each batch sorts one window again, so longer ones repeat less work, but take more memory.
+const windows_per_batch = 4
+const shortest_batch = 32
+
+internal type SortedWindow {
+  ruler: Ruler,
+  span: Span,
+  batch: Batch,
+  tally: Tally,  // The slots of the readings in the span.
+}
+
+type Batch {
+  span: Span,
+  positions: List<Size>,  // Where the reading in each slot is in the list.
+  slots: List<Size?>,     // The slot of each position from span.start on, unless it's missing.
+}
+
+fn Batch.sort<T>(items: [T?], span: Span, before: fn(T, T) -> Bool) -> Batch {
+  var positions = List<Size>()
+  for position in span.start..span.end {
+    if items[position] is not none { positions.push(position) }
+  }
+
+  positions.sort_with((a, b) => items[a] is some(x) and items[b] is some(y) and before(x, y))
+
+  var slots = List<Size?>.filled(span.end - span.start, none)
+  for slot, position in positions { slots[position - span.start] = slot }
+  Batch { span, positions, slots }
+}
+
+fn Batch.slot_of(self, position: Size) -> Size? { @slots[position - @span.start] }
+
+// An empty window, just before the list that the ruler lies along.
+internal fn SortedWindow.new(take ruler: Ruler) -> SortedWindow {
+  span = Span { start: 0, end: 0 }
+  SortedWindow { ruler, span, batch: Batch { span, positions: [], slots: [] }, tally: Tally.new(0) }
+}
+
+// Moves forward to the window at `position`. Every call has to pass the same items and comparison.
+internal fn SortedWindow.slide_to<T>(
+  edit self,
+  position: Size,
+  items: [T?],
+  before: fn(T, T) -> Bool,
+) {
+  next = @ruler.span_at(position, @span)
+  if next.end > @batch.span.end {
+    size = max(windows_per_batch * (next.end - next.start), shortest_batch)
+    @batch =
+      Batch.sort(items, Span { start: next.start, end: min(next.start + size, items.size) }, before)
+    @tally = Tally.new(@batch.positions.size)
+    @span = Span { start: next.start, end: next.start }
+  }
+
+  for entering in @span.end..next.end {
+    if @batch.slot_of(entering) is some(slot) { @tally.add(slot) }
+  }
+
+  for leaving in @span.start..next.start {
+    if @batch.slot_of(leaving) is some(slot) { @tally.remove(slot) }
+  }
+
+  @span = next
+}
+
+// The number of readings in the window.
+internal fn SortedWindow.size(self) -> Int { @tally.size() }
+
+// The reading at `place` in the sorted window, counting from 0.
+internal fn SortedWindow.reading_at<T>(self, place: Int, items: [T?]) -> read T {
+  from items
+
+  items[@batch.positions[@tally.member_at(place)]] else panic("only readings are given slots")
+}

@@ -1,0 +1,40 @@
+import rolling { Window }
+
+fn less(a: Int, b: Int) -> Bool { a < b }
+
+test "one wild reading doesn't move the median" {
+  readings: List<Int?> = [20, 21, 950, 22, 21]
+  expect rolling.medians(readings, Window.trailing(3), less) == [none, none, 21, 22, 22]
+  expect rolling.medians(readings, Window.centered(3), less) == [none, 21, 22, 22, none]
+}
+
+test "a missing reading doesn't count toward the size or the minimum" {
+  readings: List<Int?> = [5, none, 1, none, none, 9, 7]
+  expect rolling.medians(readings, Window.trailing(3), less) == [none, none, none, none, none, 5, 7]
+  expect rolling.medians(readings, Window.trailing(3).needing(2), less)
+    == [none, none, 1, 1, 1, 5, 7]
+}
+
+test "a list with no readings has no answers" {
+  window = Window.centered(3).needing(1)
+  expect rolling.medians(List<Int?>(), window, less) == []
+  expect rolling.medians(List<Int?>.filled(2, none), window, less) == [none, none]
+}
+
+test "items that tie stay in the list's order" {
+  words: List<Text?> = ["one", "two", "six", "ten", "a"]
+  expect rolling.medians(words, Window.trailing(3), (a, b) => a.size < b.size)
+    == [none, none, "two", "six", "six"]
+}
+
+test "a long window isn't sorted afresh at each position" {
+  readings = List<Int?>.filled_by(20_000, i => i * 7919 % 10_007)
+  var comparisons = 0
+  _ = rolling.medians(readings, Window.trailing(1000), (a, b) => {
+    comparisons += 1
+    a < b
+  })
+
+  // Sorting each window would take about 9,000 for each reading.
+  expect comparisons < 25 * readings.size
+}
