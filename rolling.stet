@@ -6,21 +6,59 @@
 
 pub module
 
+import ./fractions
 import ./sorted_window { SortedWindow }
 import ./windows
 
 pub type Count = windows.Count
 pub type Window = windows.Window
+pub type Percent = fractions.Percent
+pub type Quantile = fractions.Quantile
 
 // The middle reading of each window, or the lower of the two in the middle.
 pub fn medians<T: Copy + Owned>(items: [T?], window: Window, before: fn(T, T) -> Bool) -> List<T?> {
+  quantile(items, window, Quantile.percent(50), before)
+}
+
+// The reading that's `wanted` of the way up each window. If that falls between two readings,
+// `rounding` chooses one: `:floor` the lower, `:ceiling` the higher and `:half_even` the nearer.
+pub fn quantile<T: Copy + Owned>(
+  items: [T?],
+  window: Window,
+  wanted: Quantile,
+  before: fn(T, T) -> Bool,
+  rounding: Round = :floor,
+) -> List<T?> {
   var sorted = SortedWindow.new(window.lay_along(items)), answers = List<T?>()
   for position in 0..items.size {
     sorted.slide_to(position, items, before)
     if sorted.size() < window.min_readings {
       answers.push(none)
     } else {
-      answers.push(sorted.reading_at((sorted.size() - 1) / 2, items))
+      answers.push(sorted.reading_at(wanted.place_among(sorted.size(), rounding), items))
+    }
+  }
+
+  answers
+}
+
+// Like `quantile`, but finds several in one pass. Each answer lists them in the order of `wanted`.
+pub fn quantiles<T: Copy + Owned>(
+  items: [T?],
+  window: Window,
+  wanted: [Quantile],
+  before: fn(T, T) -> Bool,
+  rounding: Round = :floor,
+) -> List<List<T>?> {
+  var sorted = SortedWindow.new(window.lay_along(items)), answers = List<List<T>?>()
+  for position in 0..items.size {
+    sorted.slide_to(position, items, before)
+    if sorted.size() < window.min_readings {
+      answers.push(none)
+    } else {
+      answers.push(
+        wanted.map(one => copy sorted.reading_at(one.place_among(sorted.size(), rounding), items))
+      )
     }
   }
 

@@ -1,0 +1,27 @@
+// Turns a fraction of the way up into a place in a sorted window.
+
+// A fraction from 0, for the lowest reading, to 1, for the highest. It's exact, since a float such
+// as 0.29 is a little off, and would sometimes round to the wrong place.
+pub type Quantile { pub readonly numerator: Int, pub readonly denominator: Int }
+  where 0 <= numerator <= denominator and denominator >= 1
+
+pub type Percent = Int where 0 <= it <= 100
+
+pub fn Quantile.percent(percent: Percent) -> Quantile {
+  Quantile { numerator: percent, denominator: 100 }
+}
+
+// Any fraction, as in `Quantile.ratio(1, 3)` or `Quantile.ratio(999, 1000)`.
+pub fn Quantile.ratio(numerator: Int, denominator: Int) -> Quantile {
+  require 0 <= numerator <= denominator and denominator >= 1
+
+  Quantile { numerator, denominator }
+}
+
+// The place, counting from 0, that's this fraction of the way from the first of `size` readings to
+// the last.
+internal fn Quantile.place_among(self, size: Int, rounding: Round) -> Int {
+  require size >= 1
+
+  (size - 1).mul_div(@numerator, @denominator, rounding) else never
+}

@@ -1,0 +1,82 @@
+// Compares the package with a slow model, written from SPEC.md, that sorts every window afresh.
+
+import random
+import rolling { Count, Quantile, Window }
+
+// Only the level is compared, so the position shows which of several tied readings was chosen.
+data Reading { level: Int, position: Int }
+
+fn is_lower(a: Reading, b: Reading) -> Bool { a.level < b.level }
+
+type Shape = trailing(Count) | centered(Count)
+data Case { items: List<Reading?>, shape: Shape, min_readings: Count }
+
+// Generated lists are mostly too short to need a second batch, so cases are drawn from a seed.
+fn draw_case(seed: u64) -> Case {
+  var rng = random.new(seed)
+  levels = [2, 6, 1000][rng.below(3)]
+  percent_missing = [0, 20, 85][rng.below(3)]
+  var items = List<Reading?>()
+  for position in 0..rng.below(200) {
+    reading = Reading { level: rng.below(levels), position }
+    items.push(if rng.below(100) < percent_missing { none } else { reading })
+  }
+
+  size = 1 + rng.below([4, 12, 40][rng.below(3)])
+  shape: Shape = if rng.below(2) == 0 { :trailing(size) } else { :centered(size) }
+  Case { items, shape, min_readings: 1 + rng.below(size) }
+}
+
+fn Case.window(self) -> Window {
+  window = match @shape {
+    :trailing(size) => Window.trailing(size)
+    :centered(size) => Window.centered(size)
+  }
+
+  window.needing(@min_readings)
+}
+
+// The stably sorted window at a position, or none if it has too few readings.
+fn Case.sorted_window(self, position: Int) -> List<Reading>? {
+  so_far = @items[..position + 1].filter_map(item => item)
+  later = @items[position + 1..].filter_map(item => item)
+  readings = match @shape {
+    :trailing(size) => copy so_far.last_items(size)
+    :centered(size) => so_far.last_items(size / 2 + 1) + later.first_items(size - size / 2 - 1)
+  }
+
+  if readings.size < @min_readings { return none }
+  readings.sorted_by(reading => (reading.level, reading.position))
+}
+
+fn at_or_below(sorted: [Reading], percent: Int) -> Reading {
+  sorted[(sorted.size - 1) * percent / 100]
+}
+
+fn at_or_above(sorted: [Reading], percent: Int) -> Reading {
+  sorted[((sorted.size - 1) * percent + 99) / 100]
+}
+
+test "medians agree with the model" (seed: u64) {
+  case = draw_case(seed)
+  expect rolling.medians(case.items, case.window(), is_lower) == List.filled_by(
+    case.items.size,
+    at => case.sorted_window(at).map(all => at_or_below(all, 50)),
+  )
+}
+
+test "quantiles agree with the model" (seed: u64, first: rolling.Percent, second: rolling.Percent) {
+  case = draw_case(seed)
+  wanted = [Quantile.percent(first), Quantile.percent(second)]
+  lower = rolling.quantiles(case.items, case.window(), wanted, is_lower)
+  higher = rolling.quantile(case.items, case.window(), wanted[0], is_lower, :ceiling)
+  expect lower.size == case.items.size and higher.size == case.items.size
+  for position in 0..case.items.size {
+    if case.sorted_window(position) is some(sorted) {
+      expect lower[position] == [at_or_below(sorted, first), at_or_below(sorted, second)]
+      expect higher[position] == at_or_above(sorted, first)
+    } else {
+      expect lower[position] is none and higher[position] is none
+    }
+  }
+}

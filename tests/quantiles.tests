@@ -1,0 +1,22 @@
+import rolling { Quantile, Window }
+
+fn less(a: Int, b: Int) -> Bool { a < b }
+
+test "several quantiles come in the order that they were asked for" {
+  readings: List<Int?> = [50, 10, 40, 20, 30, 60]
+  wanted = [Quantile.percent(100), Quantile.percent(25), Quantile.percent(0)]
+  expect rolling.quantiles(readings, Window.trailing(5), wanted, less)
+    == [none, none, none, none, [50, 20, 10], [60, 20, 10]]
+}
+
+test "the upper median is the ceiling of a half" {
+  readings: List<Int?> = [4, 1, 3, 2]
+  window = Window.trailing(2)
+  expect rolling.medians(readings, window, less) == [none, 1, 1, 2]
+  expect rolling.quantile(readings, window, Quantile.percent(50), less, :ceiling) == [none, 4, 3, 3]
+}
+
+test "asking for no quantiles still shows which windows have enough readings" {
+  readings: List<Int?> = [4, 1]
+  expect rolling.quantiles(readings, Window.trailing(2), [], less) == [none, List<Int>()]
+}
