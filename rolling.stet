@@ -7,6 +7,7 @@
 pub module
 
 import ./fractions
+import ./problems
 import ./sorted_window { SortedWindow }
 import ./windows
 
@@ -14,9 +15,11 @@ pub type Count = windows.Count
 pub type Window = windows.Window
 pub type Percent = fractions.Percent
 pub type Quantile = fractions.Quantile
+pub type Problem = problems.Problem
 
 // The middle reading of each window, or the lower of the two in the middle.
-pub fn medians<T: Copy + Owned>(items: [T?], window: Window, before: fn(T, T) -> Bool) -> List<T?> {
+pub fn medians<T: Copy + Owned>(items: [T?], window: Window, before: fn(T, T) -> Bool) -> List<T?>
+    fails Problem {
   quantile(items, window, Quantile.percent(50), before)
 }
 
@@ -28,7 +31,7 @@ pub fn quantile<T: Copy + Owned>(
   wanted: Quantile,
   before: fn(T, T) -> Bool,
   rounding: Round = :floor,
-) -> List<T?> {
+) -> List<T?> fails Problem {
   var sorted = SortedWindow.new(window.lay_along(items)), answers = List<T?>()
   for position in 0..items.size {
     sorted.slide_to(position, items, before)
@@ -49,7 +52,7 @@ pub fn quantiles<T: Copy + Owned>(
   wanted: [Quantile],
   before: fn(T, T) -> Bool,
   rounding: Round = :floor,
-) -> List<List<T>?> {
+) -> List<List<T>?> fails Problem {
   var sorted = SortedWindow.new(window.lay_along(items)), answers = List<List<T>?>()
   for position in 0..items.size {
     sorted.slide_to(position, items, before)

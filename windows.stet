@@ -1,12 +1,19 @@
 // Says which positions of a list are in the window around each of them.
 
+import ./problems { Problem }
+
 pub type Count = Int where it >= 1
 
 // Which readings are around each position, and how many of them it takes to give an answer.
 pub type Window { extent: Extent, pub readonly min_readings: Count }
 
-// `so_far` counts readings up to and including the position, and `later` those after it.
-type Extent = by_count(so_far: Count, later: Int)
+type Extent =
+  // `so_far` counts readings up to and including the position, and `later` those after it.
+  | by_count(so_far: Count, later: Int)
+  | trailing_time(times: Times, length: Duration)
+  | centered_time(times: Times, radius: Duration)
+
+type Times = List<Moment> where it.is_sorted()
 
 // The last `size` readings, up to and including each position. It needs them all to give an answer.
 pub fn Window.trailing(size: Count) -> Window {
@@ -18,6 +25,30 @@ pub fn Window.trailing(size: Count) -> Window {
 pub fn Window.centered(size: Count) -> Window {
   later = (size - 1) / 2
   Window { extent: :by_count(size - later, later), min_readings: size }
+}
+
+// The readings up to and including each position that are less than `length` older than it. `times`
+// has each item's time, in order. One reading is enough for an answer.
+pub fn Window.trailing_time(take times: List<Moment>, length: Duration) -> Window fails Problem {
+  require length > 0s
+
+  Window { extent: :trailing_time(in_order(times), length), min_readings: 1 }
+}
+
+// The readings whose times are at most `radius` before or after each position's. `times` has each
+// item's time, in order. One reading is enough for an answer.
+pub fn Window.centered_time(take times: List<Moment>, radius: Duration) -> Window fails Problem {
+  require radius >= 0s
+
+  Window { extent: :centered_time(in_order(times), radius), min_readings: 1 }
+}
+
+fn in_order(take times: List<Moment>) -> Times {
+  for position in 1..times.size {
+    if times[position] < times[position - 1] { fail Problem.time_goes_back(position) }
+  }
+
+  times
 }
 
 // The same window, but it gives an answer wherever it has at least `min_readings` readings.
@@ -37,7 +68,24 @@ internal fn Window.lay_along<T>(self, items: [T?]) -> Ruler {
       back: so_far - 1,
       ahead: later,
     }
+
+    // Reaching -1 ahead leaves out even the later items that have the same time.
+    :trailing_time(times, length) => Ruler {
+      marks: microseconds(times, items.size),
+      back: length.micros() - 1,
+      ahead: -1,
+    }
+    :centered_time(times, radius) => Ruler {
+      marks: microseconds(times, items.size),
+      back: radius.micros(),
+      ahead: radius.micros(),
+    }
   }
+}
+
+fn microseconds(times: Times, item_count: Size) -> List<Int> {
+  if times.size != item_count { fail Problem.sizes_differ(item_count, times.size) }
+  times.map(time => time.micros())
 }
 
 // The number of readings up to and including each position.

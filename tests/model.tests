@@ -8,29 +8,40 @@ data Reading { level: Int, position: Int }
 
 fn is_lower(a: Reading, b: Reading) -> Bool { a.level < b.level }
 
-type Shape = trailing(Count) | centered(Count)
-data Case { items: List<Reading?>, shape: Shape, min_readings: Count }
+type Shape = trailing(Count) | centered(Count) | trailing_time(Duration) | centered_time(Duration)
+data Case { items: List<Reading?>, times: List<Moment>, shape: Shape, min_readings: Count }
 
 // Generated lists are mostly too short to need a second batch, so cases are drawn from a seed.
 fn draw_case(seed: u64) -> Case {
   var rng = random.new(seed)
   levels = [2, 6, 1000][rng.below(3)]
   percent_missing = [0, 20, 85][rng.below(3)]
-  var items = List<Reading?>()
+  var items = List<Reading?>(), times = List<Moment>(), now = Moment.from_seconds(-50)
   for position in 0..rng.below(200) {
     reading = Reading { level: rng.below(levels), position }
     items.push(if rng.below(100) < percent_missing { none } else { reading })
+
+    // Many times tie, and a rare long pause empties the window.
+    now += if rng.below(40) == 0 { 30s } else { rng.below(3) * 1s }
+    times.push(now)
   }
 
   size = 1 + rng.below([4, 12, 40][rng.below(3)])
-  shape: Shape = if rng.below(2) == 0 { :trailing(size) } else { :centered(size) }
-  Case { items, shape, min_readings: 1 + rng.below(size) }
+  shapes: List<Shape> = [
+    :trailing(size),
+    :centered(size),
+    :trailing_time(size * 1s),
+    :centered_time((size - 1) * 1s),
+  ]
+  Case { items, times, shape: shapes[rng.below(4)], min_readings: 1 + rng.below(size) }
 }
 
 fn Case.window(self) -> Window {
   window = match @shape {
     :trailing(size) => Window.trailing(size)
     :centered(size) => Window.centered(size)
+    :trailing_time(length) => Window.trailing_time(@times, length)
+    :centered_time(radius) => Window.centered_time(@times, radius)
   }
 
   window.needing(@min_readings)
@@ -40,9 +51,13 @@ fn Case.window(self) -> Window {
 fn Case.sorted_window(self, position: Int) -> List<Reading>? {
   so_far = @items[..position + 1].filter_map(item => item)
   later = @items[position + 1..].filter_map(item => item)
+  now = @times[position]
   readings = match @shape {
     :trailing(size) => copy so_far.last_items(size)
     :centered(size) => so_far.last_items(size / 2 + 1) + later.first_items(size - size / 2 - 1)
+    :trailing_time(length) => so_far.filter(reading => @times[reading.position] > now - length)
+    :centered_time(radius) =>
+      (so_far + later).filter(reading => (@times[reading.position] - now).abs() <= radius)
   }
 
   if readings.size < @min_readings { return none }
