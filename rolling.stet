@@ -17,6 +17,10 @@ pub type Percent = fractions.Percent
 pub type Quantile = fractions.Quantile
 pub type Problem = problems.Problem
 
+// Where a reading stands among the `size` readings of its window. The lowest has place 0, and of
+// readings that tie, the earlier has the lower place.
+pub data Rank { place: Size, size: Size }
+
 // The middle reading of each window, or the lower of the two in the middle.
 pub fn medians<T: Copy + Owned>(items: [T?], window: Window, before: fn(T, T) -> Bool) -> List<T?>
     fails Problem {
@@ -62,6 +66,22 @@ pub fn quantiles<T: Copy + Owned>(
       answers.push(
         wanted.map(one => copy sorted.reading_at(one.place_among(sorted.size(), rounding), items))
       )
+    }
+  }
+
+  answers
+}
+
+// Each reading's own rank in its window. A missing reading has none.
+pub fn ranks<T>(items: [T?], window: Window, before: fn(T, T) -> Bool) -> List<Rank?>
+    fails Problem {
+  var sorted = SortedWindow.new(window.lay_along(items)), answers = List<Rank?>()
+  for position in 0..items.size {
+    sorted.slide_to(position, items, before)
+    if sorted.size() >= window.min_readings and sorted.place_of(position) is some(place) {
+      answers.push(Rank { place, size: sorted.size() })
+    } else {
+      answers.push(none)
     }
   }
 

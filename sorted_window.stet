@@ -81,3 +81,8 @@ internal fn SortedWindow.reading_at<T>(self, place: Int, items: [T?]) -> read T 
 
   items[@batch.positions[@tally.member_at(place)]] else panic("only readings are given slots")
 }
+
+// The place in the sorted window of the reading at `position`, or none if it's missing.
+internal fn SortedWindow.place_of(self, position: Size) -> Int? {
+  @tally.count_below(try @batch.slot_of(position))
+}

@@ -1,7 +1,7 @@
 // Compares the package with a slow model, written from SPEC.md, that sorts every window afresh.
 
 import random
-import rolling { Count, Quantile, Window }
+import rolling { Count, Quantile, Rank, Window }
 
 // Only the level is compared, so the position shows which of several tied readings was chosen.
 data Reading { level: Int, position: Int }
@@ -94,4 +94,15 @@ test "quantiles agree with the model" (seed: u64, first: rolling.Percent, second
       expect lower[position] is none and higher[position] is none
     }
   }
+}
+
+fn Case.rank(self, position: Int) -> Rank? {
+  sorted = try @sorted_window(position)
+  Rank { place: try sorted.find(try @items[position]), size: sorted.size }
+}
+
+test "ranks agree with the model" (seed: u64) {
+  case = draw_case(seed)
+  expect rolling.ranks(case.items, case.window(), is_lower)
+    == List.filled_by(case.items.size, position => case.rank(position))
 }
