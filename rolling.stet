@@ -21,6 +21,11 @@ pub type Problem = problems.Problem
 // readings that tie, the earlier has the lower place.
 pub data Rank { place: Size, size: Size }
 
+// Prepares floats for the other functions, by treating each NaN as a missing reading.
+pub fn nan_as_missing(values: [F64]) -> List<F64?> {
+  values.map(value => if value.is_nan() { none } else { value })
+}
+
 // The middle reading of each window, or the lower of the two in the middle.
 pub fn medians<T: Copy + Owned>(items: [T?], window: Window, before: fn(T, T) -> Bool) -> List<T?>
     fails Problem {
@@ -36,7 +41,7 @@ pub fn quantile<T: Copy + Owned>(
   before: fn(T, T) -> Bool,
   rounding: Round = :floor,
 ) -> List<T?> fails Problem {
-  var sorted = SortedWindow.new(window.lay_along(items)), answers = List<T?>()
+  var sorted = SortedWindow.new(items, window, before), answers = List<T?>()
   for position in 0..items.size {
     sorted.slide_to(position, items, before)
     if sorted.size() < window.min_readings {
@@ -57,7 +62,7 @@ pub fn quantiles<T: Copy + Owned>(
   before: fn(T, T) -> Bool,
   rounding: Round = :floor,
 ) -> List<List<T>?> fails Problem {
-  var sorted = SortedWindow.new(window.lay_along(items)), answers = List<List<T>?>()
+  var sorted = SortedWindow.new(items, window, before), answers = List<List<T>?>()
   for position in 0..items.size {
     sorted.slide_to(position, items, before)
     if sorted.size() < window.min_readings {
@@ -75,7 +80,7 @@ pub fn quantiles<T: Copy + Owned>(
 // Each reading's own rank in its window. A missing reading has none.
 pub fn ranks<T>(items: [T?], window: Window, before: fn(T, T) -> Bool) -> List<Rank?>
     fails Problem {
-  var sorted = SortedWindow.new(window.lay_along(items)), answers = List<Rank?>()
+  var sorted = SortedWindow.new(items, window, before), answers = List<Rank?>()
   for position in 0..items.size {
     sorted.slide_to(position, items, before)
     if sorted.size() >= window.min_readings and sorted.place_of(position) is some(place) {

@@ -4,8 +4,9 @@
 // then on it needs no comparisons: the window is a tally of slots, which readings enter and leave.
 // When the window runs off the end of the batch, it sorts the next one.
 
+import ./comparisons { check_comparison }
 import ./tally { Tally }
-import ./windows { Ruler, Span }
+import ./windows { Ruler, Span, Window }
 
 // Each batch sorts one window again, so longer ones repeat less work, but take more memory.
 const windows_per_batch = 4
@@ -39,8 +40,14 @@ fn Batch.sort<T>(items: [T?], span: Span, before: fn(T, T) -> Bool) -> Batch {
 
 fn Batch.slot_of(self, position: Size) -> Size? { @slots[position - @span.start] }
 
-// An empty window, just before the list that the ruler lies along.
-internal fn SortedWindow.new(take ruler: Ruler) -> SortedWindow {
+// An empty window, just before the first item.
+internal fn SortedWindow.new<T>(
+  items: [T?],
+  window: Window,
+  before: fn(T, T) -> Bool,
+) -> SortedWindow {
+  ruler = window.lay_along(items)
+  check_comparison(items, before)
   span = Span { start: 0, end: 0 }
   SortedWindow { ruler, span, batch: Batch { span, positions: [], slots: [] }, tally: Tally.new(0) }
 }
