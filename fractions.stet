@@ -18,6 +18,10 @@ pub fn Quantile.ratio(numerator: Int, denominator: Int) -> Quantile {
   Quantile { numerator, denominator }
 }
 
+internal fn Quantile.is_at_most(self, other: Quantile) -> Bool {
+  i128(@numerator) * other.denominator <= i128(other.numerator) * @denominator
+}
+
 // The place, counting from 0, that's this fraction of the way from the first of `size` readings to
 // the last.
 internal fn Quantile.place_among(self, size: Int, rounding: Round) -> Int {

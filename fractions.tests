@@ -23,3 +23,9 @@ test "huge terms don't overflow" {
   almost_all = Quantile.ratio(Int.max_value() - 1, Int.max_value())
   expect almost_all.place_among(1_000_001, :floor) == 999_999
 }
+
+test "quantiles are compared as fractions" {
+  expect Quantile.ratio(1, 3).is_at_most(Quantile.percent(34))
+  expect not Quantile.ratio(1, 3).is_at_most(Quantile.percent(33))
+  expect Quantile.ratio(Int.max_value(), Int.max_value()).is_at_most(Quantile.percent(100))
+}

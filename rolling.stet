@@ -7,6 +7,7 @@
 pub module
 
 import ./fractions
+import ./outliers
 import ./problems
 import ./sorted_window { SortedWindow }
 import ./windows
@@ -15,6 +16,8 @@ pub type Count = windows.Count
 pub type Window = windows.Window
 pub type Percent = fractions.Percent
 pub type Quantile = fractions.Quantile
+pub type UsualRange = outliers.UsualRange
+pub type Verdict = outliers.Verdict
 pub type Problem = problems.Problem
 
 // Where a reading stands among the `size` readings of its window. The lowest has place 0, and of
@@ -92,3 +95,31 @@ pub fn ranks<T>(items: [T?], window: Window, before: fn(T, T) -> Bool) -> List<R
 
   answers
 }
+
+// Says whether each reading is outside the usual range of the other readings in its window. There's
+// no verdict on one that's missing, or is alone in its window.
+//
+// To let small departures pass, give `is_far`. It gets a reading that's outside the range, and the
+// range's low and high ends, and the reading is only flagged if it returns true.
+pub fn flag_outliers<T>(
+  items: [T?],
+  window: Window,
+  usual: UsualRange,
+  before: fn(T, T) -> Bool,
+  is_far: fn(T, T, T) -> Bool = any_distance,
+) -> List<Verdict?> fails Problem {
+  var sorted = SortedWindow.new(items, window, before), verdicts = List<Verdict?>()
+  for position in 0..items.size {
+    sorted.slide_to(position, items, before)
+    if sorted.size() < window.min_readings {
+      verdicts.push(none)
+    } else {
+      verdicts.push(outliers.judge(position, sorted, items, usual, before, is_far))
+    }
+  }
+
+  verdicts
+}
+
+// The default for `is_far`: any reading outside the usual range is an outlier.
+pub fn any_distance<T>(_reading: T, _low: T, _high: T) -> Bool { true }

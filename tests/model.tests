@@ -1,7 +1,7 @@
 // Compares the package with a slow model, written from SPEC.md, that sorts every window afresh.
 
 import random
-import rolling { Count, Quantile, Rank, Window }
+import rolling { Count, Quantile, Rank, UsualRange, Verdict, Window }
 
 // Only the level is compared, so the position shows which of several tied readings was chosen.
 data Reading { level: Int, position: Int }
@@ -105,4 +105,26 @@ test "ranks agree with the model" (seed: u64) {
   case = draw_case(seed)
   expect rolling.ranks(case.items, case.window(), is_lower)
     == List.filled_by(case.items.size, position => case.rank(position))
+}
+
+// The other readings in a reading's window, sorted, or none if it can't be judged.
+fn Case.neighbors(self, position: Int) -> List<Reading>? {
+  reading = try @items[position]
+  others = (try @sorted_window(position)).filter(other => other != reading)
+  if others.is_empty() { none } else { others }
+}
+
+fn Case.verdict(self, position: Int, low: Int, high: Int) -> Verdict? {
+  level = (try @items[position]).level
+  neighbors = try @neighbors(position)
+  if level < at_or_below(neighbors, low).level { return :too_low }
+  if level > at_or_above(neighbors, high).level { :too_high } else { :usual }
+}
+
+test "flags agree with the model" (seed: u64, first: rolling.Percent, second: rolling.Percent) {
+  case = draw_case(seed)
+  (low, high) = (min(first, second), max(first, second))
+  usual = UsualRange.between(Quantile.percent(low), Quantile.percent(high))
+  expect rolling.flag_outliers(case.items, case.window(), usual, is_lower)
+    == List.filled_by(case.items.size, position => case.verdict(position, low, high))
 }

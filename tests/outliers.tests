@@ -1,0 +1,36 @@
+import rolling { Quantile, UsualRange, Window }
+
+fn less(a: Int, b: Int) -> Bool { a < b }
+
+const lowest_to_highest = UsualRange.between(Quantile.percent(0), Quantile.percent(100))
+const middle_half = UsualRange.between(Quantile.percent(25), Quantile.percent(75))
+
+test "a reading is judged by the others in its window" {
+  readings: List<Int?> = [20, 21, 950, 22, 21, -40, 21]
+  expect rolling.flag_outliers(readings, Window.centered(3), lowest_to_highest, less)
+    == [none, :usual, :too_high, :usual, :usual, :too_low, none]
+}
+
+test "a reading that ties with an end of the range is usual" {
+  readings: List<Int?> = [5, 5, 5, 5]
+  expect rolling.flag_outliers(readings, Window.centered(5).needing(1), middle_half, less)
+    == [:usual, :usual, :usual, :usual]
+}
+
+test "a reading that's missing or alone isn't judged" {
+  readings: List<Int?> = [1, none, 9]
+  expect rolling.flag_outliers(readings, Window.trailing(3).needing(1), middle_half, less)
+    == [none, none, :too_high]
+}
+
+// Tukey's rule: an outlier is more than one and a half times the range's width outside it.
+fn is_past_fence(reading: Int, low: Int, high: Int) -> Bool {
+  2 * max(low - reading, reading - high) > 3 * (high - low)
+}
+
+test "is_far lets small departures pass" {
+  (last, verdict) = each((6, rolling.Verdict.too_low), (7, :usual), (15, :usual), (16, :too_high))
+  readings: List<Int?> = [10, 10, 11, 12, 12, last]
+  expect rolling.flag_outliers(readings, Window.trailing(6), middle_half, less, is_past_fence)[5]
+    == verdict
+}
