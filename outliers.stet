@@ -37,6 +37,14 @@ internal fn judge<T>(
   :usual
 }
 
+// The median of the neighbors of a reading that `judge` has given a verdict on.
+internal fn neighbors_median<T>(position: Size, sorted: SortedWindow, items: [T?]) -> read T {
+  from items
+
+  own = sorted.place_of(position) else panic("a reading that was judged isn't missing")
+  sorted.reading_at(neighbor_place(Quantile.percent(50), :floor, own, sorted.size()), items)
+}
+
 // The place, in a sorted window of `size` readings, of a quantile of all but the one at `own`.
 fn neighbor_place(wanted: Quantile, rounding: Round, own: Int, size: Int) -> Int {
   place = wanted.place_among(size - 1, rounding)

@@ -121,5 +121,29 @@ pub fn flag_outliers<T>(
   verdicts
 }
 
+// A copy of the items in which each reading that `flag_outliers` would flag is replaced by the
+// median of the other readings in its window. Windows only ever hold the original readings.
+pub fn replace_outliers<T: Copy + Owned>(
+  items: [T?],
+  window: Window,
+  usual: UsualRange,
+  before: fn(T, T) -> Bool,
+  is_far: fn(T, T, T) -> Bool = any_distance,
+) -> List<T?> fails Problem {
+  var sorted = SortedWindow.new(items, window, before), cleaned = List<T?>()
+  for position, item in items {
+    sorted.slide_to(position, items, before)
+    if sorted.size() >= window.min_readings
+        and outliers.judge(position, sorted, items, usual, before, is_far)
+          is some(:too_low | :too_high) {
+      cleaned.push(outliers.neighbors_median(position, sorted, items))
+    } else {
+      cleaned.push(item)
+    }
+  }
+
+  cleaned
+}
+
 // The default for `is_far`: any reading outside the usual range is an outlier.
 pub fn any_distance<T>(_reading: T, _low: T, _high: T) -> Bool { true }

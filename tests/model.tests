@@ -128,3 +128,21 @@ test "flags agree with the model" (seed: u64, first: rolling.Percent, second: ro
   expect rolling.flag_outliers(case.items, case.window(), usual, is_lower)
     == List.filled_by(case.items.size, position => case.verdict(position, low, high))
 }
+
+test "replacements agree with the model" (
+  seed: u64,
+  first: rolling.Percent,
+  second: rolling.Percent,
+) {
+  case = draw_case(seed)
+  (low, high) = (min(first, second), max(first, second))
+  var expected = copy case.items
+  for position in 0..case.items.size {
+    if case.verdict(position, low, high) != :usual and case.neighbors(position) is some(neighbors) {
+      expected[position] = at_or_below(neighbors, 50)
+    }
+  }
+
+  usual = UsualRange.between(Quantile.percent(low), Quantile.percent(high))
+  expect rolling.replace_outliers(case.items, case.window(), usual, is_lower) == expected
+}

@@ -34,3 +34,16 @@ test "is_far lets small departures pass" {
   expect rolling.flag_outliers(readings, Window.trailing(6), middle_half, less, is_past_fence)[5]
     == verdict
 }
+
+test "an outlier gets its neighbors' median, and all else is left alone" {
+  readings: List<Int?> = [900, 10, 12, none, 950, 11, 10, 12, 11]
+  expect rolling.replace_outliers(readings, Window.centered(5), middle_half, less, is_past_fence)
+    == [900, 10, 12, none, 10, 11, 10, 12, 11]
+}
+
+// If later windows saw the replacements, the 50s would all be replaced, and the step would be lost.
+test "a replacement doesn't affect later windows" {
+  readings: List<Int?> = [1, 1, 50, 50, 50]
+  expect rolling.replace_outliers(readings, Window.trailing(3), lowest_to_highest, less)
+    == [1, 1, 1, 50, 50]
+}
