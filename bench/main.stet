@@ -1,0 +1,44 @@
+// Times each call on a long list of random floats, with short and long windows.
+
+import random
+import rolling { Quantile, UsualRange, Window }
+
+const reading_count = 2_000_000
+
+fn less(a: F64, b: F64) -> Bool { a < b }
+
+// `work` returns its number of answers, which is printed so that the work can't be optimized away.
+fn time(name: Str, work: fn() -> Int fails rolling.Problem) {
+  start = Clock.monotonic()
+  answers = work()
+  nanoseconds = (Clock.monotonic() - start).micros() * 1000 / reading_count
+  Console.print("  {name.pad_end(18)}{nanoseconds} ns a reading, {answers.with_commas()} answers")
+}
+
+fn count_answers<T>(answers: [T?]) -> Int { answers.count(answer => answer is not none) }
+
+fn main() {
+  var rng = random.new(1)
+  readings = List<F64?>.filled_by(reading_count, _ => rng.float())
+  times = List.filled_by(reading_count, second => Moment.from_seconds(second))
+  quartiles = [Quantile.percent(25), Quantile.percent(50), Quantile.percent(75)]
+  usual = UsualRange.between(quartiles[0], quartiles[2])
+
+  for size in [5, 101, 10_001, 1_000_001] {
+    Console.print("windows of {size.with_commas()}")
+    window = Window.centered(size)
+    by_time = Window.trailing_time(copy times, size * 1s)
+    time("medians", () => count_answers(rolling.medians(readings, window, less)))
+    time("medians by time", () => count_answers(rolling.medians(readings, by_time, less)))
+    time(
+      "three quantiles",
+      () => count_answers(rolling.quantiles(readings, window, quartiles, less)),
+    )
+    time("ranks", () => count_answers(rolling.ranks(readings, window, less)))
+    time("flag_outliers", () => count_answers(rolling.flag_outliers(readings, window, usual, less)))
+    time(
+      "replace_outliers",
+      () => count_answers(rolling.replace_outliers(readings, window, usual, less)),
+    )
+  }
+}
