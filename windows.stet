@@ -10,10 +10,45 @@ pub type Window { extent: Extent, pub readonly min_readings: Count }
 type Extent =
   // `so_far` counts readings up to and including the position, and `later` those after it.
   | by_count(so_far: Count, later: Int)
-  | trailing_time(times: Times, length: Duration)
-  | centered_time(times: Times, radius: Duration)
+  | trailing_time(times: Times, length: Length)
+  | centered_time(times: Times, radius: Radius)
 
 type Times = List<Moment> where it.is_sorted()
+type Length = Duration where it > 0s
+type Radius = Duration where it >= 0s
+
+// The positions of the readings in the window at `position`.
+pub spec fn Window.members<T: Exact>(self, items: [T?], position: Int) -> [Int] {
+  require 0 <= position < items.size and @fits(items.size)
+
+  range_list(0, items.size)
+    .filter(other => items.get(other) is some(some(_)) and @reaches(items, position, other))
+}
+
+// Whether a reading at `other` would be in the window at `position`.
+pub spec fn Window.reaches<T: Exact>(self, items: [T?], position: Int, other: Int) -> Bool {
+  require 0 <= position < items.size and @fits(items.size)
+
+  0 <= other < items.size and match @extent {
+    :by_count(so_far, later) => if other <= position {
+      count_readings(items[other + 1..position + 1]) < so_far
+    } else {
+      count_readings(items[position + 1..other + 1]) <= later
+    }
+    :trailing_time(times, length) => other <= position and times[position] - times[other] < length
+    :centered_time(times, radius) => (times[position] - times[other]).abs() <= radius
+  }
+}
+
+// Whether it can be laid along a list of this size.
+pub spec fn Window.fits(self, size: Int) -> Bool {
+  match @extent {
+    :by_count(_, _) => true
+    :trailing_time(times, _) | :centered_time(times, _) => times.size == size
+  }
+}
+
+pub spec fn count_readings<T: Exact>(items: [T?]) -> Int { items.count(item => item is not none) }
 
 // The last `size` readings, up to and including each position. It needs them all to give an answer.
 pub fn Window.trailing(size: Count) -> Window {
@@ -60,8 +95,38 @@ internal data Span { start: Size, end: Size }
 // A window laid along one list. Each position has a mark, and the marks never go down. A window
 // reaches `back` below its position's mark and `ahead` above it.
 internal type Ruler { marks: List<Int>, back: Int, ahead: Int }
+  claim @back >= 0 and never_falls(@marks)
+
+spec fn never_falls(marks: [Int]) -> Bool {
+  every later in 0..marks.size {
+    every earlier in 0..later { marks[earlier] <= marks[later] }
+  }
+}
+
+internal spec fn Ruler.size(self) -> Int { @marks.size }
+
+internal spec fn Ruler.reaches(self, position: Int, other: Int) -> Bool {
+  0 <= position < @marks.size
+    and 0 <= other < @marks.size
+    and if other <= position {
+      @marks[position] - @marks[other] <= @back
+    } else {
+      @marks[other] - @marks[position] <= @ahead
+    }
+}
+
+internal spec fn Ruler.measures<T: Exact>(self, window: Window, items: [T?]) -> Bool {
+  window.fits(items.size) and @marks.size == items.size and every position in 0..items.size {
+    every other in 0..items.size {
+      @reaches(position, other) == window.reaches(items, position, other)
+    }
+  }
+}
 
 internal fn Window.lay_along<T>(self, items: [T?]) -> Ruler {
+  claim succeeds == @fits(items.size)
+  claim if succeeds { result.measures(self, items) }
+
   match @extent {
     :by_count(so_far, later) => Ruler {
       marks: running_counts(items),
@@ -84,12 +149,23 @@ internal fn Window.lay_along<T>(self, items: [T?]) -> Ruler {
 }
 
 fn microseconds(times: Times, item_count: Size) -> List<Int> {
+  claim succeeds == (times.size == item_count)
+  claim if succeeds { result.size == times.size and never_falls(result) }
+  claim if succeeds {
+    every position, time in times { result[position] == time.micros() }
+  }
+
   if times.size != item_count { fail Problem.sizes_differ(item_count, times.size) }
   times.map(time => time.micros())
 }
 
 // The number of readings up to and including each position.
 fn running_counts<T>(items: [T?]) -> List<Int> {
+  claim result.size == items.size and never_falls(result)
+  claim every position in 0..items.size {
+    result[position] == count_readings(items[..position + 1])
+  }
+
   var counts = List<Int>(), count = 0
   for item in items {
     if item is not none { count += 1 }
@@ -99,9 +175,29 @@ fn running_counts<T>(items: [T?]) -> List<Int> {
   counts
 }
 
+// Whether neither end of `span` is past that end of the window at `position`.
+internal spec fn Ruler.is_behind(self, span: Span, position: Int) -> Bool {
+  span.start <= position
+    and span.end <= @marks.size
+    and (span.start == 0 or not @reaches(position, span.start - 1))
+    and (span.end <= position + 1 or @reaches(position, span.end - 1))
+}
+
 // The window at `position`. Neither end ever moves back, so the search starts from `previous`,
 // which is the window at an earlier position, or 0..0.
 internal fn Ruler.span_at(self, position: Size, previous: Span) -> Span {
+  claim if @is_behind(previous, position) {
+    every other in 0..@marks.size {
+      (result.start <= other < result.end) == @reaches(position, other)
+    }
+  }
+
+  claim if @is_behind(previous, position) {
+    previous.start <= result.start <= position < result.end <= @marks.size
+      and previous.end <= result.end
+      and @is_behind(result, position + 1)
+  }
+
   mark = @marks[position]
   var start = previous.start, end = max(previous.end, position + 1)
   while mark - @marks[start] > @back { start += 1 }
