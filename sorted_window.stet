@@ -4,6 +4,7 @@
 // then on it needs no comparisons: the window is a tally of slots, which readings enter and leave.
 // When the window runs off the end of the batch, it sorts the next one.
 
+import ./batches { Batch }
 import ./comparisons { check_comparison }
 import ./tally { Tally }
 import ./windows { Ruler, Span, Window }
@@ -19,27 +20,6 @@ internal type SortedWindow {
   tally: Tally,  // The slots of the readings in the span.
 }
 
-type Batch {
-  span: Span,
-  positions: List<Size>,  // Where the reading in each slot is in the list.
-  slots: List<Size?>,     // The slot of each position from span.start on, unless it's missing.
-}
-
-fn Batch.sort<T>(items: [T?], span: Span, before: fn(T, T) -> Bool) -> Batch {
-  var positions = List<Size>()
-  for position in span.start..span.end {
-    if items[position] is not none { positions.push(position) }
-  }
-
-  positions.sort_with((a, b) => items[a] is some(x) and items[b] is some(y) and before(x, y))
-
-  var slots = List<Size?>.filled(span.end - span.start, none)
-  for slot, position in positions { slots[position - span.start] = slot }
-  Batch { span, positions, slots }
-}
-
-fn Batch.slot_of(self, position: Size) -> Size? { @slots[position - @span.start] }
-
 // An empty window, just before the first item.
 internal fn SortedWindow.new<T>(
   items: [T?],
@@ -49,7 +29,7 @@ internal fn SortedWindow.new<T>(
   ruler = window.lay_along(items)
   check_comparison(items, before)
   span = Span { start: 0, end: 0 }
-  SortedWindow { ruler, span, batch: Batch { span, positions: [], slots: [] }, tally: Tally.new(0) }
+  SortedWindow { ruler, span, batch: Batch.empty(), tally: Tally.new(0) }
 }
 
 // Moves forward to the window at `position`. Every call has to pass the same items and comparison.

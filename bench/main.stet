@@ -5,8 +5,6 @@ import rolling { Quantile, UsualRange, Window }
 
 const reading_count = 2_000_000
 
-fn less(a: F64, b: F64) -> Bool { a < b }
-
 // `work` returns its number of answers, which is printed so that the work can't be optimized away.
 fn time(name: Str, work: fn() -> Int fails rolling.Problem) {
   start = Clock.monotonic()
@@ -28,17 +26,23 @@ fn main() {
     Console.print("windows of {size.with_commas()}")
     window = Window.centered(size)
     by_time = Window.trailing_time(copy times, size * 1s)
-    time("medians", () => count_answers(rolling.medians(readings, window, less)))
-    time("medians by time", () => count_answers(rolling.medians(readings, by_time, less)))
+    time("medians", () => count_answers(rolling.medians(readings, window, (a, b) => a < b)))
+    time(
+      "medians by time",
+      () => count_answers(rolling.medians(readings, by_time, (a, b) => a < b)),
+    )
     time(
       "three quantiles",
-      () => count_answers(rolling.quantiles(readings, window, quartiles, less)),
+      () => count_answers(rolling.quantiles(readings, window, quartiles, (a, b) => a < b)),
     )
-    time("ranks", () => count_answers(rolling.ranks(readings, window, less)))
-    time("flag_outliers", () => count_answers(rolling.flag_outliers(readings, window, usual, less)))
+    time("ranks", () => count_answers(rolling.ranks(readings, window, (a, b) => a < b)))
+    time(
+      "flag_outliers",
+      () => count_answers(rolling.flag_outliers(readings, window, usual, (a, b) => a < b)),
+    )
     time(
       "replace_outliers",
-      () => count_answers(rolling.replace_outliers(readings, window, usual, less)),
+      () => count_answers(rolling.replace_outliers(readings, window, usual, (a, b) => a < b)),
     )
   }
 }

@@ -21,8 +21,6 @@ const log: List<(Int, F64?)> = [
   (130, 23.8),
 ]
 
-fn is_colder(a: F64, b: F64) -> Bool { a < b }
-
 // A greenhouse warms and cools, so being a little outside the usual range is no cause for alarm.
 fn is_wild(degrees: F64, low: F64, high: F64) -> Bool {
   degrees < low - 2.0 or degrees > high + 2.0
@@ -46,9 +44,9 @@ fn main() {
   window = Window.centered_time(times, 15m).needing(4)
   usual = UsualRange.between(Quantile.percent(35), Quantile.percent(65))
 
-  medians = rolling.medians(readings, window, is_colder)
-  verdicts = rolling.flag_outliers(readings, window, usual, is_colder, is_wild)
-  cleaned = rolling.replace_outliers(readings, window, usual, is_colder, is_wild)
+  medians = rolling.medians(readings, window, (a, b) => a < b)
+  verdicts = rolling.flag_outliers(readings, window, usual, (a, b) => a < b, is_wild)
+  cleaned = rolling.replace_outliers(readings, window, usual, (a, b) => a < b, is_wild)
 
   Console.print("minute  reading   median  cleaned")
   for at, (minute, reading) in log {

@@ -1,0 +1,99 @@
+// Stably sorts the readings in one stretch of a list. A reading's place in that order is its slot.
+
+import ./places { is_lower, is_order, sorts_ahead }
+import ./windows { Span }
+
+internal type Batch {
+  pub readonly span: Span,
+  pub readonly positions: List<Size>,  // Where the reading in each slot is in the list.
+  slots: List<Size?>,  // The slot of each position from span.start on, unless it's missing.
+}
+  claim @slots.size == @span.end - @span.start
+  // Each of the two lists undoes the other.
+  claim every slot, position in @positions {
+    @slots.get(position - @span.start) is some(some(found)) and found == slot
+  }
+  claim every offset, entry in @slots {
+    if entry is some(slot) {
+      slot < @positions.size and @positions[slot] == @span.start + offset
+    }
+  }
+
+internal spec fn Batch.slot(self, position: Int) -> Int? {
+  if @slots.get(position - @span.start) is some(some(slot)) { Int(slot) } else { none }
+}
+
+// Whether it has just the readings in its span, and has them in stably sorted order.
+internal spec fn Batch.sorts<T: Exact>(self, items: [T?], before: fn(T, T) -> Bool) -> Bool {
+  @span.end <= items.size
+    and (every position in @span.start..@span.end {
+      (@slot(position) is none) == (items[position] is none)
+    })
+    and (not is_order(items, before) or every later in 0..@positions.size {
+      every earlier in 0..later {
+        sorts_ahead(items, @positions[earlier], @positions[later], before)
+      }
+    })
+}
+
+internal fn Batch.empty() -> Batch {
+  Batch { span: Span { start: 0, end: 0 }, positions: [], slots: [] }
+}
+
+internal fn Batch.sort<T>(items: [T?], span: Span, before: fn(T, T) -> Bool) -> Batch {
+  require span.start <= span.end <= items.size
+  claim result.span == span and result.sorts(items, before)
+
+  positions = sorted_positions(items, span, before)
+  var slots = List<Size?>.filled(span.end - span.start, none)
+  for slot, position in positions {
+    invariant slots.size == span.end - span.start
+    invariant every done in 0..slot {
+      slots[positions[done] - span.start] is some(found) and found == done
+    }
+
+    invariant every offset, entry in slots {
+      if entry is some(found) { found < slot and positions[found] == span.start + offset }
+    }
+
+    slots[position - span.start] = slot
+  }
+
+  Batch { span, positions, slots }
+}
+
+fn sorted_positions<T>(items: [T?], span: Span, before: fn(T, T) -> Bool) -> List<Size> {
+  require span.start <= span.end <= items.size
+  claim every position in result {
+    span.start <= position < span.end and items[position] is not none
+  }
+
+  claim every position in span.start..span.end { items[position] is none or result.has(position) }
+  claim result.all_distinct(position => position)
+  claim if is_order(items, before) {
+    every later in 0..result.size {
+      every earlier in 0..later { sorts_ahead(items, result[earlier], result[later], before) }
+    }
+  }
+
+  var positions = List<Size>()
+  for position in span.start..span.end {
+    invariant every found in positions {
+      span.start <= found < position and items[found] is not none
+    }
+
+    invariant every done in span.start..position { items[done] is none or positions.has(done) }
+    invariant positions.strictly_sorted((a, b) => a < b)
+
+    if items[position] is not none { positions.push(position) }
+  }
+
+  positions.sort_with((a, b) => items[a] is some(x) and items[b] is some(y) and before(x, y))
+  positions
+}
+
+internal fn Batch.slot_of(self, position: Size) -> Size? {
+  claim result == @slot(position)
+
+  @slots[position - @span.start]
+}
