@@ -1,6 +1,7 @@
 // Stably sorts the readings in one stretch of a list. A reading's place in that order is its slot.
 
-import ./places { is_lower, is_order, sorts_ahead }
+import ./comparisons { is_before }
+import ./places { is_order, sorts_ahead }
 import ./windows { Span }
 
 internal type Batch {
@@ -23,17 +24,20 @@ internal spec fn Batch.slot(self, position: Int) -> Int? {
   if @slots.get(position - @span.start) is some(some(slot)) { Int(slot) } else { none }
 }
 
-// Whether it has just the readings in its span, and has them in stably sorted order.
-internal spec fn Batch.sorts<T: Exact>(self, items: [T?], before: fn(T, T) -> Bool) -> Bool {
-  @span.end <= items.size
-    and (every position in @span.start..@span.end {
-      (@slot(position) is none) == (items[position] is none)
-    })
-    and (not is_order(items, before) or every later in 0..@positions.size {
-      every earlier in 0..later {
-        sorts_ahead(items, @positions[earlier], @positions[later], before)
-      }
-    })
+// Whether it has a slot for each reading in its span, and for nothing else.
+internal spec fn Batch.covers<T: Exact>(self, items: [T?]) -> Bool {
+  @span.end <= items.size and every position in @span.start..@span.end {
+    (@slot(position) is none) == (items[position] is none)
+  }
+}
+
+// Whether its slots are in stably sorted order, given a comparison that can sort.
+internal spec fn Batch.is_sorted<T: Exact>(self, items: [T?], before: fn(T, T) -> Bool) -> Bool {
+  not is_order(items, before) or every later in 0..@positions.size {
+    every earlier in 0..later {
+      sorts_ahead(items, @positions[earlier], @positions[later], before)
+    }
+  }
 }
 
 internal fn Batch.empty() -> Batch {
@@ -42,7 +46,7 @@ internal fn Batch.empty() -> Batch {
 
 internal fn Batch.sort<T>(items: [T?], span: Span, before: fn(T, T) -> Bool) -> Batch {
   require span.start <= span.end <= items.size
-  claim result.span == span and result.sorts(items, before)
+  claim result.span == span and result.covers(items) and result.is_sorted(items, before)
 
   positions = sorted_positions(items, span, before)
   var slots = List<Size?>.filled(span.end - span.start, none)
@@ -88,7 +92,7 @@ fn sorted_positions<T>(items: [T?], span: Span, before: fn(T, T) -> Bool) -> Lis
     if items[position] is not none { positions.push(position) }
   }
 
-  positions.sort_with((a, b) => items[a] is some(x) and items[b] is some(y) and before(x, y))
+  positions.sort_with((a, b) => is_before(items, a, b, before))
   positions
 }
 

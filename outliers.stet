@@ -20,29 +20,26 @@ pub type Verdict = too_low | usual | too_high
 // no neighbors.
 internal fn judge<T>(
   position: Size,
-  sorted: SortedWindow,
-  items: [T?],
+  sorted: SortedWindow<T>,
   usual: UsualRange,
   before: fn(T, T) -> Bool,
   is_far: fn(T, T, T) -> Bool,
 ) -> Verdict? {
-  reading = try items[position]
+  reading = try sorted.items[position]
   own = try sorted.place_of(position)
   if sorted.size() == 1 { return none }
 
-  low = sorted.reading_at(neighbor_place(usual.low, :floor, own, sorted.size()), items)
-  high = sorted.reading_at(neighbor_place(usual.high, :ceiling, own, sorted.size()), items)
+  low = sorted.reading_at(neighbor_place(usual.low, :floor, own, sorted.size()))
+  high = sorted.reading_at(neighbor_place(usual.high, :ceiling, own, sorted.size()))
   if before(reading, low) and is_far(reading, low, high) { return :too_low }
   if before(high, reading) and is_far(reading, low, high) { return :too_high }
   :usual
 }
 
 // The median of the neighbors of a reading that `judge` has given a verdict on.
-internal fn neighbors_median<T>(position: Size, sorted: SortedWindow, items: [T?]) -> read T {
-  from items
-
+internal fn neighbors_median<T>(position: Size, sorted: SortedWindow<T>) -> read T {
   own = sorted.place_of(position) else panic("a reading that was judged isn't missing")
-  sorted.reading_at(neighbor_place(Quantile.percent(50), :floor, own, sorted.size()), items)
+  sorted.reading_at(neighbor_place(Quantile.percent(50), :floor, own, sorted.size()))
 }
 
 // The place, in a sorted window of `size` readings, of a quantile of all but the one at `own`.

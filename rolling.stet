@@ -46,11 +46,13 @@ pub fn quantile<T: Copy + Owned>(
 ) -> List<T?> fails Problem {
   var sorted = SortedWindow.new(items, window, before), answers = List<T?>()
   for position in 0..items.size {
-    sorted.slide_to(position, items, before)
+    invariant sorted.is_ready_for(position, items, window, before)
+
+    sorted.slide_to(position, before)
     if sorted.size() < window.min_readings {
       answers.push(none)
     } else {
-      answers.push(sorted.reading_at(wanted.place_among(sorted.size(), rounding), items))
+      answers.push(sorted.reading_at(wanted.place_among(sorted.size(), rounding)))
     }
   }
 
@@ -67,12 +69,14 @@ pub fn quantiles<T: Copy + Owned>(
 ) -> List<List<T>?> fails Problem {
   var sorted = SortedWindow.new(items, window, before), answers = List<List<T>?>()
   for position in 0..items.size {
-    sorted.slide_to(position, items, before)
+    invariant sorted.is_ready_for(position, items, window, before)
+
+    sorted.slide_to(position, before)
     if sorted.size() < window.min_readings {
       answers.push(none)
     } else {
       answers.push(
-        wanted.map(one => copy sorted.reading_at(one.place_among(sorted.size(), rounding), items))
+        wanted.map(one => copy sorted.reading_at(one.place_among(sorted.size(), rounding)))
       )
     }
   }
@@ -85,7 +89,9 @@ pub fn ranks<T>(items: [T?], window: Window, before: fn(T, T) -> Bool) -> List<R
     fails Problem {
   var sorted = SortedWindow.new(items, window, before), answers = List<Rank?>()
   for position in 0..items.size {
-    sorted.slide_to(position, items, before)
+    invariant sorted.is_ready_for(position, items, window, before)
+
+    sorted.slide_to(position, before)
     if sorted.size() >= window.min_readings and sorted.place_of(position) is some(place) {
       answers.push(Rank { place, size: sorted.size() })
     } else {
@@ -110,11 +116,13 @@ pub fn flag_outliers<T>(
 ) -> List<Verdict?> fails Problem {
   var sorted = SortedWindow.new(items, window, before), verdicts = List<Verdict?>()
   for position in 0..items.size {
-    sorted.slide_to(position, items, before)
+    invariant sorted.is_ready_for(position, items, window, before)
+
+    sorted.slide_to(position, before)
     if sorted.size() < window.min_readings {
       verdicts.push(none)
     } else {
-      verdicts.push(outliers.judge(position, sorted, items, usual, before, is_far))
+      verdicts.push(outliers.judge(position, sorted, usual, before, is_far))
     }
   }
 
@@ -132,11 +140,12 @@ pub fn replace_outliers<T: Copy + Owned>(
 ) -> List<T?> fails Problem {
   var sorted = SortedWindow.new(items, window, before), cleaned = List<T?>()
   for position, item in items {
-    sorted.slide_to(position, items, before)
+    invariant sorted.is_ready_for(position, items, window, before)
+
+    sorted.slide_to(position, before)
     if sorted.size() >= window.min_readings
-        and outliers.judge(position, sorted, items, usual, before, is_far)
-          is some(:too_low | :too_high) {
-      cleaned.push(outliers.neighbors_median(position, sorted, items))
+        and outliers.judge(position, sorted, usual, before, is_far) is some(:too_low | :too_high) {
+      cleaned.push(outliers.neighbors_median(position, sorted))
     } else {
       cleaned.push(item)
     }

@@ -4,8 +4,11 @@
 // then on it needs no comparisons: the window is a tally of slots, which readings enter and leave.
 // When the window runs off the end of the batch, it sorts the next one.
 
+part proofs/sorted_window
+
 import ./batches { Batch }
 import ./comparisons { check_comparison }
+import ./places { is_order, sorted_place, sorts_ahead }
 import ./tally { Tally }
 import ./windows { Ruler, Span, Window }
 
@@ -13,63 +16,153 @@ import ./windows { Ruler, Span, Window }
 const windows_per_batch = 4
 const shortest_batch = 32
 
-internal type SortedWindow {
+internal type SortedWindow<T> {
+  pub readonly items: [T?],
+  pub readonly window: ProofOnly<Window>,
   ruler: Ruler,
+  next_position: Size,
   span: Span,
   batch: Batch,
-  tally: Tally,  // The slots of the readings in the span.
+  tally: Tally,
+}
+  claim @ruler.measures(@window, @items) and @ruler.is_behind(@span, @next_position)
+  claim @batch.covers(@items) and @batch.span.start <= @span.start <= @span.end <= @batch.span.end
+  // The tally has the slots of the readings in the span.
+  claim is_tallied(@tally.flags(), @batch, @span.start, @span.end)
+
+// The positions of the readings that it holds.
+internal spec fn SortedWindow.members(self) -> [Int] {
+  range_list(@span.start, @span.end).filter(position => @batch.slot(position) is not none)
 }
 
-// An empty window, just before the first item.
-internal fn SortedWindow.new<T>(
+// The place that it gives to one of its members.
+internal spec fn SortedWindow.place(self, position: Int) -> Int {
+  @count_under(@batch.slot(position) else 0)
+}
+
+// Whether it's sliding this window along these items, and can go to `position` next.
+internal spec fn SortedWindow.is_ready_for(
+  self,
+  position: Int,
   items: [T?],
   window: Window,
   before: fn(T, T) -> Bool,
-) -> SortedWindow {
+) -> Bool {
+  identical(@items, items)
+    and identical(@window, window)
+    and @next_position == position
+    and @batch.is_sorted(items, before)
+}
+
+// Whether it holds the window at `position`, and gives each reading its place in a stable sort.
+internal spec fn SortedWindow.is_at(self, position: Int, before: fn(T, T) -> Bool) -> Bool {
+  @span.start <= position < @span.end
+    and @members() == @window.members(@items, position)
+    and (not is_order(@items, before) or every member in @members() {
+      @place(member) == sorted_place(@items, @members(), member, before)
+    })
+}
+
+// An empty window, just before the first item.
+internal fn SortedWindow.new(
+  items: [T?],
+  window: Window,
+  before: fn(T, T) -> Bool,
+) -> SortedWindow<T> {
+  from items
+  claim if succeeds { result.is_ready_for(0, items, window, before) }
+  claim if window.fits(items.size) and is_order(items, before) { succeeds }
+
   ruler = window.lay_along(items)
   check_comparison(items, before)
   span = Span { start: 0, end: 0 }
-  SortedWindow { ruler, span, batch: Batch.empty(), tally: Tally.new(0) }
+  SortedWindow {
+    items,
+    window: proof_only(window),
+    ruler,
+    next_position: 0,
+    span,
+    batch: Batch.empty(),
+    tally: Tally.new(0),
+  }
 }
 
-// Moves forward to the window at `position`. Every call has to pass the same items and comparison.
-internal fn SortedWindow.slide_to<T>(
-  edit self,
-  position: Size,
-  items: [T?],
-  before: fn(T, T) -> Bool,
-) {
+// Moves forward to the window at `position`. Every call has to pass the same comparison.
+internal fn SortedWindow.slide_to(edit self, position: Size, before: fn(T, T) -> Bool) {
+  require position == @next_position and position < @items.size
+  claim if (old self).is_ready_for(position, old @items, old @window, before) {
+    @is_ready_for(position + 1, old @items, old @window, before) and @is_at(position, before)
+  }
+
   next = @ruler.span_at(position, @span)
   if next.end > @batch.span.end {
     size = max(windows_per_batch * (next.end - next.start), shortest_batch)
-    @batch =
-      Batch.sort(items, Span { start: next.start, end: min(next.start + size, items.size) }, before)
+    @batch = Batch.sort(
+      @items,
+      Span { start: next.start, end: min(next.start + size, @items.size) },
+      before,
+    )
     @tally = Tally.new(@batch.positions.size)
     @span = Span { start: next.start, end: next.start }
   }
 
-  for entering in @span.end..next.end {
-    if @batch.slot_of(entering) is some(slot) { @tally.add(slot) }
-  }
-
-  for leaving in @span.start..next.start {
-    if @batch.slot_of(leaving) is some(slot) { @tally.remove(slot) }
-  }
-
+  retally(edit @tally, @batch, @span, next)
   @span = next
+  @next_position += 1
+  proof span_has_the_members(self, position)
+  proof slots_give_places(self, before)
+}
+
+// Turns a tally of the readings in one span into a tally of those in a later one.
+fn retally(edit tally: Tally, batch: Batch, last: Span, next: Span) {
+  proved require batch.span.start <= last.start <= last.end <= next.end
+    and last.start <= next.start <= next.end <= batch.span.end
+  proved require is_tallied(tally.flags(), batch, last.start, last.end)
+  claim is_tallied(tally.flags(), batch, next.start, next.end)
+
+  for entering in last.end..next.end {
+    invariant is_tallied(tally.flags(), batch, last.start, entering)
+
+    if batch.slot_of(entering) is some(slot) { tally.add(slot) }
+  }
+
+  for leaving in last.start..next.start {
+    invariant is_tallied(tally.flags(), batch, leaving, next.end)
+
+    if batch.slot_of(leaving) is some(slot) { tally.remove(slot) }
+  }
 }
 
 // The number of readings in the window.
-internal fn SortedWindow.size(self) -> Int { @tally.size() }
+internal fn SortedWindow.size(self) -> Int {
+  claim result == @members().size
+
+  proof tally_counts_members(self, @tally.flags().size)
+  @tally.size()
+}
 
 // The reading at `place` in the sorted window, counting from 0.
-internal fn SortedWindow.reading_at<T>(self, place: Int, items: [T?]) -> read T {
-  from items
+internal fn SortedWindow.reading_at(self, place: Int) -> read T {
+  claim any member in @members() {
+    @place(member) == place and identical(@items.get(member), some(some(result)))
+  }
 
-  items[@batch.positions[@tally.member_at(place)]] else panic("only readings are given slots")
+  slot = @tally.member_at(place)
+  proof tally_counts_members(self, slot)
+  proof is_member(self, @batch.positions[slot])
+  @items[@batch.positions[slot]] else panic("only readings are given slots")
 }
 
 // The place in the sorted window of the reading at `position`, or none if it's missing.
 internal fn SortedWindow.place_of(self, position: Size) -> Int? {
-  @tally.count_below(try @batch.slot_of(position))
+  require @span.start <= position < @span.end
+  claim (result is none) == (@items[position] is none)
+  claim if result is some(place) {
+    @members().has(position) and place == @place(position) and 0 <= place < @members().size
+  }
+
+  slot = try @batch.slot_of(position)
+  proof tally_counts_members(self, slot)
+  proof is_member(self, position)
+  @tally.count_below(slot)
 }

@@ -21,8 +21,13 @@ type Radius = Duration where it >= 0s
 pub spec fn Window.members<T: Exact>(self, items: [T?], position: Int) -> [Int] {
   require 0 <= position < items.size and @fits(items.size)
 
-  range_list(0, items.size)
-    .filter(other => items.get(other) is some(some(_)) and @reaches(items, position, other))
+  range_list(0, items.size).filter(other => @holds(items, position, other))
+}
+
+pub spec fn Window.holds<T: Exact>(self, items: [T?], position: Int, other: Int) -> Bool {
+  require 0 <= position < items.size and @fits(items.size)
+
+  items.get(other) is some(some(_)) and @reaches(items, position, other)
 }
 
 // Whether a reading at `other` would be in the window at `position`.
