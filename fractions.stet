@@ -24,8 +24,23 @@ internal fn Quantile.is_at_most(self, other: Quantile) -> Bool {
 
 // The place, counting from 0, that's this fraction of the way from the first of `size` readings to
 // the last.
+pub spec fn Quantile.place(self, size: Int, rounding: Round) -> Int {
+  below = max(size - 1, 0) * @numerator / @denominator
+  left_over = max(size - 1, 0) * @numerator % @denominator
+  goes_up = match rounding {
+    :floor | :down => false
+    :ceiling | :up => left_over > 0
+    :half_up => 2 * left_over >= @denominator
+    :half_down => 2 * left_over > @denominator
+    :half_even => 2 * left_over > @denominator or (2 * left_over == @denominator and below % 2 == 1)
+  }
+
+  below + Int(goes_up)
+}
+
 internal fn Quantile.place_among(self, size: Int, rounding: Round) -> Int {
   require size >= 1
+  claim result == @place(size, rounding) and 0 <= result < size
 
   (size - 1).mul_div(@numerator, @denominator, rounding) else never
 }

@@ -8,6 +8,7 @@ pub module
 
 import ./fractions
 import ./outliers
+import ./places { is_order, is_reading_at, sorted_place }
 import ./problems
 import ./sorted_window { SortedWindow }
 import ./windows
@@ -32,6 +33,19 @@ pub fn nan_as_missing(values: [F64]) -> List<F64?> {
 // The middle reading of each window, or the lower of the two in the middle.
 pub fn medians<T: Copy + Owned>(items: [T?], window: Window, before: fn(T, T) -> Bool) -> List<T?>
     fails Problem {
+  claim if window.fits(items.size) and is_order(items, before) { succeeds }
+  claim if succeeds { result.size == items.size and window.fits(items.size) }
+  claim if succeeds {
+    every position, answer in result {
+      members = window.members(items, position)
+      match answer {
+        none => members.size < window.min_readings
+        some(reading) => members.size >= window.min_readings
+          and is_reading_at(reading, (members.size - 1) / 2, items, members, before)
+      }
+    }
+  }
+
   quantile(items, window, Quantile.percent(50), before)
 }
 
@@ -44,9 +58,21 @@ pub fn quantile<T: Copy + Owned>(
   before: fn(T, T) -> Bool,
   rounding: Round = :floor,
 ) -> List<T?> fails Problem {
+  claim if window.fits(items.size) and is_order(items, before) { succeeds }
+  claim if succeeds { result.size == items.size and window.fits(items.size) }
+  claim if succeeds {
+    every position, answer in result {
+      is_quantile(answer, position, items, window, wanted, before, rounding)
+    }
+  }
+
   var sorted = SortedWindow.new(items, window, before), answers = List<T?>()
   for position in 0..items.size {
     invariant sorted.is_ready_for(position, items, window, before)
+    invariant answers.size == position
+    invariant every done, answer in answers {
+      is_quantile(answer, done, items, window, wanted, before, rounding)
+    }
 
     sorted.slide_to(position, before)
     if sorted.size() < window.min_readings {
@@ -67,9 +93,21 @@ pub fn quantiles<T: Copy + Owned>(
   before: fn(T, T) -> Bool,
   rounding: Round = :floor,
 ) -> List<List<T>?> fails Problem {
+  claim if window.fits(items.size) and is_order(items, before) { succeeds }
+  claim if succeeds { result.size == items.size and window.fits(items.size) }
+  claim if succeeds {
+    every position, answer in result {
+      are_quantiles(answer, position, items, window, wanted, before, rounding)
+    }
+  }
+
   var sorted = SortedWindow.new(items, window, before), answers = List<List<T>?>()
   for position in 0..items.size {
     invariant sorted.is_ready_for(position, items, window, before)
+    invariant answers.size == position
+    invariant every done, answer in answers {
+      are_quantiles(answer, done, items, window, wanted, before, rounding)
+    }
 
     sorted.slide_to(position, before)
     if sorted.size() < window.min_readings {
@@ -87,9 +125,17 @@ pub fn quantiles<T: Copy + Owned>(
 // Each reading's own rank in its window. A missing reading has none.
 pub fn ranks<T>(items: [T?], window: Window, before: fn(T, T) -> Bool) -> List<Rank?>
     fails Problem {
+  claim if window.fits(items.size) and is_order(items, before) { succeeds }
+  claim if succeeds { result.size == items.size and window.fits(items.size) }
+  claim if succeeds {
+    every position, answer in result { is_rank(answer, position, items, window, before) }
+  }
+
   var sorted = SortedWindow.new(items, window, before), answers = List<Rank?>()
   for position in 0..items.size {
     invariant sorted.is_ready_for(position, items, window, before)
+    invariant answers.size == position
+    invariant every done, answer in answers { is_rank(answer, done, items, window, before) }
 
     sorted.slide_to(position, before)
     if sorted.size() >= window.min_readings and sorted.place_of(position) is some(place) {
@@ -156,3 +202,55 @@ pub fn replace_outliers<T: Copy + Owned>(
 
 // The default for `is_far`: any reading outside the usual range is an outlier.
 pub fn any_distance<T>(_reading: T, _low: T, _high: T) -> Bool { true }
+
+// The claims above say that each position has the right answer, by these definitions.
+
+spec fn is_quantile<T: Exact>(
+  answer: T?,
+  position: Int,
+  items: [T?],
+  window: Window,
+  wanted: Quantile,
+  before: fn(T, T) -> Bool,
+  rounding: Round,
+) -> Bool {
+  members = window.members(items, position)
+  reading = answer else return members.size < window.min_readings
+  members.size >= window.min_readings
+    and is_reading_at(reading, wanted.place(members.size, rounding), items, members, before)
+}
+
+spec fn are_quantiles<T: Exact>(
+  answer: List<T>?,
+  position: Int,
+  items: [T?],
+  window: Window,
+  wanted: [Quantile],
+  before: fn(T, T) -> Bool,
+  rounding: Round,
+) -> Bool {
+  members = window.members(items, position)
+  readings = answer else return members.size < window.min_readings
+  members.size >= window.min_readings
+    and readings.size == wanted.size
+    and every at, reading in readings {
+      is_reading_at(reading, wanted[at].place(members.size, rounding), items, members, before)
+    }
+}
+
+spec fn is_rank<T: Exact>(
+  answer: Rank?,
+  position: Int,
+  items: [T?],
+  window: Window,
+  before: fn(T, T) -> Bool,
+) -> Bool {
+  members = window.members(items, position)
+  rank = answer else return members.size < window.min_readings or not members.has(position)
+  members.has(position)
+    and rank.place < rank.size
+    and rank.size == members.size
+    and members.size >= window.min_readings
+    and (not is_order(items, before)
+      or rank.place == sorted_place(items, members, position, before))
+}

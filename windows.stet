@@ -19,22 +19,16 @@ type Radius = Duration where it >= 0s
 
 // The positions of the readings in the window at `position`.
 pub spec fn Window.members<T: Exact>(self, items: [T?], position: Int) -> [Int] {
-  require 0 <= position < items.size and @fits(items.size)
-
   range_list(0, items.size).filter(other => @holds(items, position, other))
 }
 
 pub spec fn Window.holds<T: Exact>(self, items: [T?], position: Int, other: Int) -> Bool {
-  require 0 <= position < items.size and @fits(items.size)
-
   items.get(other) is some(some(_)) and @reaches(items, position, other)
 }
 
 // Whether a reading at `other` would be in the window at `position`.
 pub spec fn Window.reaches<T: Exact>(self, items: [T?], position: Int, other: Int) -> Bool {
-  require 0 <= position < items.size and @fits(items.size)
-
-  0 <= other < items.size and match @extent {
+  @fits(items.size) and 0 <= position < items.size and 0 <= other < items.size and match @extent {
     :by_count(so_far, later) => if other <= position {
       count_readings(items[other + 1..position + 1]) < so_far
     } else {
