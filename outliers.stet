@@ -1,6 +1,9 @@
 // Judges a reading against its neighbors, which are the other readings in its window.
 
+part proofs/outliers
+
 import ./fractions { Quantile }
+import ./places { is_order, is_placed, is_reading_at, sorted_place, sorts_ahead }
 import ./sorted_window { SortedWindow }
 
 // The stretch between two quantiles of a reading's neighbors, including both ends. An end that
@@ -16,6 +19,42 @@ pub fn UsualRange.between(low: Quantile, high: Quantile) -> UsualRange {
 
 pub type Verdict = too_low | usual | too_high
 
+internal spec fn neighbors_of(position: Int, members: [Int]) -> [Int] {
+  members.filter(member => member != position)
+}
+
+// Whether `verdict` is the right one for the reading at `position`, in a window of these members.
+internal spec fn is_fair<T>(
+  verdict: Verdict,
+  position: Int,
+  items: [T?],
+  members: [Int],
+  usual: UsualRange,
+  before: fn(T, T) -> Bool,
+  is_far: fn(T, T, T) -> Bool,
+) -> Bool {
+  neighbors = neighbors_of(position, members)
+  reading = (items.get(position) else none) else return false
+  any low: T {
+    any high: T {
+      is_reading_at(low, usual.low.place(neighbors.size, :floor), items, neighbors, before)
+        and is_reading_at(
+          high,
+          usual.high.place(neighbors.size, :ceiling),
+          items,
+          neighbors,
+          before,
+        )
+        and match verdict {
+          :too_low => before(reading, low) and is_far(reading, low, high)
+          :too_high => before(high, reading) and is_far(reading, low, high)
+          :usual =>
+            not (before(reading, low) or before(high, reading)) or not is_far(reading, low, high)
+        }
+    }
+  }
+}
+
 // Judges the reading at `position`, which `sorted` has slid to. Returns none if it's missing or has
 // no neighbors.
 internal fn judge<T>(
@@ -25,12 +64,33 @@ internal fn judge<T>(
   before: fn(T, T) -> Bool,
   is_far: fn(T, T, T) -> Bool,
 ) -> Verdict? {
+  claim if sorted.is_at(position, before) {
+    (result is not none) == (sorted.members().has(position) and sorted.members().size > 1)
+  }
+
+  claim if sorted.is_at(position, before) and result is some(verdict) {
+    is_fair(verdict, position, sorted.items, sorted.members(), usual, before, is_far)
+  }
+
   reading = try sorted.items[position]
   own = try sorted.place_of(position)
   if sorted.size() == 1 { return none }
 
+  proof leaving_one_out(sorted, position, before)
   low = sorted.reading_at(neighbor_place(usual.low, :floor, own, sorted.size()))
   high = sorted.reading_at(neighbor_place(usual.high, :ceiling, own, sorted.size()))
+  spec neighbors = neighbors_of(position, sorted.members())
+  prove if sorted.is_at(position, before) {
+    is_reading_at(low, usual.low.place(neighbors.size, :floor), sorted.items, neighbors, before)
+      and is_reading_at(
+        high,
+        usual.high.place(neighbors.size, :ceiling),
+        sorted.items,
+        neighbors,
+        before,
+      )
+  }
+
   if before(reading, low) and is_far(reading, low, high) { return :too_low }
   if before(high, reading) and is_far(reading, low, high) { return :too_high }
   :usual
@@ -38,6 +98,12 @@ internal fn judge<T>(
 
 // The median of the neighbors of a reading that `judge` has given a verdict on.
 internal fn neighbors_median<T>(position: Size, sorted: SortedWindow<T>) -> read T {
+  claim any member in sorted.members() {
+    member != position
+      and identical(sorted.items.get(member), some(some(result)))
+      and place_without(sorted, position, member) == (sorted.members().size - 2) / 2
+  }
+
   own = sorted.place_of(position) else panic("a reading that was judged isn't missing")
   sorted.reading_at(neighbor_place(Quantile.percent(50), :floor, own, sorted.size()))
 }

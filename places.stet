@@ -35,8 +35,19 @@ pub spec fn sorted_place<T: Exact>(
   members.count(other => sorts_ahead(items, other, position, before))
 }
 
-// Whether `answer` is one of the readings at `members`, and the one that a stable sort of them puts
-// at `place`. The first half holds even for a comparison that isn't an order.
+// Whether a stable sort of the readings at `members` puts the one at `position` at `place`. It asks
+// nothing of a comparison that can't sort.
+pub spec fn is_placed<T: Exact>(
+  position: Int,
+  place: Int,
+  items: [T?],
+  members: [Int],
+  before: fn(T, T) -> Bool,
+) -> Bool {
+  not is_order(items, before) or sorted_place(items, members, position, before) == place
+}
+
+// Whether `answer` is one of the readings at `members`, and the one that belongs at `place`.
 pub spec fn is_reading_at<T: Exact>(
   answer: T,
   place: Int,
@@ -46,6 +57,6 @@ pub spec fn is_reading_at<T: Exact>(
 ) -> Bool {
   any position in members {
     identical(items.get(position), some(some(answer)))
-      and (not is_order(items, before) or sorted_place(items, members, position, before) == place)
+      and is_placed(position, place, items, members, before)
   }
 }

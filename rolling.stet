@@ -8,7 +8,7 @@ pub module
 
 import ./fractions
 import ./outliers
-import ./places { is_order, is_reading_at, sorted_place }
+import ./places { is_order, is_placed, is_reading_at }
 import ./problems
 import ./sorted_window { SortedWindow }
 import ./windows
@@ -160,9 +160,21 @@ pub fn flag_outliers<T>(
   before: fn(T, T) -> Bool,
   is_far: fn(T, T, T) -> Bool = any_distance,
 ) -> List<Verdict?> fails Problem {
+  claim if window.fits(items.size) and is_order(items, before) { succeeds }
+  claim if succeeds { result.size == items.size and window.fits(items.size) }
+  claim if succeeds {
+    every position, answer in result {
+      is_verdict(answer, position, items, window, usual, before, is_far)
+    }
+  }
+
   var sorted = SortedWindow.new(items, window, before), verdicts = List<Verdict?>()
   for position in 0..items.size {
     invariant sorted.is_ready_for(position, items, window, before)
+    invariant verdicts.size == position
+    invariant every done, answer in verdicts {
+      is_verdict(answer, done, items, window, usual, before, is_far)
+    }
 
     sorted.slide_to(position, before)
     if sorted.size() < window.min_readings {
@@ -184,13 +196,26 @@ pub fn replace_outliers<T: Copy + Owned>(
   before: fn(T, T) -> Bool,
   is_far: fn(T, T, T) -> Bool = any_distance,
 ) -> List<T?> fails Problem {
+  claim if window.fits(items.size) and is_order(items, before) { succeeds }
+  claim if succeeds { result.size == items.size and window.fits(items.size) }
+  claim if succeeds {
+    every position, answer in result {
+      is_cleaned(answer, position, items, window, usual, before, is_far)
+    }
+  }
+
   var sorted = SortedWindow.new(items, window, before), cleaned = List<T?>()
   for position, item in items {
     invariant sorted.is_ready_for(position, items, window, before)
+    invariant cleaned.size == position
+    invariant every done, answer in cleaned {
+      is_cleaned(answer, done, items, window, usual, before, is_far)
+    }
 
     sorted.slide_to(position, before)
     if sorted.size() >= window.min_readings
         and outliers.judge(position, sorted, usual, before, is_far) is some(:too_low | :too_high) {
+      proof outliers.leaving_one_out(sorted, position, before)
       cleaned.push(outliers.neighbors_median(position, sorted))
     } else {
       cleaned.push(item)
@@ -251,6 +276,40 @@ spec fn is_rank<T: Exact>(
     and rank.place < rank.size
     and rank.size == members.size
     and members.size >= window.min_readings
-    and (not is_order(items, before)
-      or rank.place == sorted_place(items, members, position, before))
+    and is_placed(position, rank.place, items, members, before)
+}
+
+spec fn is_verdict<T>(
+  answer: Verdict?,
+  position: Int,
+  items: [T?],
+  window: Window,
+  usual: UsualRange,
+  before: fn(T, T) -> Bool,
+  is_far: fn(T, T, T) -> Bool,
+) -> Bool {
+  members = window.members(items, position)
+  can_judge = members.has(position) and members.size >= max(window.min_readings, 2)
+  verdict = answer else return not can_judge
+  can_judge and outliers.is_fair(verdict, position, items, members, usual, before, is_far)
+}
+
+// It only reads the original items, so no replacement can affect another.
+spec fn is_cleaned<T>(
+  answer: T?,
+  position: Int,
+  items: [T?],
+  window: Window,
+  usual: UsualRange,
+  before: fn(T, T) -> Bool,
+  is_far: fn(T, T, T) -> Bool,
+) -> Bool {
+  neighbors = outliers.neighbors_of(position, window.members(items, position))
+  is_kept = identical(items.get(position), some(answer))
+  is_replaced = answer is some(reading)
+    and is_reading_at(reading, (neighbors.size - 1) / 2, items, neighbors, before)
+  (is_kept and is_verdict(none, position, items, window, usual, before, is_far))
+    or (is_kept and is_verdict(:usual, position, items, window, usual, before, is_far))
+    or (is_replaced and is_verdict(:too_low, position, items, window, usual, before, is_far))
+    or (is_replaced and is_verdict(:too_high, position, items, window, usual, before, is_far))
 }

@@ -57,6 +57,7 @@ internal spec fn SortedWindow.is_ready_for(
 // Whether it holds the window at `position`, and gives each reading its place in a stable sort.
 internal spec fn SortedWindow.is_at(self, position: Int, before: fn(T, T) -> Bool) -> Bool {
   @span.start <= position < @span.end
+    and @batch.is_sorted(@items, before)
     and @members() == @window.members(@items, position)
     and (not is_order(@items, before) or every member in @members() {
       @place(member) == sorted_place(@items, @members(), member, before)

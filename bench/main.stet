@@ -38,11 +38,15 @@ fn main() {
     time("ranks", () => count_answers(rolling.ranks(readings, window, (a, b) => a < b)))
     time(
       "flag_outliers",
-      () => count_answers(rolling.flag_outliers(readings, window, usual, (a, b) => a < b)),
+      () => count_answers(
+        rolling.flag_outliers(readings, window, usual, (a, b) => a < b, (_, _, _) => true)
+      ),
     )
     time(
       "replace_outliers",
-      () => count_answers(rolling.replace_outliers(readings, window, usual, (a, b) => a < b)),
+      () => count_answers(
+        rolling.replace_outliers(readings, window, usual, (a, b) => a < b, (_, _, _) => true)
+      ),
     )
   }
 }

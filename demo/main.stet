@@ -2,32 +2,30 @@
 
 import rolling { Quantile, UsualRange, Verdict, Window }
 
-// Each entry is a minute, and the temperature then in degrees Celsius.
-const log: List<(Int, F64?)> = [
-  (0, 18.2),
-  (5, 18.4),
-  (10, 18.3),
-  (15, 85.0),
-  (20, 18.9),
+// Each entry is a minute, and the temperature then in tenths of a degree Celsius.
+const log: List<(Int, Int?)> = [
+  (0, 182),
+  (5, 184),
+  (10, 183),
+  (15, 850),
+  (20, 189),
   (25, none),
-  (30, 19.4),
-  (35, 19.6),
-  (40, -40.0),
-  (45, 20.1),
-  (50, 20.3),
-  (55, 20.2),
-  (120, 23.5),
-  (125, 23.4),
-  (130, 23.8),
+  (30, 194),
+  (35, 196),
+  (40, -400),
+  (45, 201),
+  (50, 203),
+  (55, 202),
+  (120, 235),
+  (125, 234),
+  (130, 238),
 ]
 
 // A greenhouse warms and cools, so being a little outside the usual range is no cause for alarm.
-fn is_wild(degrees: F64, low: F64, high: F64) -> Bool {
-  degrees < low - 2.0 or degrees > high + 2.0
-}
+fn is_wild(tenths: Int, low: Int, high: Int) -> Bool { tenths < low - 20 or tenths > high + 20 }
 
-fn cell(degrees: F64?) -> Text {
-  (degrees.map(value => value.to_fixed(1)) else "-").pad_start(9)
+fn cell(tenths: Int?) -> Text {
+  (tenths.map(value => (F64(value) / 10.0).to_fixed(1)) else "-").pad_start(9)
 }
 
 fn remark(verdict: Verdict?) -> Str {

@@ -106,3 +106,23 @@ proof fn slots_give_places<T>(sorted: SortedWindow<T>, before: fn(T, T) -> Bool)
     }
   }
 }
+
+internal proof fn SortedWindow.appears_once(self, position: Int) {
+  require @members().has(position)
+  claim @members().count_of(position) == 1
+}
+
+internal proof fn SortedWindow.places_follow_the_sort(
+  self,
+  a: Int,
+  b: Int,
+  before: fn(T, T) -> Bool,
+) {
+  require @members().has(a), @members().has(b)
+  claim if is_order(@items, before) and @batch.is_sorted(@items, before) {
+    sorts_ahead(@items, a, b, before) == (@place(a) < @place(b))
+  }
+
+  tally_counts_members(self, @batch.slot(a) else 0)
+  tally_counts_members(self, @batch.slot(b) else 0)
+}
