@@ -65,6 +65,8 @@ pub fn Window.centered(size: Count) -> Window {
 // has each item's time, in order. One reading is enough for an answer.
 pub fn Window.trailing_time(take times: List<Moment>, length: Duration) -> Window fails Problem {
   require length > 0s
+  claim succeeds == (old times).is_sorted()
+  claim if succeeds { result.min_readings == 1 and result.fits(old times.size) }
 
   Window { extent: :trailing_time(in_order(times), length), min_readings: 1 }
 }
@@ -73,6 +75,8 @@ pub fn Window.trailing_time(take times: List<Moment>, length: Duration) -> Windo
 // item's time, in order. One reading is enough for an answer.
 pub fn Window.centered_time(take times: List<Moment>, radius: Duration) -> Window fails Problem {
   require radius >= 0s
+  claim succeeds == (old times).is_sorted()
+  claim if succeeds { result.min_readings == 1 and result.fits(old times.size) }
 
   Window { extent: :centered_time(in_order(times), radius), min_readings: 1 }
 }

@@ -1,0 +1,172 @@
+// Rules that a user relies on, stated without the definitions that the package's own claims use for
+// them. This file is only here for its proofs, and users can't import it.
+
+import ./rolling { Count, Quantile, UsualRange, Window }
+import ./windows { count_readings }
+
+// However many readings are missing, a trailing window has the latest `size` that aren't.
+pub proof fn trailing_has_the_latest(items: [Int?], size: Count, position: Size) {
+  spec window = Window.trailing(size)
+  spec members = window.members(items, position)
+
+  require position < items.size
+
+  claim window.min_readings == size and window.fits(items.size)
+  claim members.size == min(size, count_readings(items[..position + 1]))
+  claim every member in members {
+    member <= position and every later in member..position + 1 {
+      items[later] is none or window.holds(items, position, later)
+    }
+  }
+
+  range_list_join(0, position + 1, items.size)
+  filter_none(range_list(position + 1, items.size), other => window.holds(items, position, other))
+  counting_back(items, window, size, position, 0)
+}
+
+// A centered window has as many readings on each side as it should, if the list has them.
+pub proof fn centered_has_both_sides(items: [Int?], size: Count, position: Size) {
+  spec window = Window.centered(size)
+
+  require position < items.size
+
+  claim window.min_readings == size and window.fits(items.size)
+  claim count_held(items, window, position, 0, position + 1)
+    == min(size / 2 + 1, count_readings(items[..position + 1]))
+  claim count_held(items, window, position, position + 1, items.size)
+    == min((size - 1) / 2, count_readings(items[position + 1..]))
+
+  counting_back(items, window, size / 2 + 1, position, 0)
+  counting_ahead(items, window, (size - 1) / 2, position, items.size)
+}
+
+// A window measured by time has just the readings whose times are near enough.
+pub proof fn time_decides(
+  items: [Int?],
+  times: List<Moment>,
+  length: Duration,
+  position: Size,
+  other: Size,
+) {
+  require position < items.size, other < items.size, times.size == items.size, length >= 0s
+  claim if length > 0s and Window.trailing_time(times, length) returns window {
+    window.holds(items, position, other)
+      == (items[other] is not none
+        and other <= position
+        and times[other].micros() > times[position].micros() - length.micros())
+  }
+
+  claim if Window.centered_time(times, length) returns window {
+    window.holds(items, position, other)
+      == (items[other] is not none
+        and -length.micros() <= times[other].micros() - times[position].micros() <= length.micros())
+  }
+}
+
+pub proof fn needing_only_sets_the_minimum(
+  items: [Int?],
+  window: Window,
+  count: Count,
+  position: Size,
+  other: Size,
+) {
+  claim window.needing(count).min_readings == count
+  claim window.needing(count).holds(items, position, other) == window.holds(items, position, other)
+}
+
+// Wild readings can't carry the median off: at most half of the window is on either side of it.
+pub proof fn median_is_in_the_middle(items: [Int?], window: Window, position: Size) {
+  spec members = window.members(items, position)
+
+  require position < items.size
+
+  claim if rolling.medians(items, window, (a, b) => a < b) returns medians
+      and medians[position] is some(median) {
+    2 * members.count(at => items.get(at) is some(some(reading)) and reading < median)
+        <= members.size
+      and 2 * members.count(at => items.get(at) is some(some(reading)) and reading > median)
+        <= members.size
+  }
+}
+
+// Cleaning a list never fills a gap or makes one, and a steady signal comes through untouched.
+pub fn cleaning_is_harmless(items: [Int?], window: Window, usual: UsualRange) -> List<Int?>
+    fails rolling.Problem {
+  claim if succeeds {
+    every position, item in items { (result[position] is none) == (item is none) }
+  }
+
+  claim if succeeds
+      and (every a in items {
+        every b in items { a is none or b is none or a == b }
+      }) {
+    result == items
+  }
+
+  rolling.replace_outliers(items, window, usual, (a, b) => a < b)
+}
+
+// A generic function is proved for the comparisons that it's called with. These tables can stand
+// for any comparison and any `is_far`, on items that are just labels.
+pub fn call_with_any_comparison(
+  items: [Int?],
+  window: Window,
+  wanted: [Quantile],
+  rounding: Round,
+  usual: UsualRange,
+  lower: Set<(Int, Int)>,
+  far: Set<(Int, Int, Int)>,
+) fails rolling.Problem {
+  _ = rolling.medians(items, window, (a, b) => lower.has((a, b)))
+  _ = rolling.quantiles(items, window, wanted, (a, b) => lower.has((a, b)), rounding)
+  _ = rolling.ranks(items, window, (a, b) => lower.has((a, b)))
+  _ = rolling.flag_outliers(
+    items,
+    window,
+    usual,
+    (a, b) => lower.has((a, b)),
+    (x, low, high) => far.has((x, low, high)),
+  )
+  _ = rolling.replace_outliers(
+    items,
+    window,
+    usual,
+    (a, b) => lower.has((a, b)),
+    (x, low, high) => far.has((x, low, high)),
+  )
+}
+
+spec fn count_held(items: [Int?], window: Window, position: Int, start: Int, end: Int) -> Int {
+  range_list(start, end).count(other => window.holds(items, position, other))
+}
+
+proof fn counting_back(items: [Int?], window: Window, limit: Int, position: Int, start: Int) {
+  require 0 <= start <= position + 1 <= items.size, limit >= 0
+  require every other in 0..position + 1 {
+    window.reaches(items, position, other)
+      == (count_readings(items[other + 1..position + 1]) < limit)
+  }
+
+  decreases position + 1 - start
+  claim count_held(items, window, position, start, position + 1)
+    == min(limit, count_readings(items[start..position + 1]))
+
+  if start <= position {
+    counting_back(items, window, limit, position, start + 1)
+    range_list_join(start, start + 1, position + 1)
+  }
+}
+
+proof fn counting_ahead(items: [Int?], window: Window, limit: Int, position: Int, end: Int) {
+  require 0 <= position < end <= items.size, limit >= 0
+  require every other in position + 1..items.size {
+    window.reaches(items, position, other)
+      == (count_readings(items[position + 1..other + 1]) <= limit)
+  }
+
+  decreases end
+  claim count_held(items, window, position, position + 1, end)
+    == min(limit, count_readings(items[position + 1..end]))
+
+  if end > position + 1 { counting_ahead(items, window, limit, position, end - 1) }
+}
