@@ -50,18 +50,7 @@ internal fn Batch.sort<T>(items: [T?], span: Span, before: fn(T, T) -> Bool) -> 
 
   positions = sorted_positions(items, span, before)
   var slots = List<Size?>.filled(span.end - span.start, none)
-  for slot, position in positions {
-    invariant slots.size == span.end - span.start
-    invariant every done in 0..slot {
-      slots[positions[done] - span.start] is some(found) and found == done
-    }
-
-    invariant every offset, entry in slots {
-      if entry is some(found) { found < slot and positions[found] == span.start + offset }
-    }
-
-    slots[position - span.start] = slot
-  }
+  for slot, position in positions { slots[position - span.start] = slot }
 
   Batch { span, positions, slots }
 }

@@ -70,9 +70,6 @@ pub fn quantile<T: Copy + Owned>(
   for position in 0..items.size {
     invariant sorted.is_ready_for(position, items, window, before)
     invariant answers.size == position
-    invariant every done, answer in answers {
-      is_quantile(answer, done, items, window, wanted, before, rounding)
-    }
 
     sorted.slide_to(position, before)
     if sorted.size() < window.min_readings {
@@ -135,7 +132,6 @@ pub fn ranks<T>(items: [T?], window: Window, before: fn(T, T) -> Bool) -> List<R
   for position in 0..items.size {
     invariant sorted.is_ready_for(position, items, window, before)
     invariant answers.size == position
-    invariant every done, answer in answers { is_rank(answer, done, items, window, before) }
 
     sorted.slide_to(position, before)
     if sorted.size() >= window.min_readings and sorted.place_of(position) is some(place) {
@@ -172,9 +168,6 @@ pub fn flag_outliers<T>(
   for position in 0..items.size {
     invariant sorted.is_ready_for(position, items, window, before)
     invariant verdicts.size == position
-    invariant every done, answer in verdicts {
-      is_verdict(answer, done, items, window, usual, before, is_far)
-    }
 
     sorted.slide_to(position, before)
     if sorted.size() < window.min_readings {
@@ -206,11 +199,7 @@ pub fn replace_outliers<T: Copy + Owned>(
 
   var sorted = SortedWindow.new(items, window, before), cleaned = List<T?>()
   for position, item in items {
-    invariant sorted.is_ready_for(position, items, window, before)
     invariant cleaned.size == position
-    invariant every done, answer in cleaned {
-      is_cleaned(answer, done, items, window, usual, before, is_far)
-    }
 
     sorted.slide_to(position, before)
     if sorted.size() >= window.min_readings

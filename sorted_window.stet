@@ -128,6 +128,7 @@ fn retally(edit tally: Tally, batch: Batch, last: Span, next: Span) {
   }
 
   for leaving in last.start..next.start {
+    // Readings leave only after the others have entered, since the spans may not overlap.
     invariant is_tallied(tally.flags(), batch, leaving, next.end)
 
     if batch.slot_of(leaving) is some(slot) { tally.remove(slot) }

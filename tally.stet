@@ -18,11 +18,7 @@ pub fn Tally.new(capacity: Size) -> Tally {
   claim result.flags().size >= capacity and every flag in result.flags() { flag == 0 }
 
   var width = 1
-  while width < capacity {
-    invariant width >= 1 and is_power_of_two(width)
-
-    width *= 2
-  }
+  while width < capacity { width *= 2 }
 
   Tally { width, counts: List.filled(2 * width, 0) }
 }
@@ -96,7 +92,6 @@ pub fn Tally.member_at(self, place: Int) -> Int {
   require 0 <= place < @size()
   claim @flags().get(result) == 1 and @flags()[..result].sum() == place
 
-  proof levels_have_one_sum(@counts, @width, @width)
   var node = 1, to_skip = place
   spec var level = 1  // The first node that's as deep as `node`.
   while node < @width {

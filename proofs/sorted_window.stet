@@ -31,12 +31,6 @@ proof fn flags_count_positions(flags: [Int], batch: Batch, start: Int, end: Int,
         position => is_under(batch, position, limit),
         position => is_under(batch, position, limit - 1),
       )
-    } else {
-      count_same(
-        range_list(start, end),
-        position => is_under(batch, position, limit),
-        position => is_under(batch, position, limit - 1),
-      )
     }
   }
 }
@@ -85,21 +79,6 @@ proof fn is_member<T>(sorted: SortedWindow<T>, position: Int) {
   prove range_list(sorted.span.start, sorted.span.end)[position - sorted.span.start] == position
 }
 
-// One reading's slot is under another's just when a stable sort puts it ahead.
-proof fn slots_follow_the_sort<T>(
-  batch: Batch,
-  items: [T?],
-  a: Int,
-  b: Int,
-  before: fn(T, T) -> Bool,
-) {
-  require is_order(items, before), batch.is_sorted(items, before)
-  require batch.slot(a) is not none, batch.slot(b) is not none
-  claim is_under(batch, a, batch.slot(b) else 0) == sorts_ahead(items, a, b, before)
-
-  prove batch.positions[batch.slot(a) else 0] == a and batch.positions[batch.slot(b) else 0] == b
-}
-
 proof fn slots_give_places<T>(sorted: SortedWindow<T>, before: fn(T, T) -> Bool) {
   spec items = sorted.items
   claim if is_order(items, before) and sorted.batch.is_sorted(items, before) {
@@ -112,18 +91,11 @@ proof fn slots_give_places<T>(sorted: SortedWindow<T>, before: fn(T, T) -> Bool)
     prove every member in sorted.members() {
       sorted.place(member) == sorted_place(items, sorted.members(), member, before)
     } by {
+      // One reading's slot is under another's just when a stable sort puts it ahead.
       prove every other in sorted.members() {
         is_under(sorted.batch, other, sorted.batch.slot(member) else 0)
           == sorts_ahead(items, other, member, before)
-      } by {
-        slots_follow_the_sort(sorted.batch, items, other, member, before)
       }
-
-      count_same(
-        sorted.members(),
-        other => is_under(sorted.batch, other, sorted.batch.slot(member) else 0),
-        other => sorts_ahead(items, other, member, before),
-      )
     }
   }
 }

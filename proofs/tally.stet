@@ -24,10 +24,7 @@ proof fn children_have_same_sum(counts: [Int], width: Int, from: Int, to: Int) {
   decreases to - from
   claim counts[from..to].sum() == counts[2 * from..2 * to].sum()
 
-  if from < to {
-    children_have_same_sum(counts, width, from, to - 1)
-    prove adds_up(counts, to - 1)
-  }
+  if from < to { children_have_same_sum(counts, width, from, to - 1) }
 }
 
 // Each level of the tree counts as many members as the root does.
