@@ -74,6 +74,18 @@ pub proof fn needing_only_sets_the_minimum(
   claim window.needing(count).holds(items, position, other) == window.holds(items, position, other)
 }
 
+pub proof fn fractions_are_as_given(percent: rolling.Percent, numerator: Int, denominator: Int) {
+  require 0 <= numerator <= denominator, denominator >= 1
+  claim Quantile.percent(percent) == Quantile.ratio(percent, 100)
+  claim Quantile.ratio(numerator, denominator).numerator == numerator
+  claim Quantile.ratio(numerator, denominator).denominator == denominator
+}
+
+pub proof fn range_is_as_given(low: Quantile, high: Quantile) {
+  require low.numerator * high.denominator <= high.numerator * low.denominator
+  claim UsualRange.between(low, high).low == low and UsualRange.between(low, high).high == high
+}
+
 // Wild readings can't carry the median off: at most half of the window is on either side of it.
 pub proof fn median_is_in_the_middle(items: [Int?], window: Window, position: Size) {
   spec members = window.members(items, position)
