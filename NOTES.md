@@ -11,3 +11,11 @@
 4. A reading is flagged or replaced only if it's outside its neighbors' usual range.
 5. A replacement never affects another window.
 6. A long window doesn't cost me a sort at each position.
+
+## Other rules
+- A position whose own reading is missing still gets its window's median and quantiles. It has no rank and no verdict, and `replace_outliers` leaves it missing.
+- At such a position, a centered window measured by count takes one more reading from before it, so that it keeps its size.
+- A reading that's alone in its window has no verdict, and is never replaced.
+- A reading that ties with an end of its usual range is usual.
+- A usual range needn't include the median. If it doesn't, a replacement may itself be outside the range.
+- A window measured by count that needs more readings than its size never gives an answer.

@@ -1,2 +1,77 @@
 # rolling
-Finds the median, any quantile or an item's own rank within every sliding window of a list.
+Finds the median, any quantile or an item's own rank within every sliding window of a list, and flags or replaces readings that are outside their neighbors' usual range. It works on any type that you can compare. It never averages: every answer is one of your items, the one that stably sorting that window would give.
+
+Add it to a Stet program with `stet add PATH/TO/THIS/FOLDER local/rolling`.
+
+```stet
+import local/rolling { Quantile, UsualRange, Window }
+
+fn less(a: Int, b: Int) -> Bool { a < b }
+
+fn is_far(reading: Int, low: Int, high: Int) -> Bool { reading < low - 5 or reading > high + 5 }
+
+test "smoothing and cleaning" {
+  readings: List<Int?> = [20, 21, 950, none, 22, 24, 23]  // none is a missing reading.
+
+  expect rolling.medians(readings, Window.trailing(3), less) == [none, none, 21, 21, 22, 24, 23]
+
+  window = Window.centered(5).needing(3)
+  usual = UsualRange.between(Quantile.percent(25), Quantile.percent(75))
+  expect rolling.replace_outliers(readings, window, usual, less, is_far)
+    == [20, 21, 21, none, 22, 24, 23]
+}
+```
+demo/main.stet is a whole program, with a window measured by time. Build it with `stet build demo/main.stet -o tmp/demo`.
+
+## Calls
+Each returns a list with one entry for each position. The entry is none if that position's window has too few readings, except that `replace_outliers` then keeps the item. `before(a, b)` says whether `a` is strictly lower than `b`.
+
+| Call | Each entry is |
+|-|-|
+| `medians(items, window, before)` | The middle reading, or the lower of the two in the middle |
+| `quantile(items, window, wanted, before, rounding = :floor)` | The reading that's `wanted` of the way up |
+| `quantiles(items, window, [wanted, …], before, rounding = :floor)` | A list of those, found in one pass |
+| `ranks(items, window, before)` | A `Rank { place, size }`: the reading's own place in its sorted window, counting from 0. Of readings that tie, the earlier is lower |
+| `flag_outliers(items, window, usual, before, is_far = any_distance)` | `:too_low`, `:usual` or `:too_high` |
+| `replace_outliers(items, window, usual, before, is_far = any_distance)` | The item, or its neighbors' median if it would be flagged |
+
+For a list with no gaps, pass `values.map(value => some(value))`. For floats, pass `rolling.nan_as_missing(values)`.
+
+## Windows
+| Window | Holds | Needs |
+|-|-|-|
+| `Window.trailing(n)` | The last n readings, up to and including the position | n |
+| `Window.centered(n)` | The n readings around the position. An even n has one more before it than after | n |
+| `Window.trailing_time(times, 10m)` | The readings up to and including the position that are less than 10 minutes older | 1 |
+| `Window.centered_time(times, 5m)` | The readings at most 5 minutes before or after it | 1 |
+
+`window.needing(k)` changes how many readings it takes to give an answer. A missing reading never counts, so a window measured by count reaches past gaps. `times` has a Moment for each item, and they may tie.
+
+## Quantiles and outliers
+A quantile is an exact fraction, `Quantile.percent(95)` or `Quantile.ratio(1, 3)`. Among n sorted readings it's at place fraction × (n − 1), counting from 0. If that's between two readings, `rounding` picks one: `:floor` the lower, `:ceiling` the higher and `:half_even` the nearer.
+
+A reading's neighbors are the other readings in its window, and `UsualRange.between(low, high)` runs between two of their quantiles, each rounded outward. Some ordinary readings are always outside such a range: in a long window, about half are outside 25% to 75%. So either use a wide range, or pass `is_far(reading, low, high)`, which gets the range's ends and says whether a reading outside them is far enough to count. Windows always hold the original readings, never the replacements.
+
+## What's refused
+| `Problem` | When |
+|-|-|
+| `:time_goes_back(position)` | A window's times aren't in order |
+| `:sizes_differ(items, times)` | There isn't exactly one time for each item |
+| `:before_itself(position)` | The comparison uses `<=` in place of `<` |
+| `:unordered(position)` | A reading, such as a NaN, has no place in the order |
+
+The last two are quick checks that can't catch every faulty comparison. For instance, a NaN gets through if it's first and every second reading is one too, or if all the other readings are equal. A count under 1, a fraction outside 0 to 1, a range whose ends are swapped, a negative duration and a trailing time of 0 are mistakes in the calling code, and panic.
+
+## Speed
+It sorts a few windows' worth of readings at a time, and slides a tally over them, so the work for each item grows with the logarithm of the window's length. On two million random floats (bench/main.stet), a median took about 0.1 µs with a window of 101, 0.25 µs with 10,001 and 1 µs with a million. Besides the answers, it keeps 8 bytes for each item, and scratch space in proportion to the longest window.
+
+## What's proved
+These hold for every call that returns, with any list, any window and any comparison that's a consistent order. They're proved for Int items, which the code can only compare and copy, like any others.
+- Each median, quantile and rank is the one that stably sorting its window would give.
+- A window holds just the readings that the table above says, however many are missing.
+- A window gives a median or a quantile exactly when it has enough readings.
+- A reading is flagged exactly when its window has enough readings, it's outside its neighbors' usual range, and `is_far` agrees. Just those readings are replaced, each by the median of its original neighbors.
+- Sound input is never refused, and times that are out of order, or too few or too many, always are.
+- With `<` on Ints, at most half of a window is on either side of its median, and cleaning never fills a gap, makes one or changes a steady signal.
+
+It's only tested that calls finish without a panic (indexes and sums are checked as it runs), that a long window takes few comparisons, that `<=` and NaNs are caught, and that `nan_as_missing` works. The tests also compare each call with a model that sorts every window afresh.

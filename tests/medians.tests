@@ -38,3 +38,8 @@ test "a long window isn't sorted afresh at each position" {
   // Sorting each window would take about 9,000 for each reading.
   expect comparisons < 25 * readings.size
 }
+
+test "a list with no gaps is wrapped by some" {
+  values: List<Int> = [3, 1, 2]
+  expect rolling.medians(values.map(value => some(value)), Window.trailing(3), less)[2] == 2
+}
