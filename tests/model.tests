@@ -9,7 +9,9 @@ data Reading { level: Int, position: Int }
 fn is_lower(a: Reading, b: Reading) -> Bool { a.level < b.level }
 
 type Shape = trailing(Count) | centered(Count) | trailing_time(Duration) | centered_time(Duration)
-data Case { items: List<Reading?>, times: List<Moment>, shape: Shape, min_readings: Count }
+
+// If `needing` is none, the window is left with its own default.
+data Case { items: List<Reading?>, times: List<Moment>, shape: Shape, needing: Count? }
 
 // Generated lists are mostly too short to need a second batch, so cases are drawn from a seed.
 fn draw_case(seed: u64) -> Case {
@@ -33,7 +35,11 @@ fn draw_case(seed: u64) -> Case {
     :trailing_time(size * 1s),
     :centered_time((size - 1) * 1s),
   ]
-  Case { items, times, shape: shapes[rng.below(4)], min_readings: 1 + rng.below(size) }
+  shape = shapes[rng.below(4)]
+
+  // This is sometimes more than a window measured by count can hold.
+  needing = 1 + rng.below(size + 1)
+  Case { items, times, shape, needing: if rng.below(3) == 0 { none } else { needing } }
 }
 
 fn Case.window(self) -> Window {
@@ -44,7 +50,14 @@ fn Case.window(self) -> Window {
     :centered_time(radius) => Window.centered_time(@times, radius)
   }
 
-  window.needing(@min_readings)
+  if @needing is some(count) { window.needing(count) } else { window }
+}
+
+fn Case.min_readings(self) -> Count {
+  @needing else match @shape {
+    :trailing(size) | :centered(size) => size
+    :trailing_time(_) | :centered_time(_) => 1
+  }
 }
 
 // The stably sorted window at a position, or none if it has too few readings.
@@ -60,40 +73,75 @@ fn Case.sorted_window(self, position: Int) -> List<Reading>? {
       (so_far + later).filter(reading => (@times[reading.position] - now).abs() <= radius)
   }
 
-  if readings.size < @min_readings { return none }
+  if readings.size < @min_readings() { return none }
   readings.sorted_by(reading => (reading.level, reading.position))
 }
 
-fn at_or_below(sorted: [Reading], percent: Int) -> Reading {
-  sorted[(sorted.size - 1) * percent / 100]
+// A ratio is `below` parts out of `below + above`. Small ones often fall halfway between readings.
+type Parts = Int where 0 <= it <= 12
+type Fraction = percent(rolling.Percent) | ratio(below: Parts, above: Parts)
+
+fn Fraction.terms(self) -> (Int, Int) {
+  match self {
+    :percent(percent) => (percent, 100)
+    :ratio(below, above) => (below, max(below + above, 1))
+  }
 }
 
-fn at_or_above(sorted: [Reading], percent: Int) -> Reading {
-  sorted[((sorted.size - 1) * percent + 99) / 100]
+fn Fraction.quantile(self) -> Quantile {
+  match self {
+    :percent(percent) => Quantile.percent(percent)
+    :ratio(_, _) => Quantile.ratio(@terms().0, @terms().1)
+  }
 }
+
+// Measures how far each place is from the fraction, so it shares no division with the package.
+fn pick(sorted: [Reading], fraction: Fraction, rounding: Round) -> Reading {
+  (numerator, denominator) = fraction.terms()
+  offsets = List.filled_by(sorted.size, at => at * denominator - (sorted.size - 1) * numerator)
+  lower = offsets.find_last_where(offset => offset <= 0) else panic("the first isn't above it")
+  higher = offsets.find_where(offset => offset >= 0) else panic("the last isn't below it")
+  place = match rounding {
+    :floor | :down => lower
+    :ceiling | :up => higher
+    _ if -offsets[lower] < offsets[higher] => lower
+    _ if -offsets[lower] > offsets[higher] => higher
+    :half_down => lower
+    :half_up => higher
+    :half_even => if lower % 2 == 0 { lower } else { higher }
+  }
+
+  sorted[place]
+}
+
+fn median(sorted: [Reading]) -> Reading { sorted[(sorted.size - 1) / 2] }
 
 test "medians agree with the model" (seed: u64) {
   case = draw_case(seed)
-  expect rolling.medians(case.items, case.window(), is_lower) == List.filled_by(
-    case.items.size,
-    at => case.sorted_window(at).map(all => at_or_below(all, 50)),
-  )
+  expect rolling.medians(case.items, case.window(), is_lower)
+    == List.filled_by(case.items.size, at => case.sorted_window(at).map(all => median(all)))
 }
 
-test "quantiles agree with the model" (seed: u64, first: rolling.Percent, second: rolling.Percent) {
+test "quantiles agree with the model, however they're rounded" (
+  seed: u64,
+  first: Fraction,
+  second: Fraction,
+) {
   case = draw_case(seed)
-  wanted = [Quantile.percent(first), Quantile.percent(second)]
-  lower = rolling.quantiles(case.items, case.window(), wanted, is_lower)
-  higher = rolling.quantile(case.items, case.window(), wanted[0], is_lower, :ceiling)
-  expect lower.size == case.items.size and higher.size == case.items.size
-  for position in 0..case.items.size {
-    if case.sorted_window(position) is some(sorted) {
-      expect lower[position] == [at_or_below(sorted, first), at_or_below(sorted, second)]
-      expect higher[position] == at_or_above(sorted, first)
-    } else {
-      expect lower[position] is none and higher[position] is none
-    }
+  sorted = List.filled_by(case.items.size, position => case.sorted_window(position))
+  wanted = [first.quantile(), second.quantile()]
+  for rounding in Round.all {
+    expect rolling.quantile(case.items, case.window(), wanted[0], is_lower, rounding)
+      == sorted.map(window => window.map(all => pick(all, first, rounding)))
+    expect rolling.quantiles(case.items, case.window(), wanted, is_lower, rounding) == sorted.map(
+      window => window.map(all => [first, second].map(fraction => pick(all, fraction, rounding)))
+    )
   }
+
+  expect rolling.quantile(case.items, case.window(), wanted[0], is_lower)
+    == rolling.quantile(case.items, case.window(), wanted[0], is_lower, :floor)
+  expect rolling.quantiles(case.items, case.window(), wanted, is_lower)
+    == rolling.quantiles(case.items, case.window(), wanted, is_lower, :floor)
 }
 
 fn Case.rank(self, position: Int) -> Rank? {
@@ -114,35 +162,61 @@ fn Case.neighbors(self, position: Int) -> List<Reading>? {
   if others.is_empty() { none } else { others }
 }
 
-fn Case.verdict(self, position: Int, low: Int, high: Int) -> Verdict? {
-  level = (try @items[position]).level
+// The two fractions, with the lower first.
+fn in_order(a: Fraction, b: Fraction) -> (Fraction, Fraction) {
+  if a.terms().0 * b.terms().1 <= b.terms().0 * a.terms().1 { (a, b) } else { (b, a) }
+}
+
+// Each argument has its own weight, so the answer shows if any is the wrong reading or misplaced.
+fn is_far_by_position(reading: Reading, low: Reading, high: Reading) -> Bool {
+  (reading.position + 2 * low.position + 3 * high.position) % 5 < 3
+}
+
+fn Case.verdict(
+  self,
+  position: Int,
+  low: Fraction,
+  high: Fraction,
+  is_far: fn(Reading, Reading, Reading) -> Bool,
+) -> Verdict? {
+  reading = try @items[position]
   neighbors = try @neighbors(position)
-  if level < at_or_below(neighbors, low).level { return :too_low }
-  if level > at_or_above(neighbors, high).level { :too_high } else { :usual }
-}
-
-test "flags agree with the model" (seed: u64, first: rolling.Percent, second: rolling.Percent) {
-  case = draw_case(seed)
-  (low, high) = (min(first, second), max(first, second))
-  usual = UsualRange.between(Quantile.percent(low), Quantile.percent(high))
-  expect rolling.flag_outliers(case.items, case.window(), usual, is_lower)
-    == List.filled_by(case.items.size, position => case.verdict(position, low, high))
-}
-
-test "replacements agree with the model" (
-  seed: u64,
-  first: rolling.Percent,
-  second: rolling.Percent,
-) {
-  case = draw_case(seed)
-  (low, high) = (min(first, second), max(first, second))
-  var expected = copy case.items
-  for position in 0..case.items.size {
-    if case.verdict(position, low, high) != :usual and case.neighbors(position) is some(neighbors) {
-      expected[position] = at_or_below(neighbors, 50)
-    }
+  (bottom, top) = (pick(neighbors, low, :floor), pick(neighbors, high, :ceiling))
+  if bottom.level <= reading.level <= top.level or not is_far(reading, bottom, top) {
+    return :usual
   }
 
-  usual = UsualRange.between(Quantile.percent(low), Quantile.percent(high))
-  expect rolling.replace_outliers(case.items, case.window(), usual, is_lower) == expected
+  if reading.level < bottom.level { :too_low } else { :too_high }
+}
+
+fn Case.cleaned(
+  self,
+  position: Int,
+  low: Fraction,
+  high: Fraction,
+  is_far: fn(Reading, Reading, Reading) -> Bool,
+) -> Reading? {
+  is_usual = @verdict(position, low, high, is_far) == :usual
+  if not is_usual and @neighbors(position) is some(neighbors) { return median(neighbors) }
+  @items[position]
+}
+
+test "flags agree with the model" (seed: u64, first: Fraction, second: Fraction) {
+  case = draw_case(seed)
+  (low, high) = in_order(first, second)
+  usual = UsualRange.between(low.quantile(), high.quantile())
+  expect rolling.flag_outliers(case.items, case.window(), usual, is_lower)
+    == List.filled_by(case.items.size, at => case.verdict(at, low, high, (_, _, _) => true))
+  expect rolling.flag_outliers(case.items, case.window(), usual, is_lower, is_far_by_position)
+    == List.filled_by(case.items.size, at => case.verdict(at, low, high, is_far_by_position))
+}
+
+test "replacements agree with the model" (seed: u64, first: Fraction, second: Fraction) {
+  case = draw_case(seed)
+  (low, high) = in_order(first, second)
+  usual = UsualRange.between(low.quantile(), high.quantile())
+  expect rolling.replace_outliers(case.items, case.window(), usual, is_lower)
+    == List.filled_by(case.items.size, at => case.cleaned(at, low, high, (_, _, _) => true))
+  expect rolling.replace_outliers(case.items, case.window(), usual, is_lower, is_far_by_position)
+    == List.filled_by(case.items.size, at => case.cleaned(at, low, high, is_far_by_position))
 }
