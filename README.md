@@ -60,7 +60,7 @@ A reading's neighbors are the other readings in its window, and `UsualRange.betw
 | `:before_itself(position)` | The comparison uses `<=` in place of `<` |
 | `:unordered(position)` | A reading, such as a NaN, has no place in the order |
 
-The last two are quick checks that can't catch every faulty comparison. For instance, a NaN gets through if it's first and every second reading is one too, or if all the other readings are equal. A count under 1, a fraction outside 0 to 1, a range whose ends are swapped, a negative duration and a trailing time of 0 are mistakes in the calling code, and panic.
+The last two are quick checks that can't catch every faulty comparison. A NaN ties with everything, so it only shows beside two numbers that differ. It gets through if all the numbers are equal, or if the first reading is a NaN and there are at least four NaNs in a row wherever the numbers change. Only `nan_as_missing` deals with every NaN. A count under 1, a fraction outside 0 to 1, a range whose ends are swapped, a negative duration and a trailing time of 0 are mistakes in the calling code, and panic.
 
 ## Speed
 It sorts a few windows' worth of readings at a time, and slides a tally over them, so the work for each item grows with the logarithm of the window's length. On two million random floats (bench/main.stet), a median took about 0.1 µs with a window of 101, 0.25 µs with 10,001 and 1 µs with a million. Besides the answers, it keeps 8 bytes for each item, and scratch space in proportion to the longest window.

@@ -5,6 +5,11 @@
 import ./places { is_lower, is_order }
 import ./problems { Problem }
 
+// A NaN ties with everything, so it only stands out beside two readings that differ. To be sure of
+// finding those, we'd have to compare every pair in a steady signal. So each reading is compared
+// with the first, and with this many before it.
+const look_back = 4
+
 internal fn check_comparison<T>(items: [T?], before: fn(T, T) -> Bool) fails Problem {
   claim if is_order(items, before) { succeeds }
 
@@ -24,23 +29,35 @@ internal fn check_comparison<T>(items: [T?], before: fn(T, T) -> Bool) fails Pro
 }
 
 // The positions of two readings, of which the first is lower. Comparing each with the first reading
-// finds a pair if there is one, unless that's a NaN, so each is compared with the previous one too.
+// finds a pair if there is one, unless that's a NaN, so each is compared with recent ones too.
 fn find_unequal_pair<T>(items: [T?], before: fn(T, T) -> Bool) -> (Size, Size)? {
   claim if result is some((low, high)) { is_lower(items, low, high, before) }
 
   first = try items.find_where(item => item is not none)
-  var previous = first
+  var recent = [first; look_back], seen = 0
   for position, item in items {
     if item is none { continue }
-    for other in [first, previous] {
-      if is_before(items, other, position, before) { return (other, position) }
-      if is_before(items, position, other, before) { return (position, other) }
+    if unequal_pair(items, first, position, before) is some(pair) { return pair }
+    for other in recent {
+      if unequal_pair(items, other, position, before) is some(pair) { return pair }
     }
 
-    previous = position
+    recent[seen % look_back] = position
+    seen += 1
   }
 
   none
+}
+
+// The two positions, with that of the lower reading first, or none if the readings tie.
+inline fn unequal_pair<T>(
+  items: [T?],
+  a: Size,
+  b: Size,
+  before: fn(T, T) -> Bool,
+) -> (Size, Size)? {
+  if is_before(items, a, b, before) { return (a, b) }
+  if is_before(items, b, a, before) { (b, a) } else { none }
 }
 
 // Compares the readings at two positions.

@@ -1,4 +1,4 @@
-import rolling { Problem, Window }
+import rolling { Problem, Quantile, UsualRange, Window }
 
 const nan = F64.nan()
 
@@ -6,16 +6,74 @@ fn medians_of(readings: [F64?]) -> List<F64?> {
   rolling.medians(readings, Window.trailing(3), (a, b) => a < b)
 }
 
-test "a comparison with <= is refused" {
+type Call = medians | quantile | quantiles | ranks | flag_outliers | replace_outliers
+
+fn Call.run<T: Copy + Owned>(self, items: [T?], window: Window, before: fn(T, T) -> Bool) {
+  half = Quantile.percent(50)
+  usual = UsualRange.between(half, half)
+  match self {
+    :medians => _ = rolling.medians(items, window, before)
+    :quantile => _ = rolling.quantile(items, window, half, before)
+    :quantiles => _ = rolling.quantiles(items, window, [half], before)
+    :ranks => _ = rolling.ranks(items, window, before)
+    :flag_outliers => _ = rolling.flag_outliers(items, window, usual, before)
+    :replace_outliers => _ = rolling.replace_outliers(items, window, usual, before)
+  }
+}
+
+fn Call.on_floats(self, readings: [F64?]) { @run(readings, Window.trailing(3), (a, b) => a < b) }
+
+test "a comparison with <= is refused, even if no window has enough readings" {
   readings: List<Int?> = [none, 1, 2]
-  expect rolling.medians(readings, Window.trailing(2), (a, b) => a <= b) fails :before_itself(1)
+  window = Window.trailing(each(1, 2, 9))
+  expect each(Call.all).run(readings, window, (a, b) => a <= b) fails :before_itself(1)
 }
 
 test "a NaN is refused, wherever it is" {
-  expect medians_of([nan, 2.0, 1.0]) fails :unordered(0)
-  expect medians_of([nan, 1.0, 2.0]) fails :unordered(0)
-  expect medians_of([2.0, nan, 1.0]) fails :unordered(1)
-  expect medians_of([1.0, none, 2.0, nan]) fails :unordered(3)
+  call = each(Call.all)
+  expect call.on_floats([nan, 2.0, 1.0]) fails :unordered(0)
+  expect call.on_floats([nan, 1.0, 2.0]) fails :unordered(0)
+  expect call.on_floats([2.0, nan, 1.0]) fails :unordered(1)
+  expect call.on_floats([1.0, none, 2.0, nan]) fails :unordered(3)
+}
+
+test "NaNs that alternate with numbers are refused" {
+  expect each(Call.all).on_floats([nan, 9.0, nan, 1.0, nan, 5.0]) fails :unordered(0)
+}
+
+test "three NaNs in a row don't hide a change, whatever is missing among them" {
+  readings =
+    List<F64?>.filled(each(1..10), nan) + [9.0, nan, none, none, nan, none, nan, each(1.0, 10.0)]
+  expect each(Call.all).on_floats(readings) fails :unordered(0)
+}
+
+test "no number of NaNs hides a change from the first reading" {
+  readings: List<F64?> = [none, 9.0]
+  expect each(Call.all)
+    .on_floats(readings + List<F64?>.filled(100, nan) + [each(1.0, 10.0)]) fails :unordered(2)
+}
+
+test "a short list is refused just when it has a NaN and two numbers that differ" {
+  choices: List<F64?> = [none, nan, 1.0, 2.0]
+  for code in 0..4.pow(5) {
+    readings = List.filled_by(5, at => copy choices[code / 4.pow(at) % 4])
+    if readings.find_where(item => item?.is_nan() == true) is some(first_nan)
+        and readings.has(1.0)
+        and readings.has(2.0) {
+      expect medians_of(readings) fails :unordered(at) and at == first_nan
+    } else {
+      expect medians_of(readings) succeeds
+    }
+  }
+}
+
+test "a window with the wrong number of times is refused" {
+  times = [Moment.epoch(), Moment.epoch()]
+  window = each(Window.trailing_time(copy times, 1s), Window.centered_time(copy times, 1s))
+  size = each(0, 1, 3)
+  expect each(Call.all)
+      .run(List<Int?>.filled(size, 7), window, (a, b) => a < b) fails :sizes_differ(items, 2)
+    and items == size
 }
 
 test "a NaN can be treated as missing" {
