@@ -4,14 +4,44 @@
 
 import ./places { is_lower, is_order }
 import ./problems { Problem }
+import ./windows { count_readings }
 
 // A NaN ties with everything, so it only stands out beside two readings that differ. To be sure of
 // finding those, we'd have to compare every pair in a steady signal. So each reading is compared
 // with the first, and with this many before it.
 const look_back = 4
 
+// Whether the comparison has one of the two faults that every call has to refuse.
+pub spec fn is_plainly_faulty<T: Exact>(items: [T?], before: fn(T, T) -> Bool) -> Bool {
+  any position in 0..items.size {
+    is_lower(items, position, position, before)
+      or (ties_with_all(items, position, before) and shows_a_change(items, before))
+  }
+}
+
+// Whether there's a reading at `position` that, like a NaN, is neither below nor above any other.
+pub spec fn ties_with_all<T: Exact>(items: [T?], position: Int, before: fn(T, T) -> Bool) -> Bool {
+  items.get(position) is some(some(_))
+    and every other in 0..items.size { not differ(items, position, other, before) }
+}
+
+// Whether some reading differs from the first, or from one of the four before it.
+pub spec fn shows_a_change<T: Exact>(items: [T?], before: fn(T, T) -> Bool) -> Bool {
+  any later in 0..items.size {
+    any earlier in 0..later {
+      differ(items, earlier, later, before)
+        and (count_readings(items[..earlier]) == 0 or count_readings(items[earlier..later]) <= 4)
+    }
+  }
+}
+
+pub spec fn differ<T: Exact>(items: [T?], a: Int, b: Int, before: fn(T, T) -> Bool) -> Bool {
+  is_lower(items, a, b, before) or is_lower(items, b, a, before)
+}
+
 internal fn check_comparison<T>(items: [T?], before: fn(T, T) -> Bool) fails Problem {
   claim if is_order(items, before) { succeeds }
+  claim if succeeds { not is_plainly_faulty(items, before) }
 
   unequal = find_unequal_pair(items, before)
   for position, item in items {
@@ -32,10 +62,26 @@ internal fn check_comparison<T>(items: [T?], before: fn(T, T) -> Bool) fails Pro
 // finds a pair if there is one, unless that's a NaN, so each is compared with recent ones too.
 fn find_unequal_pair<T>(items: [T?], before: fn(T, T) -> Bool) -> (Size, Size)? {
   claim if result is some((low, high)) { is_lower(items, low, high, before) }
+  claim if shows_a_change(items, before) { result is not none }
 
   first = try items.find_where(item => item is not none)
   var recent = [first; look_back], seen = 0
   for position, item in items {
+    invariant seen == count_readings(items[..position])
+    invariant every earlier in 0..position {
+      if items[earlier] is not none and seen - count_readings(items[..earlier]) <= look_back {
+        recent[count_readings(items[..earlier]) % look_back] == earlier
+      }
+    }
+
+    invariant every later in 0..position {
+      every earlier in 0..later {
+        if earlier == first or count_readings(items[earlier..later]) <= look_back {
+          not differ(items, earlier, later, before)
+        }
+      }
+    }
+
     if item is none { continue }
     if unequal_pair(items, first, position, before) is some(pair) { return pair }
     for other in recent {

@@ -118,6 +118,42 @@ pub fn cleaning_is_harmless(items: [Int?], window: Window, usual: UsualRange) ->
   rolling.replace_outliers(items, window, usual, (a, b) => a < b)
 }
 
+// `<=` is refused as soon as there's a reading to compare.
+pub fn medians_by_at_most(items: [Int?], window: Window) -> List<Int?> fails rolling.Problem {
+  claim if items.any(item => item is not none) { fails }
+
+  rolling.medians(items, window, (a, b) => a <= b)
+}
+
+// A NaN is refused if two numbers differ, and one is the first reading or they're at most four
+// positions apart. Floats with no NaN among them never are.
+pub fn medians_of_floats(items: [F64?], window: Window, earlier: Size, later: Size) -> List<F64?>
+    fails rolling.Problem {
+  spec has_nan = any item in items { item is some(value) and value.is_nan() }
+
+  claim if window.fits(items.size) and not has_nan { succeeds }
+  claim if has_nan
+      and items.get(earlier) is some(some(a))
+      and items.get(later) is some(some(b))
+      and (a < b or a > b)
+      and earlier < later
+      and (earlier == 0 or later - earlier <= 4) {
+    fails
+  }
+
+  rolling.medians(items, window, (a, b) => a < b)
+}
+
+// After `nan_as_missing`, floats are never refused, and no answer is a NaN.
+pub fn medians_without_nans(values: [F64], window: Window) -> List<F64?> fails rolling.Problem {
+  claim succeeds == window.fits(values.size)
+  claim if succeeds {
+    every answer in result { not (answer is some(value) and value.is_nan()) }
+  }
+
+  rolling.medians(rolling.nan_as_missing(values), window, (a, b) => a < b)
+}
+
 // A generic function is proved for the comparisons that it's called with. These tables can stand
 // for any comparison and any `is_far`, on items that are just labels.
 pub fn call_with_any_comparison(

@@ -6,6 +6,7 @@
 
 pub module
 
+import ./comparisons { is_plainly_faulty }
 import ./fractions
 import ./outliers
 import ./places { is_order, is_placed, is_reading_at }
@@ -27,6 +28,11 @@ pub data Rank { place: Size, size: Size }
 
 // Prepares floats for the other functions, by treating each NaN as a missing reading.
 pub fn nan_as_missing(values: [F64]) -> List<F64?> {
+  claim result.size == values.size
+  claim every position, value in values {
+    identical(result[position], if value.is_nan() { none } else { some(value) })
+  }
+
   values.map(value => if value.is_nan() { none } else { value })
 }
 
@@ -34,6 +40,7 @@ pub fn nan_as_missing(values: [F64]) -> List<F64?> {
 pub fn medians<T: Copy + Owned>(items: [T?], window: Window, before: fn(T, T) -> Bool) -> List<T?>
     fails Problem {
   claim if window.fits(items.size) and is_order(items, before) { succeeds }
+  claim if succeeds { not is_plainly_faulty(items, before) }
   claim if succeeds { result.size == items.size and window.fits(items.size) }
   claim if succeeds {
     every position, answer in result {
@@ -59,6 +66,7 @@ pub fn quantile<T: Copy + Owned>(
   rounding: Round = :floor,
 ) -> List<T?> fails Problem {
   claim if window.fits(items.size) and is_order(items, before) { succeeds }
+  claim if succeeds { not is_plainly_faulty(items, before) }
   claim if succeeds { result.size == items.size and window.fits(items.size) }
   claim if succeeds {
     every position, answer in result {
@@ -91,6 +99,7 @@ pub fn quantiles<T: Copy + Owned>(
   rounding: Round = :floor,
 ) -> List<List<T>?> fails Problem {
   claim if window.fits(items.size) and is_order(items, before) { succeeds }
+  claim if succeeds { not is_plainly_faulty(items, before) }
   claim if succeeds { result.size == items.size and window.fits(items.size) }
   claim if succeeds {
     every position, answer in result {
@@ -123,6 +132,7 @@ pub fn quantiles<T: Copy + Owned>(
 pub fn ranks<T>(items: [T?], window: Window, before: fn(T, T) -> Bool) -> List<Rank?>
     fails Problem {
   claim if window.fits(items.size) and is_order(items, before) { succeeds }
+  claim if succeeds { not is_plainly_faulty(items, before) }
   claim if succeeds { result.size == items.size and window.fits(items.size) }
   claim if succeeds {
     every position, answer in result { is_rank(answer, position, items, window, before) }
@@ -157,6 +167,7 @@ pub fn flag_outliers<T>(
   is_far: fn(T, T, T) -> Bool = any_distance,
 ) -> List<Verdict?> fails Problem {
   claim if window.fits(items.size) and is_order(items, before) { succeeds }
+  claim if succeeds { not is_plainly_faulty(items, before) }
   claim if succeeds { result.size == items.size and window.fits(items.size) }
   claim if succeeds {
     every position, answer in result {
@@ -190,6 +201,7 @@ pub fn replace_outliers<T: Copy + Owned>(
   is_far: fn(T, T, T) -> Bool = any_distance,
 ) -> List<T?> fails Problem {
   claim if window.fits(items.size) and is_order(items, before) { succeeds }
+  claim if succeeds { not is_plainly_faulty(items, before) }
   claim if succeeds { result.size == items.size and window.fits(items.size) }
   claim if succeeds {
     every position, answer in result {

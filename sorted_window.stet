@@ -7,7 +7,7 @@
 part proofs/sorted_window
 
 import ./batches { Batch }
-import ./comparisons { check_comparison }
+import ./comparisons { check_comparison, is_plainly_faulty }
 import ./places { is_order, sorted_place, sorts_ahead }
 import ./tally { Tally }
 import ./windows { Ruler, Span, Window }
@@ -73,6 +73,7 @@ internal fn SortedWindow.new(
   from items
   claim if succeeds { result.is_ready_for(0, items, window, before) }
   claim if window.fits(items.size) and is_order(items, before) { succeeds }
+  claim if succeeds { not is_plainly_faulty(items, before) }
 
   ruler = window.lay_along(items)
   check_comparison(items, before)
