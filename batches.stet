@@ -86,6 +86,8 @@ fn sorted_positions<T>(items: [T?], span: Span, before: fn(T, T) -> Bool) -> Lis
 }
 
 internal fn Batch.slot_of(self, position: Size) -> Size? {
+  proved require @span.start <= position < @span.end
+  claim never panics
   claim result == @slot(position)
 
   @slots[position - @span.start]

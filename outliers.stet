@@ -13,6 +13,7 @@ pub type UsualRange { pub readonly low: Quantile, pub readonly high: Quantile }
 
 pub fn UsualRange.between(low: Quantile, high: Quantile) -> UsualRange {
   require low.is_at_most(high)
+  claim never panics
 
   UsualRange { low, high }
 }
@@ -64,6 +65,7 @@ internal fn judge<T>(
   before: fn(T, T) -> Bool,
   is_far: fn(T, T, T) -> Bool,
 ) -> Verdict? {
+  proved require sorted.spans(position)
   claim if sorted.is_at(position, before) {
     (result is not none) == (sorted.members().has(position) and sorted.members().size > 1)
   }
@@ -98,6 +100,10 @@ internal fn judge<T>(
 
 // The median of the neighbors of a reading that `judge` has given a verdict on.
 internal fn neighbors_median<T>(position: Size, sorted: SortedWindow<T>) -> read T {
+  proved require sorted.spans(position)
+    and sorted.members().has(position)
+    and sorted.members().size > 1
+  claim never panics
   claim any member in sorted.members() {
     member != position
       and identical(sorted.items.get(member), some(some(result)))

@@ -146,6 +146,7 @@ pub fn medians_of_floats(items: [F64?], window: Window, earlier: Size, later: Si
 
 // After `nan_as_missing`, floats are never refused, and no answer is a NaN.
 pub fn medians_without_nans(values: [F64], window: Window) -> List<F64?> fails rolling.Problem {
+  claim never panics
   claim succeeds == window.fits(values.size)
   claim if succeeds {
     every answer in result { not (answer is some(value) and value.is_nan()) }
@@ -154,34 +155,46 @@ pub fn medians_without_nans(values: [F64], window: Window) -> List<F64?> fails r
   rolling.medians(rolling.nan_as_missing(values), window, (a, b) => a < b)
 }
 
+pub type Call = medians | quantile | quantiles | ranks | flag_outliers | replace_outliers
+
 // A generic function is proved for the comparisons that it's called with. These tables can stand
-// for any comparison and any `is_far`, on items that are just labels.
+// for any comparison and any `is_far`, on items that are just labels. Even if they're no order at
+// all, each call returns or is refused.
 pub fn call_with_any_comparison(
+  call: Call,
   items: [Int?],
   window: Window,
-  wanted: [Quantile],
+  one: Quantile,
+  several: [Quantile],
   rounding: Round,
   usual: UsualRange,
   lower: Set<(Int, Int)>,
   far: Set<(Int, Int, Int)>,
 ) fails rolling.Problem {
-  _ = rolling.medians(items, window, (a, b) => lower.has((a, b)))
-  _ = rolling.quantiles(items, window, wanted, (a, b) => lower.has((a, b)), rounding)
-  _ = rolling.ranks(items, window, (a, b) => lower.has((a, b)))
-  _ = rolling.flag_outliers(
-    items,
-    window,
-    usual,
-    (a, b) => lower.has((a, b)),
-    (x, low, high) => far.has((x, low, high)),
-  )
-  _ = rolling.replace_outliers(
-    items,
-    window,
-    usual,
-    (a, b) => lower.has((a, b)),
-    (x, low, high) => far.has((x, low, high)),
-  )
+  claim never panics
+  claim terminates
+
+  match call {
+    :medians => _ = rolling.medians(items, window, (a, b) => lower.has((a, b)))
+    :quantile => _ = rolling.quantile(items, window, one, (a, b) => lower.has((a, b)), rounding)
+    :quantiles =>
+      _ = rolling.quantiles(items, window, several, (a, b) => lower.has((a, b)), rounding)
+    :ranks => _ = rolling.ranks(items, window, (a, b) => lower.has((a, b)))
+    :flag_outliers => _ = rolling.flag_outliers(
+      items,
+      window,
+      usual,
+      (a, b) => lower.has((a, b)),
+      (x, low, high) => far.has((x, low, high)),
+    )
+    :replace_outliers => _ = rolling.replace_outliers(
+      items,
+      window,
+      usual,
+      (a, b) => lower.has((a, b)),
+      (x, low, high) => far.has((x, low, high)),
+    )
+  }
 }
 
 spec fn count_held(items: [Int?], window: Window, position: Int, start: Int, end: Int) -> Int {

@@ -54,9 +54,14 @@ internal spec fn SortedWindow.is_ready_for(
     and @batch.is_sorted(items, before)
 }
 
+// Whether `position` is between the two ends of what it holds.
+internal spec fn SortedWindow.spans(self, position: Int) -> Bool {
+  @span.start <= position < @span.end <= @items.size
+}
+
 // Whether it holds the window at `position`, and gives each reading its place in a stable sort.
 internal spec fn SortedWindow.is_at(self, position: Int, before: fn(T, T) -> Bool) -> Bool {
-  @span.start <= position < @span.end
+  @spans(position)
     and @batch.is_sorted(@items, before)
     and @members() == @window.members(@items, position)
     and (not is_order(@items, before) or every member in @members() {
@@ -120,6 +125,7 @@ fn retally(edit tally: Tally, batch: Batch, last: Span, next: Span) {
   proved require batch.span.start <= last.start <= last.end <= next.end
     and last.start <= next.start <= next.end <= batch.span.end
   proved require is_tallied(tally.flags(), batch, last.start, last.end)
+  claim never panics
   claim is_tallied(tally.flags(), batch, next.start, next.end)
 
   for entering in last.end..next.end {
@@ -146,10 +152,13 @@ internal fn SortedWindow.size(self) -> Int {
 
 // The reading at `place` in the sorted window, counting from 0.
 internal fn SortedWindow.reading_at(self, place: Int) -> read T {
+  proved require 0 <= place < @members().size
+  claim never panics
   claim any member in @members() {
     @place(member) == place and identical(@items.get(member), some(some(result)))
   }
 
+  proof tally_counts_members(self, @tally.flags().size)
   slot = @tally.member_at(place)
   proof tally_counts_members(self, slot)
   proof is_member(self, @batch.positions[slot])
@@ -159,6 +168,7 @@ internal fn SortedWindow.reading_at(self, place: Int) -> read T {
 // The place in the sorted window of the reading at `position`, or none if it's missing.
 internal fn SortedWindow.place_of(self, position: Size) -> Int? {
   require @span.start <= position < @span.end
+  claim never panics
   claim (result is none) == (@items[position] is none)
   claim if result is some(place) {
     @members().has(position) and place == @place(position) and 0 <= place < @members().size

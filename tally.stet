@@ -32,6 +32,7 @@ pub fn Tally.size(self) -> Int {
 
 pub fn Tally.add(edit self, slot: Int) {
   require 0 <= slot < @width and @counts[@width + slot] == 0
+  claim never panics
   claim @flags() == (old self).flags().with_item_at(slot, 1)
 
   @adjust(slot, 1)
@@ -39,6 +40,7 @@ pub fn Tally.add(edit self, slot: Int) {
 
 pub fn Tally.remove(edit self, slot: Int) {
   require 0 <= slot < @width and @counts[@width + slot] == 1
+  claim never panics
   claim @flags() == (old self).flags().with_item_at(slot, 0)
 
   @adjust(slot, -1)
@@ -46,10 +48,13 @@ pub fn Tally.remove(edit self, slot: Int) {
 
 fn Tally.adjust(edit self, slot: Int, change: Int) {
   proved require 0 <= slot < @width and 0 <= @flags()[slot] + change <= 1
+  claim never panics
   claim @flags() == (old self).flags().with_item_at(slot, (old self).flags()[slot] + change)
 
+  proof counts_are_small(self)
   var node = @width + slot
   while node >= 1 {
+    invariant every higher in 1..node + 1 { @counts[higher] == (old @counts)[higher] }
     invariant @counts.size == 2 * @width and (node == @width + slot or 0 <= node < @width)
     invariant every leaf in @width..@counts.size {
       @counts[leaf]
@@ -68,12 +73,15 @@ fn Tally.adjust(edit self, slot: Int, change: Int) {
 
 pub fn Tally.count_below(self, slot: Int) -> Int {
   require 0 <= slot < @width
+  claim never panics
   claim result == @flags()[..slot].sum()
 
+  proof counts_are_small(self)
   var node = @width + slot, count = 0
   spec var level = @width  // The first node that's as deep as `node`.
   while node > 1 {
     invariant is_power_of_two(level) and 1 <= level <= node < 2 * level and level <= @width
+    invariant 0 <= count <= @width
     invariant count + @counts[level..node].sum() == @counts[@width..@width + slot].sum()
 
     proof children_have_same_sum(@counts, @width, level / 2, node / 2)
@@ -90,6 +98,7 @@ pub fn Tally.count_below(self, slot: Int) -> Int {
 // The member that has `place` members below it.
 pub fn Tally.member_at(self, place: Int) -> Int {
   require 0 <= place < @size()
+  claim never panics
   claim @flags().get(result) == 1 and @flags()[..result].sum() == place
 
   var node = 1, to_skip = place

@@ -57,6 +57,8 @@ pub fn Window.trailing(size: Count) -> Window {
 // The `size` readings around each position. It needs them all to give an answer. An even size has
 // one more reading before the position than after it.
 pub fn Window.centered(size: Count) -> Window {
+  claim never panics
+
   later = (size - 1) / 2
   Window { extent: :by_count(size - later, later), min_readings: size }
 }
@@ -65,6 +67,7 @@ pub fn Window.centered(size: Count) -> Window {
 // has each item's time, in order. One reading is enough for an answer.
 pub fn Window.trailing_time(take times: List<Moment>, length: Duration) -> Window fails Problem {
   require length > 0s
+  claim never panics
   claim succeeds == (old times).is_sorted()
   claim if succeeds { result.min_readings == 1 and result.fits(old times.size) }
 
@@ -75,6 +78,7 @@ pub fn Window.trailing_time(take times: List<Moment>, length: Duration) -> Windo
 // item's time, in order. One reading is enough for an answer.
 pub fn Window.centered_time(take times: List<Moment>, radius: Duration) -> Window fails Problem {
   require radius >= 0s
+  claim never panics
   claim succeeds == (old times).is_sorted()
   claim if succeeds { result.min_readings == 1 and result.fits(old times.size) }
 
@@ -98,7 +102,11 @@ internal data Span { start: Size, end: Size }
 // A window laid along one list. Each position has a mark, and the marks never go down. A window
 // reaches `back` below its position's mark and `ahead` above it.
 internal type Ruler { marks: List<Int>, back: Int, ahead: Int }
-  claim @back >= 0 and never_falls(@marks)
+  claim @back >= 0 and never_falls(@marks) and can_be_subtracted(@marks)
+
+spec fn can_be_subtracted(marks: [Int]) -> Bool {
+  every mark in marks { -(1 << 62) < mark < 1 << 62 }
+}
 
 spec fn never_falls(marks: [Int]) -> Bool {
   every later in 0..marks.size {
@@ -153,7 +161,10 @@ internal fn Window.lay_along<T>(self, items: [T?]) -> Ruler {
 
 fn microseconds(times: Times, item_count: Size) -> List<Int> {
   claim succeeds == (times.size == item_count)
-  claim if succeeds { result.size == times.size and never_falls(result) }
+  claim if succeeds {
+    result.size == times.size and never_falls(result) and can_be_subtracted(result)
+  }
+
   claim if succeeds {
     every position, time in times { result[position] == time.micros() }
   }
@@ -164,7 +175,7 @@ fn microseconds(times: Times, item_count: Size) -> List<Int> {
 
 // The number of readings up to and including each position.
 fn running_counts<T>(items: [T?]) -> List<Int> {
-  claim result.size == items.size and never_falls(result)
+  claim result.size == items.size and never_falls(result) and can_be_subtracted(result)
   claim every position in 0..items.size {
     result[position] == count_readings(items[..position + 1])
   }
@@ -189,17 +200,15 @@ internal spec fn Ruler.is_behind(self, span: Span, position: Int) -> Bool {
 // The window at `position`. Neither end ever moves back, so the search starts from `previous`,
 // which is the window at an earlier position, or 0..0.
 internal fn Ruler.span_at(self, position: Size, previous: Span) -> Span {
-  claim if @is_behind(previous, position) {
-    every other in 0..@marks.size {
-      (result.start <= other < result.end) == @reaches(position, other)
-    }
+  proved require position < @size() and @is_behind(previous, position)
+  claim never panics
+  claim every other in 0..@marks.size {
+    (result.start <= other < result.end) == @reaches(position, other)
   }
 
-  claim if @is_behind(previous, position) {
-    previous.start <= result.start <= position < result.end <= @marks.size
-      and previous.end <= result.end
-      and @is_behind(result, position + 1)
-  }
+  claim previous.start <= result.start <= position < result.end <= @marks.size
+    and previous.end <= result.end
+    and @is_behind(result, position + 1)
 
   mark = @marks[position]
   var start = previous.start, end = max(previous.end, position + 1)

@@ -27,6 +27,44 @@ proof fn children_have_same_sum(counts: [Int], width: Int, from: Int, to: Int) {
   if from < to { children_have_same_sum(counts, width, from, to - 1) }
 }
 
+// No count is near overflowing, since none is more than the number of slots.
+proof fn counts_are_small(tally: Tally) {
+  claim every node in 1..tally.counts.size { 0 <= tally.counts[node] <= tally.width }
+
+  levels_have_one_sum(tally.counts, tally.width, tally.width)
+  prove tally.flags().sum() <= tally.width
+  prove every node in 1..tally.counts.size { 0 <= tally.counts[node] } by {
+    is_not_negative(tally, node)
+  }
+
+  prove every node in 1..tally.counts.size { tally.counts[node] <= tally.counts[1] } by {
+    is_at_most_the_root(tally, node)
+  }
+}
+
+proof fn is_not_negative(tally: Tally, node: Int) {
+  require 1 <= node < tally.counts.size
+  decreases tally.counts.size - node
+  claim tally.counts[node] >= 0
+
+  if node < tally.width {
+    is_not_negative(tally, 2 * node)
+    is_not_negative(tally, 2 * node + 1)
+  }
+}
+
+proof fn is_at_most_the_root(tally: Tally, node: Int) {
+  require 1 <= node < tally.counts.size
+  decreases node
+  claim tally.counts[node] <= tally.counts[1]
+
+  if node > 1 {
+    is_at_most_the_root(tally, node / 2)
+    is_not_negative(tally, 2 * (node / 2))
+    is_not_negative(tally, 2 * (node / 2) + 1)
+  }
+}
+
 // Each level of the tree counts as many members as the root does.
 proof fn levels_have_one_sum(counts: [Int], width: Int, level: Int) {
   require counts.size == 2 * width, 1 <= level <= width, is_power_of_two(level)
