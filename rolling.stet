@@ -6,6 +6,7 @@
 
 pub module
 
+import cost
 import ./comparisons { is_plainly_faulty }
 import ./fractions
 import ./outliers
@@ -41,6 +42,7 @@ pub fn medians<T: Copy + Owned>(items: [T?], window: Window, before: fn(T, T) ->
     fails Problem {
   claim if window.fits(items.size) and is_order(items, before) { succeeds }
   claim if succeeds { not is_plainly_faulty(items, before) }
+  claim cost.steps() <= 2000 * items.size + 100
   claim if succeeds { result.size == items.size and window.fits(items.size) }
   claim if succeeds {
     every position, answer in result {
@@ -67,6 +69,7 @@ pub fn quantile<T: Copy + Owned>(
 ) -> List<T?> fails Problem {
   claim if window.fits(items.size) and is_order(items, before) { succeeds }
   claim if succeeds { not is_plainly_faulty(items, before) }
+  claim cost.steps() <= 2000 * items.size + 100
   claim if succeeds { result.size == items.size and window.fits(items.size) }
   claim if succeeds {
     every position, answer in result {
@@ -78,6 +81,7 @@ pub fn quantile<T: Copy + Owned>(
   for position in 0..items.size {
     invariant sorted.is_ready_for(position, items, window, before)
     invariant answers.size == position
+    invariant cost.steps() <= sorted.steps_allowed() + 400 * position
 
     sorted.slide_to(position, before)
     if sorted.size() < window.min_readings {
@@ -100,6 +104,7 @@ pub fn quantiles<T: Copy + Owned>(
 ) -> List<List<T>?> fails Problem {
   claim if window.fits(items.size) and is_order(items, before) { succeeds }
   claim if succeeds { not is_plainly_faulty(items, before) }
+  claim cost.steps() <= (2000 + 100 * wanted.size) * items.size + 100
   claim if succeeds { result.size == items.size and window.fits(items.size) }
   claim if succeeds {
     every position, answer in result {
@@ -111,6 +116,7 @@ pub fn quantiles<T: Copy + Owned>(
   for position in 0..items.size {
     invariant sorted.is_ready_for(position, items, window, before)
     invariant answers.size == position
+    invariant cost.steps() <= sorted.steps_allowed() + (400 + 100 * wanted.size) * position
     invariant every done, answer in answers {
       are_quantiles(answer, done, items, window, wanted, before, rounding)
     }
@@ -133,6 +139,7 @@ pub fn ranks<T>(items: [T?], window: Window, before: fn(T, T) -> Bool) -> List<R
     fails Problem {
   claim if window.fits(items.size) and is_order(items, before) { succeeds }
   claim if succeeds { not is_plainly_faulty(items, before) }
+  claim cost.steps() <= 2000 * items.size + 100
   claim if succeeds { result.size == items.size and window.fits(items.size) }
   claim if succeeds {
     every position, answer in result { is_rank(answer, position, items, window, before) }
@@ -142,6 +149,7 @@ pub fn ranks<T>(items: [T?], window: Window, before: fn(T, T) -> Bool) -> List<R
   for position in 0..items.size {
     invariant sorted.is_ready_for(position, items, window, before)
     invariant answers.size == position
+    invariant cost.steps() <= sorted.steps_allowed() + 400 * position
 
     sorted.slide_to(position, before)
     if sorted.size() >= window.min_readings and sorted.place_of(position) is some(place) {
@@ -168,6 +176,7 @@ pub fn flag_outliers<T>(
 ) -> List<Verdict?> fails Problem {
   claim if window.fits(items.size) and is_order(items, before) { succeeds }
   claim if succeeds { not is_plainly_faulty(items, before) }
+  claim cost.steps() <= 2000 * items.size + 100
   claim if succeeds { result.size == items.size and window.fits(items.size) }
   claim if succeeds {
     every position, answer in result {
@@ -179,6 +188,7 @@ pub fn flag_outliers<T>(
   for position in 0..items.size {
     invariant sorted.is_ready_for(position, items, window, before)
     invariant verdicts.size == position
+    invariant cost.steps() <= sorted.steps_allowed() + 400 * position
 
     sorted.slide_to(position, before)
     if sorted.size() < window.min_readings {
@@ -202,6 +212,7 @@ pub fn replace_outliers<T: Copy + Owned>(
 ) -> List<T?> fails Problem {
   claim if window.fits(items.size) and is_order(items, before) { succeeds }
   claim if succeeds { not is_plainly_faulty(items, before) }
+  claim cost.steps() <= 2000 * items.size + 100
   claim if succeeds { result.size == items.size and window.fits(items.size) }
   claim if succeeds {
     every position, answer in result {
@@ -212,6 +223,7 @@ pub fn replace_outliers<T: Copy + Owned>(
   var sorted = SortedWindow.new(items, window, before), cleaned = List<T?>()
   for position, item in items {
     invariant cleaned.size == position
+    invariant cost.steps() <= sorted.steps_allowed() + 400 * position
 
     sorted.slide_to(position, before)
     if sorted.size() >= window.min_readings
