@@ -1,4 +1,5 @@
-import rolling { Problem, Quantile, UsualRange, Window }
+import rolling { Problem, Window }
+import ./calls { Call }
 
 const nan = F64.nan()
 
@@ -6,22 +7,9 @@ fn medians_of(readings: [F64?]) -> List<F64?> {
   rolling.medians(readings, Window.trailing(3), (a, b) => a < b)
 }
 
-type Call = medians | quantile | quantiles | ranks | flag_outliers | replace_outliers
-
-fn Call.run<T: Copy + Owned>(self, items: [T?], window: Window, before: fn(T, T) -> Bool) {
-  half = Quantile.percent(50)
-  usual = UsualRange.between(half, half)
-  match self {
-    :medians => _ = rolling.medians(items, window, before)
-    :quantile => _ = rolling.quantile(items, window, half, before)
-    :quantiles => _ = rolling.quantiles(items, window, [half], before)
-    :ranks => _ = rolling.ranks(items, window, before)
-    :flag_outliers => _ = rolling.flag_outliers(items, window, usual, before)
-    :replace_outliers => _ = rolling.replace_outliers(items, window, usual, before)
-  }
+fn run_on_floats(call: Call, readings: [F64?]) {
+  call.run(readings, Window.trailing(3), (a, b) => a < b)
 }
-
-fn Call.on_floats(self, readings: [F64?]) { @run(readings, Window.trailing(3), (a, b) => a < b) }
 
 test "a comparison with <= is refused, even if no window has enough readings" {
   readings: List<Int?> = [none, 1, 2]
@@ -31,26 +19,28 @@ test "a comparison with <= is refused, even if no window has enough readings" {
 
 test "a NaN is refused, wherever it is" {
   call = each(Call.all)
-  expect call.on_floats([nan, 2.0, 1.0]) fails :unordered(0)
-  expect call.on_floats([nan, 1.0, 2.0]) fails :unordered(0)
-  expect call.on_floats([2.0, nan, 1.0]) fails :unordered(1)
-  expect call.on_floats([1.0, none, 2.0, nan]) fails :unordered(3)
+  expect run_on_floats(call, [nan, 2.0, 1.0]) fails :unordered(0)
+  expect run_on_floats(call, [nan, 1.0, 2.0]) fails :unordered(0)
+  expect run_on_floats(call, [2.0, nan, 1.0]) fails :unordered(1)
+  expect run_on_floats(call, [1.0, none, 2.0, nan]) fails :unordered(3)
 }
 
 test "NaNs that alternate with numbers are refused" {
-  expect each(Call.all).on_floats([nan, 9.0, nan, 1.0, nan, 5.0]) fails :unordered(0)
+  expect run_on_floats(each(Call.all), [nan, 9.0, nan, 1.0, nan, 5.0]) fails :unordered(0)
 }
 
 test "three NaNs in a row don't hide a change, whatever is missing among them" {
   readings =
     List<F64?>.filled(each(1..10), nan) + [9.0, nan, none, none, nan, none, nan, each(1.0, 10.0)]
-  expect each(Call.all).on_floats(readings) fails :unordered(0)
+  expect run_on_floats(each(Call.all), readings) fails :unordered(0)
 }
 
 test "no number of NaNs hides a change from the first reading" {
   readings: List<F64?> = [none, 9.0]
-  expect each(Call.all)
-    .on_floats(readings + List<F64?>.filled(100, nan) + [each(1.0, 10.0)]) fails :unordered(2)
+  expect run_on_floats(
+    each(Call.all),
+    readings + List<F64?>.filled(100, nan) + [each(1.0, 10.0)],
+  ) fails :unordered(2)
 }
 
 test "a short list is refused just when it has a NaN and two numbers that differ" {

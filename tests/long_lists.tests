@@ -1,41 +1,55 @@
 // Lists and windows that are far longer than the model's, and what they cost in comparisons.
 
 import rolling { Window }
+import ./calls { Call }
 
 const size = 20_000
 
 fn scrambled(position: Int) -> Int { position * 7919 % 10_007 }
 
-// Sorting a window of 1,000 afresh would take about 9,000 for each item.
-fn expect_few_comparisons(readings: [Int?], window: Window) {
+type Scene = short | long | growing | steady | gaps | bursts
+
+fn Scene.readings(self) -> List<Int?> {
+  List<Int?>.filled_by(size, at => match self {
+    :steady => 7
+    :gaps if at % 3000 < 2000 => none
+    else => scrambled(at)
+  })
+}
+
+// Each hour has 900 readings at once, and then 100 that are ten seconds apart.
+fn time_in_burst(position: Int) -> Moment {
+  Moment.epoch() + (position / 1000) * 1h + max(position % 1000 - 900, 0) * 10s
+}
+
+fn Scene.window(self) -> Window {
+  match self {
+    :short => Window.trailing(10)
+    :long | :steady => Window.trailing(1000)
+    :growing => Window.trailing(size).needing(1)
+    :gaps => Window.centered(1001)
+    :bursts => Window.trailing_time(List.filled_by(size, time_in_burst), 5s)
+  }
+}
+
+// test/work.sh also measures all the work that this takes.
+fn count_comparisons(call: Call, scene: Scene) -> Int {
   var comparisons = 0
-  _ = rolling.medians(readings, window, (a, b) => {
+  call.run(scene.readings(), scene.window(), (a, b) => {
     comparisons += 1
     a < b
   })
 
-  expect comparisons < 25 * readings.size
+  comparisons
 }
 
-test "a window that keeps growing isn't sorted afresh" {
-  expect_few_comparisons(
-    List<Int?>.filled_by(size, at => scrambled(at)),
-    Window.trailing(size).needing(1),
-  )
-}
+// Sorting a window of 1,000 afresh would take about 9,000 for each item.
+test "no call sorts a window afresh" {
+  call = each(Call.all)
 
-test "long gaps don't cause extra sorting" {
-  readings = List<Int?>.filled_by(size, at => if at % 3000 < 2000 { none } else { scrambled(at) })
-  expect_few_comparisons(readings, Window.centered(1001))
-}
-
-test "bursts and pauses don't cause extra sorting" {
-  times =
-    List.filled_by(size, at => Moment.epoch() + (at / 1000) * 1h + max(at % 1000 - 900, 0) * 10s)
-  expect_few_comparisons(
-    List<Int?>.filled_by(size, at => scrambled(at)),
-    Window.trailing_time(times, 5s),
-  )
+  // To judge a reading, it's compared with both ends of its usual range.
+  for_judging = if call is :flag_outliers | :replace_outliers { 2 } else { 0 }
+  expect count_comparisons(call, each(Scene.all)) < (25 + for_judging) * size
 }
 
 test "a long window gives the median that sorting does" {
