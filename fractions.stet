@@ -19,6 +19,8 @@ pub fn Quantile.ratio(numerator: Int, denominator: Int) -> Quantile {
 }
 
 internal fn Quantile.is_at_most(self, other: Quantile) -> Bool {
+  claim result == (@numerator * other.denominator <= other.numerator * @denominator)
+
   i128(@numerator) * other.denominator <= i128(other.numerator) * @denominator
 }
 

@@ -81,6 +81,23 @@ pub proof fn fractions_are_as_given(percent: rolling.Percent, numerator: Int, de
   claim Quantile.ratio(numerator, denominator).denominator == denominator
 }
 
+// A quantile is never a whole place from the exact fraction, and it's on the side that was asked
+// for.
+pub proof fn rounding_is_as_named(wanted: Quantile, size: Count, rounding: Round) {
+  spec place = wanted.place(size, rounding)
+
+  // How far the place is above the exact fraction, where `step` is one whole place.
+  spec step = wanted.denominator
+  spec error = place * step - (size - 1) * wanted.numerator
+
+  claim -step < error < step
+  claim if rounding is :floor { error <= 0 }
+  claim if rounding is :ceiling { error >= 0 }
+  claim if rounding is :half_even {
+    2 * error.abs() < step or (2 * error.abs() == step and place % 2 == 0)
+  }
+}
+
 pub proof fn range_is_as_given(low: Quantile, high: Quantile) {
   require low.numerator * high.denominator <= high.numerator * low.denominator
   claim UsualRange.between(low, high).low == low and UsualRange.between(low, high).high == high

@@ -239,7 +239,11 @@ pub fn replace_outliers<T: Copy + Owned>(
 }
 
 // The default for `is_far`: any reading outside the usual range is an outlier.
-pub fn any_distance<T>(_reading: T, _low: T, _high: T) -> Bool { true }
+pub fn any_distance<T>(_reading: T, _low: T, _high: T) -> Bool {
+  claim result
+
+  true
+}
 
 // The claims above say that each position has the right answer, by these definitions.
 
