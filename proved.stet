@@ -172,6 +172,22 @@ pub fn medians_without_nans(values: [F64], window: Window) -> List<F64?> fails r
   rolling.medians(rolling.nan_as_missing(values), window, (a, b) => a < b)
 }
 
+// The other ways to make a window or a range have this claim themselves.
+pub fn make_any_setting(
+  size: Count,
+  needed: Count,
+  percent: rolling.Percent,
+  part: Int,
+  whole: Int,
+) {
+  require 0 <= part <= whole and whole >= 1
+  claim never panics
+
+  _ = Window.trailing(size).needing(needed)
+  _ = Quantile.percent(percent)
+  _ = Quantile.ratio(part, whole)
+}
+
 pub type Call = medians | quantile | quantiles | ranks | flag_outliers | replace_outliers
 
 // A generic function is proved for the comparisons that it's called with. These tables can stand
