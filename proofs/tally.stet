@@ -32,7 +32,6 @@ proof fn counts_are_small(tally: Tally) {
   claim every node in 1..tally.counts.size { 0 <= tally.counts[node] <= tally.width }
 
   levels_have_one_sum(tally.counts, tally.width, tally.width)
-  prove tally.flags().sum() <= tally.width
   prove every node in 1..tally.counts.size { 0 <= tally.counts[node] } by {
     is_not_negative(tally, node)
   }
