@@ -48,7 +48,7 @@ For a list with no gaps, pass `values.map(value => some(value))`. For floats, pa
 `window.needing(k)` changes how many readings it takes to give an answer. A missing reading never counts, so a window measured by count reaches past gaps. `times` has a Moment for each item, and they may tie.
 
 ## Quantiles and outliers
-A quantile is an exact fraction, `Quantile.percent(95)` or `Quantile.ratio(1, 3)`. Among n sorted readings it's at place fraction × (n − 1), counting from 0. If that's between two readings, `rounding` picks one: `:floor` the lower, `:ceiling` the higher and `:half_even` the nearer.
+A quantile is an exact fraction, `Quantile.percent(95)` or `Quantile.ratio(1, 3)`. Among n sorted readings it's at place fraction × (n − 1), counting from 0. If that's between two readings, `rounding` picks one: `:floor` the lower, `:ceiling` the higher and `:half_even` the nearer, or from halfway the one whose place is even.
 
 A reading's neighbors are the other readings in its window, and `UsualRange.between(low, high)` runs between two of their quantiles, each rounded outward. Some ordinary readings are always outside such a range: in a long window, about half are outside 25% to 75%. So either use a wide range, or pass `is_far(reading, low, high)`, which gets the range's ends and says whether a reading outside them is far enough to count. Windows always hold the original readings, never the replacements.
 
@@ -66,12 +66,30 @@ The last two are quick checks that can't catch every faulty comparison. A NaN ti
 It sorts a few windows' worth of readings at a time, and slides a tally over them, so the work for each item grows with the logarithm of the window's length. On two million random floats (bench/main.stet), a median took about 0.1 µs with a window of 101, 0.25 µs with 10,001 and 1 µs with a million. Besides the answers, it keeps 8 bytes for each item, and scratch space in proportion to the longest window.
 
 ## What's proved
-These hold for every call that returns, with any list, any window and any comparison that's a consistent order. They're proved for Int items, which the code can only compare and copy, like any others.
-- Each median, quantile and rank is the one that stably sorting its window would give.
+The proofs are for Int items, which the code can only compare and copy, like any others. They take std's sort on trust, and assume that your `before` and `is_far` return, and that memory doesn't run out.
+
+With any list, any window and any comparison that's a consistent order:
+- Each median, quantile and rank is the one that stably sorting its window would give, and `:floor`, `:ceiling` and `:half_even` round as described above.
 - A window holds just the readings that the table above says, however many are missing.
 - A window gives a median or a quantile exactly when it has enough readings.
 - A reading is flagged exactly when its window has enough readings, it's outside its neighbors' usual range, and `is_far` agrees. Just those readings are replaced, each by the median of its original neighbors.
 - Sound input is never refused, and times that are out of order, or too few or too many, always are.
 - With `<` on Ints, at most half of a window is on either side of its median, and cleaning never fills a gap, makes one or changes a steady signal.
 
-It's only tested that calls finish without a panic (indexes and sums are checked as it runs), that a long window takes few comparisons, that `<=` and NaNs are caught, and that `nan_as_missing` works. The tests also compare each call with a model that sorts every window afresh.
+With any comparison at all, even a faulty one:
+- Every call finishes, with its answers or a `Problem`, and never panics. Making a window, a quantile or a range only panics on the mistakes that are listed above.
+- Every call refuses a comparison that puts one of the readings before itself, as `<=` does.
+- Every call refuses a reading that ties with all the others, as a NaN does, provided that some reading differs from the first or from one of the four before it. Other NaNs get through.
+- However long its window is, a call takes at most 2,000 steps for each item, and 100 more in all. `quantiles` may take another 100 for each item and quantile. A step is about one pass of a loop, and sorting, sliding and counting are all included. The limit is for items such as numbers, which take no steps to compare or copy. It's that high because it allows for the logarithm of the longest possible list.
+
+For floats, it's proved that `medians` with `<` never refuses their order unless there's a NaN, and that after `nan_as_missing` it never panics or answers NaN.
+
+`stet add` still reports 2 calls of `panic` and 37 unproved guards. Those checks stay in the code, since a proof here can't cover your own types and functions. To prove that none of them fails in your program, write `claim never panics` in your function that calls the package.
+
+## What's only tested
+- That the work for each item grows slowly with the window. With windows of up to 20,000 readings, and with gaps, bursts and a steady signal, each call makes under 27 comparisons for each item, and does at most twice the work that it does with a window of 10 (test/work.sh).
+- Which `Problem` a refusal gives, and the position that it names.
+- That the mistakes in calling code do panic (test/mistakes.sh).
+- Other types of item. Each call is compared, on records, with a model that sorts every window afresh. That covers every rounding, both kinds of fraction, `is_far`, and how many readings each window needs by default.
+
+Nothing checks the times and the memory that are given under Speed.
