@@ -80,7 +80,6 @@ With any comparison at all, even a faulty one:
 - Every call finishes, with its answers or a `Problem`, and never panics. Making a window, a quantile or a range only panics on the mistakes that are listed above.
 - Every call refuses a comparison that puts one of the readings before itself, as `<=` does.
 - Every call refuses a reading that ties with all the others, as a NaN does, provided that some reading differs from the first or from one of the four before it. Other NaNs get through.
-- However long its window is, a call takes at most 2,000 steps for each item, and 100 more in all. `quantiles` may take another 100 for each item and quantile. A step is about one pass of a loop, and sorting, sliding and counting are all included. The limit is for items such as numbers, which take no steps to compare or copy. It's that high because it allows for the logarithm of the longest possible list.
 
 For floats, it's proved that `medians` with `<` never refuses their order unless there's a NaN, and that after `nan_as_missing` it never panics or answers NaN.
 

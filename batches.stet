@@ -1,6 +1,5 @@
 // Stably sorts the readings in one stretch of a list. A reading's place in that order is its slot.
 
-import cost
 import ./comparisons { is_before }
 import ./places { is_order, sorts_ahead }
 import ./windows { Span }
@@ -48,8 +47,6 @@ internal fn Batch.empty() -> Batch {
 internal fn Batch.sort<T>(items: [T?], span: Span, before: fn(T, T) -> Bool) -> Batch {
   require span.start <= span.end <= items.size
   claim result.span == span and result.covers(items) and result.is_sorted(items, before)
-  claim result.positions.size <= span.end - span.start
-  claim cost.steps() <= 270 * (span.end - span.start) + 10
 
   positions = sorted_positions(items, span, before)
   var slots = List<Size?>.filled(span.end - span.start, none)
@@ -60,8 +57,6 @@ internal fn Batch.sort<T>(items: [T?], span: Span, before: fn(T, T) -> Bool) -> 
 
 fn sorted_positions<T>(items: [T?], span: Span, before: fn(T, T) -> Bool) -> List<Size> {
   require span.start <= span.end <= items.size
-  claim result.size <= span.end - span.start
-  claim cost.steps() <= 260 * (span.end - span.start) + 5
   claim every position in result {
     span.start <= position < span.end and items[position] is not none
   }

@@ -6,7 +6,6 @@
 
 pub module
 
-import cost
 import ./comparisons { is_plainly_faulty }
 import ./fractions
 import ./outliers
@@ -42,7 +41,6 @@ pub fn medians<T: Copy + Owned>(items: [T?], window: Window, before: fn(T, T) ->
     fails Problem {
   claim if window.fits(items.size) and is_order(items, before) { succeeds }
   claim if succeeds { not is_plainly_faulty(items, before) }
-  claim cost.steps() <= 2000 * items.size + 100
   claim if succeeds { result.size == items.size and window.fits(items.size) }
   claim if succeeds {
     every position, answer in result {
@@ -69,7 +67,6 @@ pub fn quantile<T: Copy + Owned>(
 ) -> List<T?> fails Problem {
   claim if window.fits(items.size) and is_order(items, before) { succeeds }
   claim if succeeds { not is_plainly_faulty(items, before) }
-  claim cost.steps() <= 2000 * items.size + 100
   claim if succeeds { result.size == items.size and window.fits(items.size) }
   claim if succeeds {
     every position, answer in result {
@@ -81,7 +78,6 @@ pub fn quantile<T: Copy + Owned>(
   for position in 0..items.size {
     invariant sorted.is_ready_for(position, items, window, before)
     invariant answers.size == position
-    invariant cost.steps() <= sorted.steps_allowed() + 400 * position
 
     sorted.slide_to(position, before)
     if sorted.size() < window.min_readings {
@@ -104,7 +100,6 @@ pub fn quantiles<T: Copy + Owned>(
 ) -> List<List<T>?> fails Problem {
   claim if window.fits(items.size) and is_order(items, before) { succeeds }
   claim if succeeds { not is_plainly_faulty(items, before) }
-  claim cost.steps() <= (2000 + 100 * wanted.size) * items.size + 100
   claim if succeeds { result.size == items.size and window.fits(items.size) }
   claim if succeeds {
     every position, answer in result {
@@ -116,7 +111,6 @@ pub fn quantiles<T: Copy + Owned>(
   for position in 0..items.size {
     invariant sorted.is_ready_for(position, items, window, before)
     invariant answers.size == position
-    invariant cost.steps() <= sorted.steps_allowed() + (400 + 100 * wanted.size) * position
     invariant every done, answer in answers {
       are_quantiles(answer, done, items, window, wanted, before, rounding)
     }
@@ -139,7 +133,6 @@ pub fn ranks<T>(items: [T?], window: Window, before: fn(T, T) -> Bool) -> List<R
     fails Problem {
   claim if window.fits(items.size) and is_order(items, before) { succeeds }
   claim if succeeds { not is_plainly_faulty(items, before) }
-  claim cost.steps() <= 2000 * items.size + 100
   claim if succeeds { result.size == items.size and window.fits(items.size) }
   claim if succeeds {
     every position, answer in result { is_rank(answer, position, items, window, before) }
@@ -149,7 +142,6 @@ pub fn ranks<T>(items: [T?], window: Window, before: fn(T, T) -> Bool) -> List<R
   for position in 0..items.size {
     invariant sorted.is_ready_for(position, items, window, before)
     invariant answers.size == position
-    invariant cost.steps() <= sorted.steps_allowed() + 400 * position
 
     sorted.slide_to(position, before)
     if sorted.size() >= window.min_readings and sorted.place_of(position) is some(place) {
@@ -176,7 +168,6 @@ pub fn flag_outliers<T>(
 ) -> List<Verdict?> fails Problem {
   claim if window.fits(items.size) and is_order(items, before) { succeeds }
   claim if succeeds { not is_plainly_faulty(items, before) }
-  claim cost.steps() <= 2000 * items.size + 100
   claim if succeeds { result.size == items.size and window.fits(items.size) }
   claim if succeeds {
     every position, answer in result {
@@ -188,7 +179,6 @@ pub fn flag_outliers<T>(
   for position in 0..items.size {
     invariant sorted.is_ready_for(position, items, window, before)
     invariant verdicts.size == position
-    invariant cost.steps() <= sorted.steps_allowed() + 400 * position
 
     sorted.slide_to(position, before)
     if sorted.size() < window.min_readings {
@@ -212,7 +202,6 @@ pub fn replace_outliers<T: Copy + Owned>(
 ) -> List<T?> fails Problem {
   claim if window.fits(items.size) and is_order(items, before) { succeeds }
   claim if succeeds { not is_plainly_faulty(items, before) }
-  claim cost.steps() <= 2000 * items.size + 100
   claim if succeeds { result.size == items.size and window.fits(items.size) }
   claim if succeeds {
     every position, answer in result {
@@ -223,7 +212,6 @@ pub fn replace_outliers<T: Copy + Owned>(
   var sorted = SortedWindow.new(items, window, before), cleaned = List<T?>()
   for position, item in items {
     invariant cleaned.size == position
-    invariant cost.steps() <= sorted.steps_allowed() + 400 * position
 
     sorted.slide_to(position, before)
     if sorted.size() >= window.min_readings

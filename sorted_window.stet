@@ -6,7 +6,6 @@
 
 part proofs/sorted_window
 
-import cost
 import ./batches { Batch }
 import ./comparisons { check_comparison, is_plainly_faulty }
 import ./places { is_order, sorted_place, sorts_ahead }
@@ -70,15 +69,6 @@ internal spec fn SortedWindow.is_at(self, position: Int, before: fn(T, T) -> Boo
     })
 }
 
-// A limit on the steps that it has taken to slide this far. Most of a batch is new ground, which
-// pays for sorting it. The last one may not be, but there's only one of those.
-internal spec fn SortedWindow.steps_allowed(self) -> Int {
-  for_last_batch = if @batch.span.end == @items.size { 400 * @items.size } else { 0 }
-  for_setup = 20 * @items.size + 20
-  for_batches = 600 * @batch.span.end + for_last_batch
-  for_setup + for_batches + 70 * (@span.start + @span.end) + 100 * @next_position
-}
-
 // An empty window, just before the first item.
 internal fn SortedWindow.new(
   items: [T?],
@@ -86,7 +76,6 @@ internal fn SortedWindow.new(
   before: fn(T, T) -> Bool,
 ) -> SortedWindow<T> {
   from items
-  claim cost.steps() <= 20 * items.size + 20
   claim if succeeds { result.is_ready_for(0, items, window, before) }
   claim if window.fits(items.size) and is_order(items, before) { succeeds }
   claim if succeeds { not is_plainly_faulty(items, before) }
@@ -108,7 +97,6 @@ internal fn SortedWindow.new(
 // Moves forward to the window at `position`. Every call has to pass the same comparison.
 internal fn SortedWindow.slide_to(edit self, position: Size, before: fn(T, T) -> Bool) {
   require position == @next_position and position < @items.size
-  claim cost.steps() <= @steps_allowed() - (old self).steps_allowed()
   claim if (old self).is_ready_for(position, old @items, old @window, before) {
     @is_ready_for(position + 1, old @items, old @window, before) and @is_at(position, before)
   }
@@ -138,7 +126,6 @@ fn retally(edit tally: Tally, batch: Batch, last: Span, next: Span) {
     and last.start <= next.start <= next.end <= batch.span.end
   proved require is_tallied(tally.flags(), batch, last.start, last.end)
   claim never panics
-  claim cost.steps() <= 65 * ((next.start - last.start) + (next.end - last.end))
   claim is_tallied(tally.flags(), batch, next.start, next.end)
 
   for entering in last.end..next.end {

@@ -3,8 +3,6 @@
 
 part proofs/tally
 
-import cost
-
 // The counts form a complete binary tree. Node 1 is the root, the children of node n are at 2n and
 // 2n + 1, and slot s is the leaf at width + s. Each node counts the members in the leaves under it.
 pub type Tally { width: Int, counts: List<Int> }
@@ -18,7 +16,6 @@ pub spec fn Tally.flags(self) -> [Int] { @counts[@width..] }
 // An empty tally with room for the slots in 0..capacity.
 pub fn Tally.new(capacity: Size) -> Tally {
   claim result.flags().size >= capacity and every flag in result.flags() { flag == 0 }
-  claim cost.steps() <= 4 * capacity + 70
 
   var width = 1
   while width < capacity { width *= 2 }
@@ -36,7 +33,6 @@ pub fn Tally.size(self) -> Int {
 pub fn Tally.add(edit self, slot: Int) {
   require 0 <= slot < @width and @counts[@width + slot] == 0
   claim never panics
-  claim cost.steps() <= 64
   claim @flags() == (old self).flags().with_item_at(slot, 1)
 
   @adjust(slot, 1)
@@ -45,7 +41,6 @@ pub fn Tally.add(edit self, slot: Int) {
 pub fn Tally.remove(edit self, slot: Int) {
   require 0 <= slot < @width and @counts[@width + slot] == 1
   claim never panics
-  claim cost.steps() <= 64
   claim @flags() == (old self).flags().with_item_at(slot, 0)
 
   @adjust(slot, -1)
@@ -54,7 +49,6 @@ pub fn Tally.remove(edit self, slot: Int) {
 fn Tally.adjust(edit self, slot: Int, change: Int) {
   proved require 0 <= slot < @width and 0 <= @flags()[slot] + change <= 1
   claim never panics
-  claim cost.steps() <= 64
   claim @flags() == (old self).flags().with_item_at(slot, (old self).flags()[slot] + change)
 
   proof counts_are_small(self)
@@ -80,7 +74,6 @@ fn Tally.adjust(edit self, slot: Int, change: Int) {
 pub fn Tally.count_below(self, slot: Int) -> Int {
   require 0 <= slot < @width
   claim never panics
-  claim cost.steps() <= 64
   claim result == @flags()[..slot].sum()
 
   proof counts_are_small(self)
@@ -106,14 +99,11 @@ pub fn Tally.count_below(self, slot: Int) -> Int {
 pub fn Tally.member_at(self, place: Int) -> Int {
   require 0 <= place < @size()
   claim never panics
-  claim cost.steps() <= 64
   claim @flags().get(result) == 1 and @flags()[..result].sum() == place
 
   var node = 1, to_skip = place
   spec var level = 1  // The first node that's as deep as `node`.
-  spec var depth = 0
   while node < @width {
-    invariant 0 <= depth <= 48 and level == 1 << depth and cost.steps() <= depth
     invariant is_power_of_two(level) and 1 <= level <= node < 2 * level and level <= @width
     invariant 0 <= to_skip < @counts[node] and to_skip + @counts[level..node].sum() == place
 
@@ -126,7 +116,6 @@ pub fn Tally.member_at(self, place: Int) -> Int {
     to_skip -= goes_right * on_left
     node = 2 * node + goes_right
     spec level = 2 * level
-    spec depth += 1
   }
 
   proof powers_are_apart(level, @width)

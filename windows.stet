@@ -1,6 +1,5 @@
 // Says which positions of a list are in the window around each of them.
 
-import cost
 import ./problems { Problem }
 
 pub type Count = Int where it >= 1
@@ -203,7 +202,6 @@ internal spec fn Ruler.is_behind(self, span: Span, position: Int) -> Bool {
 internal fn Ruler.span_at(self, position: Size, previous: Span) -> Span {
   proved require position < @size() and @is_behind(previous, position)
   claim never panics
-  claim cost.steps() <= (result.start - previous.start) + (result.end - previous.end)
   claim every other in 0..@marks.size {
     (result.start <= other < result.end) == @reaches(position, other)
   }

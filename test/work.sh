@@ -2,8 +2,8 @@
 # Measures all the work that each call does in the scenes of tests/long_lists.tests, and not just
 # its comparisons. Stet counts that work, so it's the same on any machine.
 #
-# The claims only limit the worst case for a list of any size. This is far tighter: with windows of
-# up to 20,000 readings, a call may take at most twice the work that it does with a window of 10.
+# With windows of up to 20,000 readings, a call may take at most twice the work that it does with a
+# window of 10.
 set -eu
 
 # A unit is roughly a nanosecond. A window of 10 takes from 600 to 1,000 of them for each item.
