@@ -80,6 +80,7 @@ With any comparison at all, even a faulty one:
 - Every call finishes, with its answers or a `Problem`, and never panics. Making a window, a quantile or a range only panics on the mistakes that are listed above.
 - Every call refuses a comparison that puts one of the readings before itself, as `<=` does.
 - Every call refuses a reading that ties with all the others, as a NaN does, provided that some reading differs from the first or from one of the four before it. Other NaNs get through.
+- Moving the window one position sorts at most one batch of the list. At least half of each batch has never been sorted before, unless it's the one that ends the list. The rest of a call's work is only tested.
 
 For floats, it's proved that `medians` with `<` never refuses their order unless there's a NaN, and that after `nan_as_missing` it never panics or answers NaN.
 

@@ -101,6 +101,16 @@ internal fn SortedWindow.slide_to(edit self, position: Size, before: fn(T, T) ->
     @is_ready_for(position + 1, old @items, old @window, before) and @is_at(position, before)
   }
 
+  // Each batch goes further than any before it, and at least half of it is new, unless it's the
+  // last. So all the batches together are at most three times as long as the list.
+  claim Batch.sort.calls.size <= 1 and @batch.span.end >= old @batch.span.end
+  claim every Batch.sort(span: span) returned _ {
+    new_ground = span.end - old @batch.span.end
+    span == @batch.span
+      and new_ground > 0
+      and (span.end == @items.size or span.end - span.start <= 2 * new_ground)
+  }
+
   next = @ruler.span_at(position, @span)
   if next.end > @batch.span.end {
     size = max(windows_per_batch * (next.end - next.start), shortest_batch)
