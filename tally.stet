@@ -55,6 +55,8 @@ fn Tally.adjust(edit self, slot: Int, change: Int) {
   var node = @width + slot
   while node >= 1 {
     invariant every higher in 1..node + 1 { @counts[higher] == (old @counts)[higher] }
+
+    // Only the first node is a leaf, so no other flag changes.
     invariant @counts.size == 2 * @width and (node == @width + slot or 0 <= node < @width)
     invariant every leaf in @width..@counts.size {
       @counts[leaf]
