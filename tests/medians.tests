@@ -31,3 +31,13 @@ test "a list with no gaps is wrapped by some" {
   values: List<Int> = [3, 1, 2]
   expect rolling.medians(values.map(value => some(value)), Window.trailing(3), less)[2] == 2
 }
+
+// The answers borrow the line, so they outlive the list of words.
+fn middle_words(line: Str) -> List<Str?> {
+  words: List<Str?> = line.words().map(word => some(word))
+  rolling.medians(words, Window.trailing(3), (a, b) => a < b)
+}
+
+test "items may borrow, as the words of a line do" {
+  expect middle_words("fig date plum kiwi") == [none, none, "fig", "kiwi"]
+}
