@@ -4,7 +4,9 @@ import rolling { Quantile, UsualRange, Window }
 
 pub type Call = medians | quantile | quantiles | ranks | flag_outliers | replace_outliers
 
-pub fn Call.run<T: Copy + Owned>(self, items: [T?], window: Window, before: fn(T, T) -> Bool) {
+// This is checked against its signature, so it only compiles while every call takes any item that
+// can be copied, even one that holds a borrow.
+pub fn Call.run<T: Copy>(self, items: [T?], window: Window, before: fn(T, T) -> Bool) {
   half = Quantile.percent(50)
   usual = UsualRange.between(half, half)
   match self {
