@@ -79,8 +79,8 @@ internal fn judge<T>(
   if sorted.size() == 1 { return none }
 
   proof leaving_one_out(sorted, position, before)
-  low = sorted.reading_at(neighbor_place(usual.low, :floor, own, sorted.size()))
-  high = sorted.reading_at(neighbor_place(usual.high, :ceiling, own, sorted.size()))
+  low = sorted.reading_at(sorted.items, neighbor_place(usual.low, :floor, own, sorted.size()))
+  high = sorted.reading_at(sorted.items, neighbor_place(usual.high, :ceiling, own, sorted.size()))
   spec neighbors = neighbors_of(position, sorted.members())
   prove if sorted.is_at(position, before) {
     is_reading_at(low, usual.low.place(neighbors.size, :floor), sorted.items, neighbors, before)
@@ -99,8 +99,10 @@ internal fn judge<T>(
 }
 
 // The median of the neighbors of a reading that `judge` has given a verdict on.
-internal fn neighbors_median<T>(position: Size, sorted: SortedWindow<T>) -> read T {
-  proved require sorted.spans(position)
+internal fn neighbors_median<T>(items: [T?], position: Size, sorted: SortedWindow<T>) -> read T {
+  from items
+  proved require identical(items, sorted.items)
+    and sorted.spans(position)
     and sorted.members().has(position)
     and sorted.members().size > 1
   claim never panics
@@ -111,7 +113,7 @@ internal fn neighbors_median<T>(position: Size, sorted: SortedWindow<T>) -> read
   }
 
   own = sorted.place_of(position) else panic("a reading that was judged isn't missing")
-  sorted.reading_at(neighbor_place(Quantile.percent(50), :floor, own, sorted.size()))
+  sorted.reading_at(items, neighbor_place(Quantile.percent(50), :floor, own, sorted.size()))
 }
 
 // The place, in a sorted window of `size` readings, of a quantile of all but the one at `own`.

@@ -37,8 +37,9 @@ pub fn nan_as_missing(values: [F64]) -> List<F64?> {
 }
 
 // The middle reading of each window, or the lower of the two in the middle.
-pub fn medians<T: Copy + Owned>(items: [T?], window: Window, before: fn(T, T) -> Bool) -> List<T?>
+pub fn medians<T: Copy>(items: [T?], window: Window, before: fn(T, T) -> Bool) -> List<T?>
     fails Problem {
+  from items
   claim if window.fits(items.size) and is_order(items, before) { succeeds }
   claim if succeeds { not is_plainly_faulty(items, before) }
   claim if succeeds { result.size == items.size and window.fits(items.size) }
@@ -58,13 +59,14 @@ pub fn medians<T: Copy + Owned>(items: [T?], window: Window, before: fn(T, T) ->
 
 // The reading that's `wanted` of the way up each window. If that falls between two readings,
 // `rounding` chooses one: `:floor` the lower, `:ceiling` the higher and `:half_even` the nearer.
-pub fn quantile<T: Copy + Owned>(
+pub fn quantile<T: Copy>(
   items: [T?],
   window: Window,
   wanted: Quantile,
   before: fn(T, T) -> Bool,
   rounding: Round = :floor,
 ) -> List<T?> fails Problem {
+  from items
   claim if window.fits(items.size) and is_order(items, before) { succeeds }
   claim if succeeds { not is_plainly_faulty(items, before) }
   claim if succeeds { result.size == items.size and window.fits(items.size) }
@@ -83,7 +85,7 @@ pub fn quantile<T: Copy + Owned>(
     if sorted.size() < window.min_readings {
       answers.push(none)
     } else {
-      answers.push(sorted.reading_at(wanted.place_among(sorted.size(), rounding)))
+      answers.push(sorted.reading_at(items, wanted.place_among(sorted.size(), rounding)))
     }
   }
 
@@ -91,13 +93,14 @@ pub fn quantile<T: Copy + Owned>(
 }
 
 // Like `quantile`, but finds several in one pass. Each answer lists them in the order of `wanted`.
-pub fn quantiles<T: Copy + Owned>(
+pub fn quantiles<T: Copy>(
   items: [T?],
   window: Window,
   wanted: [Quantile],
   before: fn(T, T) -> Bool,
   rounding: Round = :floor,
 ) -> List<List<T>?> fails Problem {
+  from items
   claim if window.fits(items.size) and is_order(items, before) { succeeds }
   claim if succeeds { not is_plainly_faulty(items, before) }
   claim if succeeds { result.size == items.size and window.fits(items.size) }
@@ -120,7 +123,7 @@ pub fn quantiles<T: Copy + Owned>(
       answers.push(none)
     } else {
       answers.push(
-        wanted.map(one => copy sorted.reading_at(one.place_among(sorted.size(), rounding)))
+        wanted.map(one => copy sorted.reading_at(items, one.place_among(sorted.size(), rounding)))
       )
     }
   }
@@ -193,13 +196,14 @@ pub fn flag_outliers<T>(
 
 // A copy of the items in which each reading that `flag_outliers` would flag is replaced by the
 // median of the other readings in its window. Windows only ever hold the original readings.
-pub fn replace_outliers<T: Copy + Owned>(
+pub fn replace_outliers<T: Copy>(
   items: [T?],
   window: Window,
   usual: UsualRange,
   before: fn(T, T) -> Bool,
   is_far: fn(T, T, T) -> Bool = any_distance,
 ) -> List<T?> fails Problem {
+  from items
   claim if window.fits(items.size) and is_order(items, before) { succeeds }
   claim if succeeds { not is_plainly_faulty(items, before) }
   claim if succeeds { result.size == items.size and window.fits(items.size) }
@@ -217,7 +221,7 @@ pub fn replace_outliers<T: Copy + Owned>(
     if sorted.size() >= window.min_readings
         and outliers.judge(position, sorted, usual, before, is_far) is some(:too_low | :too_high) {
       proof outliers.leaving_one_out(sorted, position, before)
-      cleaned.push(outliers.neighbors_median(position, sorted))
+      cleaned.push(outliers.neighbors_median(items, position, sorted))
     } else {
       cleaned.push(item)
     }

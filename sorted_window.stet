@@ -160,9 +160,11 @@ internal fn SortedWindow.size(self) -> Int {
   @tally.size()
 }
 
-// The reading at `place` in the sorted window, counting from 0.
-internal fn SortedWindow.reading_at(self, place: Int) -> read T {
-  proved require 0 <= place < @members().size
+// The reading at `place` in the sorted window, counting from 0. It's read from `items`, the list
+// that the window slides along, so that a reading which holds a borrow can outlive the window.
+internal fn SortedWindow.reading_at(self, items: [T?], place: Int) -> read T {
+  from items
+  proved require identical(items, @items) and 0 <= place < @members().size
   claim never panics
   claim any member in @members() {
     @place(member) == place and identical(@items.get(member), some(some(result)))
@@ -172,7 +174,7 @@ internal fn SortedWindow.reading_at(self, place: Int) -> read T {
   slot = @tally.member_at(place)
   proof tally_counts_members(self, slot)
   proof is_member(self, @batch.positions[slot])
-  @items[@batch.positions[slot]] else panic("only readings are given slots")
+  items[@batch.positions[slot]] else panic("only readings are given slots")
 }
 
 // The place in the sorted window of the reading at `position`, or none if it's missing.
