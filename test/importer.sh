@@ -1,7 +1,14 @@
 #!/bin/sh
 # README.md says that a program can prove that its calls of the package never panic. That proof is
-# made afresh for the program's own types and functions, so this tries it in a new project.
+# made afresh for the program's own types and functions, so this tries every call in a new project.
+#
+# Usage: test/importer.sh [ITEM_TYPE [BEFORE [IS_FAR]]]. slow/importers.sh tries other kinds.
 set -eu
+
+item=${1:-F64}
+before=${2:-(a, b) => a < b}
+is_far=${3:+, $3}
+usual='UsualRange.between(Quantile.percent(25), Quantile.percent(75))'
 
 package=$PWD
 folder=$(mktemp -d)
@@ -15,14 +22,33 @@ stet add "$package" local/rolling >/dev/null
 cat >src/main.stet <<'END'
 import local/rolling { Quantile, UsualRange, Window }
 
-fn clean(readings: [F64?], window: Window) -> List<F64?> {
+pub data Word { text: Str, line: Int }
+
+pub fn less(a: F64, b: F64) -> Bool { a < b }
+
+pub fn is_far(value: F64, low: F64, high: F64) -> Bool { value < low - 2.0 or value > high + 2.0 }
+END
+
+# Each call gets a function of its own, so that no proof leans on another.
+add_call() {
+  cat >>src/main.stet <<END
+
+fn count_$1(items: [$item?], window: Window) -> Int {
   claim never panics
 
-  usual = UsualRange.between(Quantile.percent(25), Quantile.percent(75))
-  rolling.replace_outliers(readings, window, usual, (a, b) => a < b)
+  rolling.$1(items, window, $2).size
+}
+END
+  calls="${calls:-}  _ = count_$1([], Window.trailing(3))
+"
 }
 
-fn main() { _ = clean([1.0], Window.trailing(3)) }
-END
+add_call medians "$before"
+add_call quantile "Quantile.percent(95), $before"
+add_call quantiles "[Quantile.percent(95)], $before"
+add_call ranks "$before"
+add_call flag_outliers "$usual, $before$is_far"
+add_call replace_outliers "$usual, $before$is_far"
+printf '\nfn main() {\n%s}\n' "$calls" >>src/main.stet
 
 stet prove
