@@ -78,6 +78,7 @@ pub fn quantile<T: Copy>(
 
   var sorted = SortedWindow.new(items, window, before), answers = List<T?>()
   for position in 0..items.size {
+    invariant sorted.can_go_to(position, items)
     invariant sorted.is_ready_for(position, items, window, before)
     invariant answers.size == position
 
@@ -112,6 +113,7 @@ pub fn quantiles<T: Copy>(
 
   var sorted = SortedWindow.new(items, window, before), answers = List<List<T>?>()
   for position in 0..items.size {
+    invariant sorted.can_go_to(position, items)
     invariant sorted.is_ready_for(position, items, window, before)
     invariant answers.size == position
     invariant every done, answer in answers {
@@ -143,6 +145,7 @@ pub fn ranks<T>(items: [T?], window: Window, before: fn(T, T) -> Bool) -> List<R
 
   var sorted = SortedWindow.new(items, window, before), answers = List<Rank?>()
   for position in 0..items.size {
+    invariant sorted.can_go_to(position, items)
     invariant sorted.is_ready_for(position, items, window, before)
     invariant answers.size == position
 
@@ -180,6 +183,7 @@ pub fn flag_outliers<T>(
 
   var sorted = SortedWindow.new(items, window, before), verdicts = List<Verdict?>()
   for position in 0..items.size {
+    invariant sorted.can_go_to(position, items)
     invariant sorted.is_ready_for(position, items, window, before)
     invariant verdicts.size == position
 
@@ -215,6 +219,7 @@ pub fn replace_outliers<T: Copy>(
 
   var sorted = SortedWindow.new(items, window, before), cleaned = List<T?>()
   for position, item in items {
+    invariant sorted.can_go_to(position, items)
     invariant cleaned.size == position
 
     sorted.slide_to(position, before)

@@ -40,7 +40,14 @@ internal spec fn SortedWindow.place(self, position: Int) -> Int {
   @count_under(@batch.slot(position) else 0)
 }
 
-// Whether it's sliding this window along these items, and can go to `position` next.
+// Whether it's sliding along these items, and can go to `position` next. That's enough to rule out
+// a panic. Users prove that again for their own comparison, which the prover may not be able to
+// read, so each loop keeps this as an invariant, even where our own proofs could do without it.
+internal spec fn SortedWindow.can_go_to(self, position: Int, items: [T?]) -> Bool {
+  identical(@items, items) and @next_position == position
+}
+
+// Whether it can go to `position` next, and will then hold that window in this comparison's order.
 internal spec fn SortedWindow.is_ready_for(
   self,
   position: Int,
@@ -48,10 +55,7 @@ internal spec fn SortedWindow.is_ready_for(
   window: Window,
   before: fn(T, T) -> Bool,
 ) -> Bool {
-  identical(@items, items)
-    and identical(@window, window)
-    and @next_position == position
-    and @batch.is_sorted(items, before)
+  @can_go_to(position, items) and identical(@window, window) and @batch.is_sorted(items, before)
 }
 
 // Whether `position` is between the two ends of what it holds.
@@ -76,6 +80,7 @@ internal fn SortedWindow.new(
   before: fn(T, T) -> Bool,
 ) -> SortedWindow<T> {
   from items
+  claim if succeeds { result.can_go_to(0, items) }
   claim if succeeds { result.is_ready_for(0, items, window, before) }
   claim if window.fits(items.size) and is_order(items, before) { succeeds }
   claim if succeeds { not is_plainly_faulty(items, before) }
@@ -97,6 +102,7 @@ internal fn SortedWindow.new(
 // Moves forward to the window at `position`. Every call has to pass the same comparison.
 internal fn SortedWindow.slide_to(edit self, position: Size, before: fn(T, T) -> Bool) {
   require position == @next_position and position < @items.size
+  claim @can_go_to(position + 1, old @items) and @spans(position)
   claim if (old self).is_ready_for(position, old @items, old @window, before) {
     @is_ready_for(position + 1, old @items, old @window, before) and @is_at(position, before)
   }
