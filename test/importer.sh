@@ -50,5 +50,9 @@ add_call ranks "$before"
 add_call flag_outliers "$usual, $before$is_far"
 add_call replace_outliers "$usual, $before$is_far"
 printf '\nfn main() {\n%s}\n' "$calls" >>src/main.stet
+stet prove
 
+# The other way to ask for it is one line for the whole program, which is proved differently.
+program=$(grep -v 'claim never panics' src/main.stet)
+printf 'must not panic\n\n%s\n' "$program" >src/main.stet
 stet prove
