@@ -61,6 +61,8 @@ internal fn check_comparison<T>(items: [T?], before: fn(T, T) -> Bool) fails Pro
 // The positions of two readings, of which the first is lower. Comparing each with the first reading
 // finds a pair if there is one, unless that's a NaN, so each is compared with recent ones too.
 fn find_unequal_pair<T>(items: [T?], before: fn(T, T) -> Bool) -> (Size, Size)? {
+  // A user's proof that there's no panic needs this even if the prover can't read `before`.
+  claim if result is some((low, high)) { low < items.size and high < items.size }
   claim if result is some((low, high)) { is_lower(items, low, high, before) }
   claim if shows_a_change(items, before) { result is not none }
 

@@ -118,6 +118,8 @@ internal fn neighbors_median<T>(items: [T?], position: Size, sorted: SortedWindo
 
 // The place, in a sorted window of `size` readings, of a quantile of all but the one at `own`.
 fn neighbor_place(wanted: Quantile, rounding: Round, own: Int, size: Int) -> Int {
+  require size >= 2
+
   place = wanted.place_among(size - 1, rounding)
   if place < own { place } else { place + 1 }
 }
