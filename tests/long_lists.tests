@@ -34,8 +34,12 @@ fn Scene.window(self) -> Window {
 
 // test/work.sh also measures all the work that this takes.
 fn count_comparisons(call: Call, scene: Scene) -> Int {
+  count_comparisons_on(scene.readings(), call, scene.window())
+}
+
+fn count_comparisons_on(readings: [Int?], call: Call, window: Window) -> Int {
   var comparisons = 0
-  call.run(scene.readings(), scene.window(), (a, b) => {
+  call.run(readings, window, (a, b) => {
     comparisons += 1
     a < b
   })
@@ -62,4 +66,12 @@ test "a long window gives the median that sorting does" {
     expect medians[position]
       == List.filled_by(2001, age => scrambled(position - age)).sorted()[1000]
   }
+}
+
+test "a long gap doesn't make the readings after it cost more" {
+  readings = List<Int?>.filled_by(size, at => scrambled(at))
+  with_gap = readings[..5] + List<Int?>.filled(size, none) + readings[5..]
+  costs =
+    [readings, with_gap].map(items => count_comparisons_on(items, :medians, Window.trailing(10)))
+  expect costs[1] <= costs[0] + costs[0] / 10
 }
