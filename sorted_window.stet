@@ -117,6 +117,11 @@ internal fn SortedWindow.slide_to(edit self, position: Size, before: fn(T, T) ->
       and (span.end == @items.size or span.end - span.start <= 2 * new_ground)
   }
 
+  // However long a gap is, a batch has only a few times as many readings as the window.
+  claim every Batch.sort(span: span) returned _ {
+    span.count_in(@items) <= 4 * @span.count_in(@items) + 32
+  }
+
   next = @ruler.span_at(position, @span)
   if next.end > @batch.span.end {
     size = max(windows_per_batch * (next.end - next.start), shortest_batch)

@@ -99,6 +99,10 @@ pub fn Window.needing(take self, min_readings: Count) -> Window { Window { ..sel
 // The positions in start..end.
 internal data Span { start: Size, end: Size }
 
+internal spec fn Span.count_in<T: Exact>(self, items: [T?]) -> Int {
+  if @start <= @end <= items.size { count_readings(items[@start..@end]) } else { 0 }
+}
+
 // A window laid along one list. Each position has a mark, and the marks never go down. A window
 // reaches `back` below its position's mark and `ahead` above it.
 internal type Ruler { marks: List<Int>, back: Int, ahead: Int }
