@@ -63,7 +63,7 @@ A reading's neighbors are the other readings in its window, and `UsualRange.betw
 The last two are quick checks that can't catch every faulty comparison. A NaN ties with everything, so it only shows beside two numbers that differ. It gets through if all the numbers are equal, or if the first reading is a NaN and there are at least four NaNs in a row wherever the numbers change. Only `nan_as_missing` deals with every NaN. A count under 1, a fraction outside 0 to 1, a range whose ends are swapped, a negative duration and a trailing time of 0 are mistakes in the calling code, and panic.
 
 ## Speed
-It sorts a few windows' worth of readings at a time, and slides a tally over them, so the work for each item grows with the logarithm of the window's length. On two million random floats (bench/main.stet), a median took about 0.1 µs with a window of 101, 0.25 µs with 10,001 and 1 µs with a million. Besides the answers, it keeps 8 bytes for each item, and scratch space in proportion to the longest window.
+It sorts a few windows' worth of readings at a time, and slides a tally over them, so the work for each item grows with the logarithm of the window's length. On two million random floats (bench/main.stet), a median took about 0.1 µs with a window of 101, 0.25 µs with 10,001 and 1 µs with a million. Besides the answers, it keeps 8 bytes for each item, and scratch space in proportion to the longest window. The missing readings that a window reaches past are never sorted, but each takes a little of that space.
 
 ## What's proved
 The proofs are for Int items, which the code can only compare and copy, like any others. They take std's sort on trust, and assume that your `before` and `is_far` return, and that memory doesn't run out.
@@ -80,14 +80,14 @@ With any comparison at all, even a faulty one:
 - Every call finishes, with its answers or a `Problem`, and never panics. Making a window, a quantile or a range only panics on the mistakes that are listed above.
 - Every call refuses a comparison that puts one of the readings before itself, as `<=` does.
 - Every call refuses a reading that ties with all the others, as a NaN does, provided that some reading differs from the first or from one of the four before it. Other NaNs get through.
-- Moving the window one position sorts at most one batch of the list. At least half of each batch has never been sorted before, unless it's the one that ends the list. The rest of a call's work is only tested.
+- Moving the window one position sorts at most one batch of the list, which has at most four times as many readings as the window, plus 32. At least half of a batch's positions, or else half of its readings, are in no earlier batch, unless it's the one that ends the list. The rest of a call's work is only tested.
 
 For floats, it's proved that `medians` with `<` never refuses their order unless there's a NaN, and that after `nan_as_missing` it never panics or answers NaN.
 
 `stet add` still reports 2 calls of `panic` and some 40 unproved guards. Those checks stay in the code, since a proof here can't cover your own types and functions. To prove that none of them fails in your program, write `claim never panics` in your function that calls the package, or `must not panic` at the top of your program.
 
 ## What's only tested
-- That the work for each item grows slowly with the window. With windows of up to 20,000 readings, and with gaps, bursts and a steady signal, each call makes under 27 comparisons for each item, and does at most twice the work that it does with a window of 10 (test/work.sh).
+- That the work for each item grows slowly with the window. With windows of up to 20,000 readings, and with gaps, bursts and a steady signal, each call makes under 27 comparisons for each item, and does at most twice the work that it does with a window of 10 (test/work.sh). With that window, a gap of 20,000 adds at most a tenth to the comparisons.
 - Which `Problem` a refusal gives, and the position that it names.
 - That the mistakes in calling code do panic (test/mistakes.sh).
 - That your program can prove that its calls never panic. Both ways are tried on every call, with floats, Ints, texts and records (test/importer.sh and slow/importers.sh).

@@ -10,7 +10,7 @@ import ./batches { Batch }
 import ./comparisons { check_comparison, is_plainly_faulty }
 import ./places { is_order, sorted_place, sorts_ahead }
 import ./tally { Tally }
-import ./windows { Ruler, Span, Window }
+import ./windows { Ruler, Span, Window, count_readings }
 
 // Each batch sorts one window again, so longer ones repeat less work, but take more memory.
 const windows_per_batch = 4
@@ -107,14 +107,16 @@ internal fn SortedWindow.slide_to(edit self, position: Size, before: fn(T, T) ->
     @is_ready_for(position + 1, old @items, old @window, before) and @is_at(position, before)
   }
 
-  // Each batch goes further than any before it, and at least half of it is new, unless it's the
-  // last. So all the batches together are at most three times as long as the list.
+  // Each batch goes further than any before it. Unless it's the last, at least half of its
+  // positions or of its readings are new. So in all, at most three readings are sorted per item.
   claim Batch.sort.calls.size <= 1 and @batch.span.end >= old @batch.span.end
   claim every Batch.sort(span: span) returned _ {
-    new_ground = span.end - old @batch.span.end
+    new_ground = Span { start: old @batch.span.end, end: span.end }
     span == @batch.span
-      and new_ground > 0
-      and (span.end == @items.size or span.end - span.start <= 2 * new_ground)
+      and new_ground.start < new_ground.end
+      and (span.end == @items.size
+        or span.end - span.start <= 2 * (new_ground.end - new_ground.start)
+        or span.count_in(@items) <= 2 * new_ground.count_in(@items))
   }
 
   // However long a gap is, a batch has only a few times as many readings as the window.
@@ -124,12 +126,7 @@ internal fn SortedWindow.slide_to(edit self, position: Size, before: fn(T, T) ->
 
   next = @ruler.span_at(position, @span)
   if next.end > @batch.span.end {
-    size = max(windows_per_batch * (next.end - next.start), shortest_batch)
-    @batch = Batch.sort(
-      @items,
-      Span { start: next.start, end: min(next.start + size, @items.size) },
-      before,
-    )
+    @batch = Batch.sort(@items, plan_batch(@items, next), before)
     @tally = Tally.new(@batch.positions.size)
     @span = Span { start: next.start, end: next.start }
   }
@@ -140,6 +137,31 @@ internal fn SortedWindow.slide_to(edit self, position: Size, before: fn(T, T) ->
   proof span_has_the_members(self, position)
   proof slots_give_places(self, before)
 }
+
+// The stretch to sort, starting with the window `first`. It's a few windows long, in positions or
+// in readings, whichever is shorter. A window that reaches past a gap is only long in positions.
+fn plan_batch<T>(items: [T?], first: Span) -> Span {
+  require first.start < first.end <= items.size
+  claim result.start == first.start and first.end <= result.end <= items.size
+  claim result.count_in(items) <= 4 * first.count_in(items) + 32
+  claim result.end == items.size
+    or result.end - result.start >= 2 * (first.end - first.start)
+    or result.count_in(items) >= 2 * first.count_in(items)
+
+  furthest = min(first.start + batch_size(first.end - first.start), items.size)
+  var end = first.end, readings = items[first.start..end].count(item => item is not none)
+  enough = batch_size(readings)
+  while end < furthest and readings < enough {
+    invariant readings == count_readings(items[first.start..end]) and readings <= enough
+
+    if items[end] is not none { readings += 1 }
+    end += 1
+  }
+
+  Span { start: first.start, end }
+}
+
+fn batch_size(window_size: Size) -> Int { max(windows_per_batch * window_size, shortest_batch) }
 
 // Turns a tally of the readings in one span into a tally of those in a later one.
 fn retally(edit tally: Tally, batch: Batch, last: Span, next: Span) {

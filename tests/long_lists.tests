@@ -71,7 +71,7 @@ test "a long window gives the median that sorting does" {
 test "a long gap doesn't make the readings after it cost more" {
   readings = List<Int?>.filled_by(size, at => scrambled(at))
   with_gap = readings[..5] + List<Int?>.filled(size, none) + readings[5..]
-  costs =
-    [readings, with_gap].map(items => count_comparisons_on(items, :medians, Window.trailing(10)))
-  expect costs[1] <= costs[0] + costs[0] / 10
+  (call, window) = (each(Call.all), Window.trailing(10))
+  without_gap = count_comparisons_on(readings, call, window)
+  expect count_comparisons_on(with_gap, call, window) <= without_gap + without_gap / 10
 }
