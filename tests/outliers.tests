@@ -47,3 +47,10 @@ test "a replacement doesn't affect later windows" {
   expect rolling.replace_outliers(readings, Window.trailing(3), lowest_to_highest, less)
     == [1, 1, 1, 50, 50]
 }
+
+// The last 22 is above both of its neighbors, one of which is the wild reading.
+test "a wild reading isn't copied over its neighbor" {
+  readings: List<Int?> = [22, 22, -400, 22, 21, 21]
+  expect rolling.replace_outliers(readings, Window.centered(3), lowest_to_highest, less)
+    == [22, 22, 22, 21, 21, 21]
+}
