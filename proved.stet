@@ -135,6 +135,32 @@ pub fn cleaning_is_harmless(items: [Int?], window: Window, usual: UsualRange) ->
   rolling.replace_outliers(items, window, usual, (a, b) => a < b)
 }
 
+// Cleaning never spreads a wild reading: at most half of the window is on either side of a
+// replacement. So in a window of three or more, it's never a reading that's beyond all the others.
+pub proof fn replacement_is_in_the_middle(
+  items: [Int?],
+  window: Window,
+  usual: UsualRange,
+  position: Size,
+) {
+  spec members = window.members(items, position)
+
+  require position < items.size
+
+  // The usual range includes the median.
+  require 2 * usual.low.numerator <= usual.low.denominator
+  require 2 * usual.high.numerator >= usual.high.denominator
+
+  claim if rolling.replace_outliers(items, window, usual, (a, b) => a < b) returns cleaned
+      and cleaned[position] != items[position]
+      and cleaned[position] is some(replacement) {
+    2 * members.count(at => items.get(at) is some(some(reading)) and reading < replacement)
+        <= members.size
+      and 2 * members.count(at => items.get(at) is some(some(reading)) and reading > replacement)
+        <= members.size
+  }
+}
+
 // `<=` is refused as soon as there's a reading to compare.
 pub fn medians_by_at_most(items: [Int?], window: Window) -> List<Int?> fails rolling.Problem {
   claim if items.any(item => item is not none) { fails }
