@@ -3,6 +3,7 @@
 ## Open questions about the spec
 - **Does a window measured by count reach past a gap?** SPEC.md says that missing readings never count toward a window's size, so here it does: the last 5 are the last five real readings, however old. The other reading, five positions of which some may be empty, can be had from a window measured by time.
 - **What is a reading's "neighbors' usual range"?** Here it runs between two quantiles, which the caller chooses, of the other readings in its window. The reading itself is left out, so it can't stretch the range that judges it, or be its own replacement.
+- **What replaces an outlier?** SPEC.md doesn't say. Here it's the neighbors' median, and of two in the middle, the one on the outlier's side. Always taking the lower, as `medians` does, would copy a wild low reading over its neighbor in a window of three. A window that has only two readings can still do that, unless the caller asks for `needing(3)`. The alternative is to give no verdict there.
 - **Should every NaN be refused?** SPEC.md doesn't mention them, and here a few get through (README.md says which). To a comparison, a NaN looks just like a tie, so being sure would take either a comparison of every pair in a steady signal, or items that have `==`. Here a call stays fast and takes any type.
 
 ## Rules that must always hold
@@ -10,7 +11,7 @@
 2. A window holds the readings that I asked for and no others, and a missing reading never counts toward its size.
 3. A window with too few readings gives no answer, and one with enough always gives one.
 4. A reading is flagged or replaced only if it's outside its neighbors' usual range.
-5. A replacement never affects another window.
+5. A replacement never affects another window. If the usual range includes the median, cleaning never spreads a lone wild reading in a window of three or more.
 6. A long window doesn't cost me a sort at each position.
 7. A call always finishes, with its answers or a refusal, and never panics.
 8. A comparison with `<=` is refused. So is a NaN, if some reading differs from the first or from one of the four before it.

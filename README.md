@@ -18,7 +18,7 @@ test "smoothing and cleaning" {
   window = Window.centered(5).needing(3)
   usual = UsualRange.between(Quantile.percent(25), Quantile.percent(75))
   expect rolling.replace_outliers(readings, window, usual, less, is_far)
-    == [20, 21, 21, none, 22, 24, 23]
+    == [20, 21, 22, none, 22, 24, 23]
 }
 ```
 demo/main.stet is a whole program, with a window measured by time. Build it with `stet build demo/main.stet -o tmp/demo`.
@@ -52,6 +52,8 @@ A quantile is an exact fraction, `Quantile.percent(95)` or `Quantile.ratio(1, 3)
 
 A reading's neighbors are the other readings in its window, and `UsualRange.between(low, high)` runs between two of their quantiles, each rounded outward. Some ordinary readings are always outside such a range: in a long window, about half are outside 25% to 75%. So either use a wide range, or pass `is_far(reading, low, high)`, which gets the range's ends and says whether a reading outside them is far enough to count. Windows always hold the original readings, never the replacements.
 
+If two neighbors are in the middle, a reading that's too high is replaced by the higher, and one that's too low by the lower. It takes a window of three to tell which reading is wild: with only one neighbor, a good reading may be replaced by a wild one.
+
 ## What's refused
 | `Problem` | When |
 |-|-|
@@ -75,6 +77,7 @@ With any list, any window and any comparison that's a consistent order:
 - A reading is flagged exactly when its window has enough readings, it's outside its neighbors' usual range, and `is_far` agrees. Just those readings are replaced, each by the median of its original neighbors.
 - Sound input is never refused, and times that are out of order, or too few or too many, always are.
 - With `<` on Ints, at most half of a window is on either side of its median, and cleaning never fills a gap, makes one or changes a steady signal.
+- With `<` on Ints, and a usual range that includes the median, at most half of a window is on either side of a replacement. So in a window of three or more, a lone wild reading is never copied over another.
 
 With any comparison at all, even a faulty one:
 - Every call finishes, with its answers or a `Problem`, and never panics. Making a window, a quantile or a range only panics on the mistakes that are listed above.

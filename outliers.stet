@@ -98,8 +98,14 @@ internal fn judge<T>(
   :usual
 }
 
-// The median of the neighbors of a reading that `judge` has given a verdict on.
-internal fn neighbors_median<T>(items: [T?], position: Size, sorted: SortedWindow<T>) -> read T {
+// The median of the neighbors of a reading that `judge` has flagged. Of two in the middle, it's the
+// one on the reading's side, since with only two neighbors the other may be wild itself.
+internal fn neighbors_median<T>(
+  items: [T?],
+  position: Size,
+  verdict: Verdict,
+  sorted: SortedWindow<T>,
+) -> read T {
   from items
   proved require identical(items, sorted.items)
     and sorted.spans(position)
@@ -109,11 +115,13 @@ internal fn neighbors_median<T>(items: [T?], position: Size, sorted: SortedWindo
   claim any member in sorted.members() {
     member != position
       and identical(sorted.items.get(member), some(some(result)))
-      and place_without(sorted, position, member) == (sorted.members().size - 2) / 2
+      and place_without(sorted, position, member)
+        == (sorted.members().size - 2 + Int(verdict is :too_high)) / 2
   }
 
   own = sorted.place_of(position) else panic("a reading that was judged isn't missing")
-  sorted.reading_at(items, neighbor_place(Quantile.percent(50), :floor, own, sorted.size()))
+  rounding: Round = if verdict is :too_high { :ceiling } else { :floor }
+  sorted.reading_at(items, neighbor_place(Quantile.percent(50), rounding, own, sorted.size()))
 }
 
 // The place, in a sorted window of `size` readings, of a quantile of all but the one at `own`.

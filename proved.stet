@@ -1,6 +1,10 @@
 // Rules that a user relies on, stated without the definitions that the package's own claims use for
 // them. This file is only here for its proofs, and users can't import it.
 
+part proofs/proved
+
+import ./outliers { neighbors_of }
+import ./places { is_reading_at }
 import ./rolling { Count, Quantile, UsualRange, Window }
 import ./windows { count_readings }
 
@@ -158,6 +162,10 @@ pub proof fn replacement_is_in_the_middle(
         <= members.size
       and 2 * members.count(at => items.get(at) is some(some(reading)) and reading > replacement)
         <= members.size
+  }
+
+  if members.has(position) and members.size > 1 and items[position] is some(own) {
+    medians_of_neighbors(own, position, items, members, usual)
   }
 }
 

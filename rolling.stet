@@ -199,7 +199,9 @@ pub fn flag_outliers<T>(
 }
 
 // A copy of the items in which each reading that `flag_outliers` would flag is replaced by the
-// median of the other readings in its window. Windows only ever hold the original readings.
+// median of the other readings in its window. If two are in the middle, it's the higher for a
+// reading that's too high, and the lower for one that's too low. Windows only ever hold the
+// original readings.
 pub fn replace_outliers<T: Copy>(
   items: [T?],
   window: Window,
@@ -224,9 +226,10 @@ pub fn replace_outliers<T: Copy>(
 
     sorted.slide_to(position, before)
     if sorted.size() >= window.min_readings
-        and outliers.judge(position, sorted, usual, before, is_far) is some(:too_low | :too_high) {
+        and outliers.judge(position, sorted, usual, before, is_far) is some(verdict)
+        and verdict is not :usual {
       proof outliers.leaving_one_out(sorted, position, before)
-      cleaned.push(outliers.neighbors_median(items, position, sorted))
+      cleaned.push(outliers.neighbors_median(items, position, verdict, sorted))
     } else {
       cleaned.push(item)
     }
@@ -320,10 +323,12 @@ spec fn is_cleaned<T>(
 ) -> Bool {
   neighbors = outliers.neighbors_of(position, window.members(items, position))
   is_kept = identical(items.get(position), some(answer))
-  is_replaced = answer is some(reading)
+  is_lower_median = answer is some(reading)
     and is_reading_at(reading, (neighbors.size - 1) / 2, items, neighbors, before)
+  is_upper_median =
+    answer is some(reading) and is_reading_at(reading, neighbors.size / 2, items, neighbors, before)
   (is_kept and is_verdict(none, position, items, window, usual, before, is_far))
     or (is_kept and is_verdict(:usual, position, items, window, usual, before, is_far))
-    or (is_replaced and is_verdict(:too_low, position, items, window, usual, before, is_far))
-    or (is_replaced and is_verdict(:too_high, position, items, window, usual, before, is_far))
+    or (is_lower_median and is_verdict(:too_low, position, items, window, usual, before, is_far))
+    or (is_upper_median and is_verdict(:too_high, position, items, window, usual, before, is_far))
 }

@@ -196,9 +196,12 @@ fn Case.cleaned(
   high: Fraction,
   is_far: fn(Reading, Reading, Reading) -> Bool,
 ) -> Reading? {
-  is_usual = @verdict(position, low, high, is_far) == :usual
-  if not is_usual and @neighbors(position) is some(neighbors) { return median(neighbors) }
-  @items[position]
+  neighbors = @neighbors(position) else return @items[position]
+  match @verdict(position, low, high, is_far) {
+    some(:too_low) => median(neighbors)
+    some(:too_high) => median(neighbors.reversed())
+    some(:usual) | none => @items[position]
+  }
 }
 
 test "flags agree with the model" (seed: u64, first: Fraction, second: Fraction) {

@@ -38,7 +38,7 @@ test "is_far lets small departures pass" {
 test "an outlier gets its neighbors' median, and all else is left alone" {
   readings: List<Int?> = [900, 10, 12, none, 950, 11, 10, 12, 11]
   expect rolling.replace_outliers(readings, Window.centered(5), middle_half, less, is_past_fence)
-    == [900, 10, 12, none, 10, 11, 10, 12, 11]
+    == [900, 10, 12, none, 11, 11, 10, 12, 11]
 }
 
 // If later windows saw the replacements, the 50s would all be replaced, and the step would be lost.

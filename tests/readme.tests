@@ -14,5 +14,5 @@ test "smoothing and cleaning" {
   window = Window.centered(5).needing(3)
   usual = UsualRange.between(Quantile.percent(25), Quantile.percent(75))
   expect rolling.replace_outliers(readings, window, usual, less, is_far)
-    == [20, 21, 21, none, 22, 24, 23]
+    == [20, 21, 22, none, 22, 24, 23]
 }

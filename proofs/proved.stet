@@ -1,0 +1,92 @@
+part of proved
+
+spec fn count_below(value: Int, items: [Int?], members: [Int]) -> Int {
+  members.count(at => items.get(at) is some(some(reading)) and reading < value)
+}
+
+spec fn count_above(value: Int, items: [Int?], members: [Int]) -> Int {
+  members.count(at => items.get(at) is some(some(reading)) and reading > value)
+}
+
+spec fn is_in_the_middle(value: Int, items: [Int?], members: [Int]) -> Bool {
+  2 * count_below(value, items, members) <= members.size
+    and 2 * count_above(value, items, members) <= members.size
+}
+
+spec fn is_at(value: Int, place: Int, items: [Int?], members: [Int]) -> Bool {
+  is_reading_at(value, place, items, members, (a, b) => a < b)
+}
+
+// A reading that's past an end of its usual range is past its neighbors' median on that side too.
+// So counting it in makes that median the middle of the whole window.
+proof fn medians_of_neighbors(
+  own: Int,
+  position: Int,
+  items: [Int?],
+  members: [Int],
+  usual: UsualRange,
+) {
+  spec neighbors = neighbors_of(position, members)
+  spec lower = (neighbors.size - 1) / 2
+  spec upper = neighbors.size / 2
+  spec low = usual.low.place(neighbors.size, :floor)
+  spec high = usual.high.place(neighbors.size, :ceiling)
+
+  require every member in members { items.get(member) is some(some(_)) }
+  require items.get(position) is some(some(reading)) and reading == own
+  require members.count_of(position) == 1, members.size > 1
+  require 2 * usual.low.numerator <= usual.low.denominator
+  require 2 * usual.high.numerator >= usual.high.denominator
+
+  claim every median: Int {
+    every end: Int {
+      if is_at(median, lower, items, neighbors)
+          and is_at(end, low, items, neighbors)
+          and own < end {
+        is_in_the_middle(median, items, members)
+      }
+    }
+  } by {
+    splits_at(median, lower, items, neighbors)
+    splits_at(end, low, items, neighbors)
+    counts_without(median, items, members, position)
+    prove end <= median
+  }
+
+  claim every median: Int {
+    every end: Int {
+      if is_at(median, upper, items, neighbors)
+          and is_at(end, high, items, neighbors)
+          and own > end {
+        is_in_the_middle(median, items, members)
+      }
+    }
+  } by {
+    splits_at(median, upper, items, neighbors)
+    splits_at(end, high, items, neighbors)
+    counts_without(median, items, members, position)
+    prove end >= median
+  }
+
+  prove low <= lower and high >= upper
+}
+
+proof fn splits_at(value: Int, place: Int, items: [Int?], members: [Int]) {
+  require every member in members { items.get(member) is some(some(_)) }
+  claim if is_at(value, place, items, members) {
+    count_below(value, items, members) <= place < members.size - count_above(value, items, members)
+  }
+}
+
+proof fn counts_without(value: Int, items: [Int?], members: [Int], position: Int) {
+  spec neighbors = neighbors_of(position, members)
+
+  require members.count_of(position) == 1
+
+  claim neighbors.size == members.size - 1
+  claim if items.get(position) is some(some(own)) {
+    count_below(value, items, members) == count_below(value, items, neighbors) + Int(own < value)
+      and count_above(value, items, members)
+        == count_above(value, items, neighbors) + Int(own > value)
+  }
+}
