@@ -78,7 +78,7 @@ pub fn quantile<T: Copy>(
 
   var sorted = SortedWindow.new(items, window, before), answers = List<T?>()
   for position in 0..items.size {
-    invariant sorted.can_go_to(position, items)
+    invariant sorted.can_go_to(position, items)  // For users' proofs, so don't prune it.
     invariant sorted.is_ready_for(position, items, window, before)
     invariant answers.size == position
 
@@ -113,7 +113,7 @@ pub fn quantiles<T: Copy>(
 
   var sorted = SortedWindow.new(items, window, before), answers = List<List<T>?>()
   for position in 0..items.size {
-    invariant sorted.can_go_to(position, items)
+    invariant sorted.can_go_to(position, items)  // For users' proofs, so don't prune it.
     invariant sorted.is_ready_for(position, items, window, before)
     invariant answers.size == position
     invariant every done, answer in answers {
@@ -145,7 +145,7 @@ pub fn ranks<T>(items: [T?], window: Window, before: fn(T, T) -> Bool) -> List<R
 
   var sorted = SortedWindow.new(items, window, before), answers = List<Rank?>()
   for position in 0..items.size {
-    invariant sorted.can_go_to(position, items)
+    invariant sorted.can_go_to(position, items)  // For users' proofs, so don't prune it.
     invariant sorted.is_ready_for(position, items, window, before)
     invariant answers.size == position
 
@@ -183,7 +183,7 @@ pub fn flag_outliers<T>(
 
   var sorted = SortedWindow.new(items, window, before), verdicts = List<Verdict?>()
   for position in 0..items.size {
-    invariant sorted.can_go_to(position, items)
+    invariant sorted.can_go_to(position, items)  // For users' proofs, so don't prune it.
     invariant sorted.is_ready_for(position, items, window, before)
     invariant verdicts.size == position
 
@@ -221,7 +221,7 @@ pub fn replace_outliers<T: Copy>(
 
   var sorted = SortedWindow.new(items, window, before), cleaned = List<T?>()
   for position, item in items {
-    invariant sorted.can_go_to(position, items)
+    invariant sorted.can_go_to(position, items)  // For users' proofs, so don't prune it.
     invariant cleaned.size == position
 
     sorted.slide_to(position, before)

@@ -152,8 +152,6 @@ fn plan_batch<T>(items: [T?], first: Span) -> Span {
   var end = first.end, readings = items[first.start..end].count(item => item is not none)
   enough = batch_size(readings)
   while end < furthest and readings < enough {
-    invariant readings == count_readings(items[first.start..end]) and readings <= enough
-
     if items[end] is not none { readings += 1 }
     end += 1
   }
