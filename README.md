@@ -1,5 +1,5 @@
 # rolling
-Finds the median, any quantile or an item's own rank within every sliding window of a list, and flags or replaces readings that are outside their neighbors' usual range. It works on any type that you can compare. It never averages: every answer is one of your items, the one that stably sorting that window would give.
+Finds the median, any quantile or an item's own rank within every sliding window of a list, and flags or replaces readings that are outside their neighbors' usual range. It works on any type that you can compare, including one that borrows, such as Str. It never averages: every answer is one of your items, the one that stably sorting that window would give.
 
 Add it to a Stet program with `stet add PATH/TO/THIS/FOLDER local/rolling`.
 
@@ -35,7 +35,7 @@ Each returns a list with one entry for each position. The entry is none if that 
 | `flag_outliers(items, window, usual, before, is_far = any_distance)` | `:too_low`, `:usual` or `:too_high` |
 | `replace_outliers(items, window, usual, before, is_far = any_distance)` | The item, or its neighbors' median if it would be flagged |
 
-For a list with no gaps, pass `values.map(value => some(value))`. For floats, pass `rolling.nan_as_missing(values)`.
+For a list with no gaps, pass `values.map(value => some(value))`. For floats, always pass `rolling.nan_as_missing(values)`.
 
 ## Windows
 | Window | Holds | Needs |
@@ -62,7 +62,9 @@ If two neighbors are in the middle, a reading that's too high is replaced by the
 | `:before_itself(position)` | The comparison uses `<=` in place of `<` |
 | `:unordered(position)` | A reading, such as a NaN, has no place in the order |
 
-The last two are quick checks that can't catch every faulty comparison. A NaN ties with everything, so it only shows beside two numbers that differ. It gets through if all the numbers are equal, or if the first reading is a NaN and there are at least four NaNs in a row wherever the numbers change. Only `nan_as_missing` deals with every NaN. A count under 1, a fraction outside 0 to 1, a range whose ends are swapped, a negative duration and a trailing time of 0 are mistakes in the calling code, and panic.
+The last two are quick checks that can't catch every faulty comparison. A NaN ties with everything, so it only shows beside two numbers that differ. It gets through if all the numbers are equal, or if the first reading is a NaN and there are at least four NaNs in a row wherever the numbers change. **The answers may then be wrong, with no warning:** in a column that has a number in every fifth row and NaN in the others, a median may be a NaN or a wild reading, and no outlier is flagged. Only `nan_as_missing` deals with every NaN.
+
+A count under 1, a fraction outside 0 to 1, a range whose ends are swapped, a negative duration and a trailing time of 0 are mistakes in the calling code, and panic.
 
 ## Speed
 It sorts a few windows' worth of readings at a time, and slides a tally over them, so the work for each item grows with the logarithm of the window's length. On two million random floats (bench/main.stet), a median took about 0.1 µs with a window of 101, 0.25 µs with 10,001 and 1 µs with a million. Besides the answers, it keeps 8 bytes for each item, and scratch space in proportion to the longest window. The missing readings that a window reaches past are never sorted, but each takes a little of that space.
@@ -87,7 +89,7 @@ With any comparison at all, even a faulty one:
 
 For floats, it's proved that `medians` with `<` never refuses their order unless there's a NaN, and that after `nan_as_missing` it never panics or answers NaN.
 
-`stet add` still reports 2 calls of `panic` and some 40 unproved guards. Those checks stay in the code, since a proof here can't cover your own types and functions. To prove that none of them fails in your program, write `claim never panics` in your function that calls the package, or `must not panic` at the top of your program.
+`stet add` still reports 2 calls of `panic` and 37 unproved guards. Those checks stay in the code, since a proof here can't cover your own types and functions. To prove that none of them fails in your program, write `claim never panics` in your function that calls the package, or `must not panic` at the top of your program.
 
 ## What's only tested
 - That the work for each item grows slowly with the window. With windows of up to 20,000 readings, and with gaps, bursts and a steady signal, each call makes under 27 comparisons for each item, and does at most twice the work that it does with a window of 10 (test/work.sh). With that window, a gap of 20,000 adds at most a tenth to the comparisons.

@@ -108,3 +108,12 @@ test "each problem says what to look at" {
   expect "{Problem.unordered(7)}"
     == "the item at position 7 has no place in the order, as happens with a NaN"
 }
+
+// NOTES.md asks the owner about the NaNs that get through in a list like this.
+test "a slow sensor's column, with NaN where it has no reading, works after nan_as_missing" {
+  numbers = [20.0, 21.0, 950.0, 22.0]
+  column = List.filled_by(20, row => if row % 5 == 1 { numbers[row / 5] } else { nan })
+  medians = medians_of(rolling.nan_as_missing(column))
+  expect medians
+    == List<F64?>.filled(11, none) + List<F64?>.filled(5, 21.0) + List<F64?>.filled(4, 22.0)
+}
