@@ -139,12 +139,12 @@ pub fn cleaning_is_harmless(items: [Int?], window: Window, usual: UsualRange) ->
   rolling.replace_outliers(items, window, usual, (a, b) => a < b)
 }
 
-// Cleaning never spreads a wild reading: at most half of the window is on either side of a
-// replacement. So in a window of three or more, it's never a reading that's beyond all the others.
+// At most half of the window is on either side of a replacement.
 pub proof fn replacement_is_in_the_middle(
   items: [Int?],
   window: Window,
   usual: UsualRange,
+  is_far: fn(Int, Int, Int) -> Bool,
   position: Size,
 ) {
   spec members = window.members(items, position)
@@ -155,7 +155,7 @@ pub proof fn replacement_is_in_the_middle(
   require 2 * usual.low.numerator <= usual.low.denominator
   require 2 * usual.high.numerator >= usual.high.denominator
 
-  claim if rolling.replace_outliers(items, window, usual, (a, b) => a < b) returns cleaned
+  claim if rolling.replace_outliers(items, window, usual, (a, b) => a < b, is_far) returns cleaned
       and cleaned[position] != items[position]
       and cleaned[position] is some(replacement) {
     2 * members.count(at => items.get(at) is some(some(reading)) and reading < replacement)
@@ -167,6 +167,35 @@ pub proof fn replacement_is_in_the_middle(
   if members.has(position) and members.size > 1 and items[position] is some(own) {
     medians_of_neighbors(own, position, items, members, usual)
   }
+}
+
+// Whatever the window, a lone wild reading is never copied over another. The one at `wild` is lone
+// if it's above all the other readings in the window at `position`, or below them all.
+pub proof fn wild_reading_never_spreads(
+  items: [Int?],
+  window: Window,
+  usual: UsualRange,
+  is_far: fn(Int, Int, Int) -> Bool,
+  position: Size,
+  wild: Size,
+) {
+  spec others = neighbors_of(wild, window.members(items, position))
+
+  require position < items.size, wild < items.size, wild != position
+
+  // The usual range includes the median.
+  require 2 * usual.low.numerator <= usual.low.denominator
+  require 2 * usual.high.numerator >= usual.high.denominator
+
+  claim if rolling.replace_outliers(items, window, usual, (a, b) => a < b, is_far) returns cleaned
+      and cleaned[position] != items[position]
+      and items[wild] is some(value)
+      and (others.all(at => items.get(at) is some(some(reading)) and reading < value)
+        or others.all(at => items.get(at) is some(some(reading)) and reading > value)) {
+    cleaned[position] != items[wild]
+  }
+
+  replacement_is_in_the_middle(items, window, usual, is_far, position)
 }
 
 // `<=` is refused as soon as there's a reading to compare.
