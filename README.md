@@ -52,7 +52,9 @@ A quantile is an exact fraction, `Quantile.percent(95)` or `Quantile.ratio(1, 3)
 
 A reading's neighbors are the other readings in its window, and `UsualRange.between(low, high)` runs between two of their quantiles, each rounded outward. Some ordinary readings are always outside such a range: in a long window, about half are outside 25% to 75%. So either use a wide range, or pass `is_far(reading, low, high)`, which gets the range's ends and says whether a reading outside them is far enough to count. Windows always hold the original readings, never the replacements.
 
-If two neighbors are in the middle, a reading that's too high is replaced by the higher, and one that's too low by the lower. It takes a window of three to tell which reading is wild: with only one neighbor, a good reading may be replaced by a wild one.
+If two neighbors are in the middle, a reading that's too high is replaced by the higher, and one that's too low by the lower.
+
+Two readings can't show which of them is wild, so a reading is only judged when its window holds at least three, counting itself, or more if the window needs more. With fewer it has no verdict, and cleaning keeps it, even if it's the wild one. So a window of one or two by count never flags or replaces anything. Medians, quantiles and ranks have no such limit.
 
 ## What's refused
 | `Problem` | When |
@@ -76,10 +78,10 @@ With any list, any window and any comparison that's a consistent order:
 - Each median, quantile and rank is the one that stably sorting its window would give, and `:floor`, `:ceiling` and `:half_even` round as described above.
 - A window holds just the readings that the table above says, however many are missing.
 - A window gives a median or a quantile exactly when it has enough readings.
-- A reading is flagged exactly when its window has enough readings, it's outside its neighbors' usual range, and `is_far` agrees. Just those readings are replaced, each by the median of its original neighbors.
+- A reading has a verdict exactly when its window has as many readings as it needs, and at least three. It's flagged exactly when it's also outside its neighbors' usual range, and `is_far` agrees. Just those readings are replaced, each by the median of its original neighbors.
 - Sound input is never refused, and times that are out of order, or too few or too many, always are.
 - With `<` on Ints, at most half of a window is on either side of its median, and cleaning never fills a gap, makes one or changes a steady signal.
-- With `<` on Ints, and a usual range that includes the median, at most half of a window is on either side of a replacement. So in a window of three or more, a lone wild reading is never copied over another.
+- With `<` on Ints, and a usual range that includes the median, at most half of a window is on either side of a replacement. Whatever the window, a lone wild reading, which is above all the others there or below them all, is never copied over another.
 
 With any comparison at all, even a faulty one:
 - Every call finishes, with its answers or a `Problem`, and never panics. Making a window, a quantile or a range only panics on the mistakes that are listed above.

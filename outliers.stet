@@ -20,6 +20,9 @@ pub fn UsualRange.between(low: Quantile, high: Quantile) -> UsualRange {
 
 pub type Verdict = too_low | usual | too_high
 
+// Two readings can't show which of them is wild.
+const fewest_to_judge = 3
+
 internal spec fn neighbors_of(position: Int, members: [Int]) -> [Int] {
   members.filter(member => member != position)
 }
@@ -57,7 +60,7 @@ internal spec fn is_fair<T>(
 }
 
 // Judges the reading at `position`, which `sorted` has slid to. Returns none if it's missing or has
-// no neighbors.
+// fewer than two neighbors.
 internal fn judge<T>(
   position: Size,
   sorted: SortedWindow<T>,
@@ -67,7 +70,7 @@ internal fn judge<T>(
 ) -> Verdict? {
   proved require sorted.spans(position)
   claim if sorted.is_at(position, before) {
-    (result is not none) == (sorted.members().has(position) and sorted.members().size > 1)
+    (result is not none) == (sorted.members().has(position) and sorted.members().size >= 3)
   }
 
   claim if sorted.is_at(position, before) and result is some(verdict) {
@@ -76,7 +79,7 @@ internal fn judge<T>(
 
   reading = try sorted.items[position]
   own = try sorted.place_of(position)
-  if sorted.size() == 1 { return none }
+  if sorted.size() < fewest_to_judge { return none }
 
   proof leaving_one_out(sorted, position, before)
   low = sorted.reading_at(sorted.items, neighbor_place(usual.low, :floor, own, sorted.size()))

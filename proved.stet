@@ -139,12 +139,13 @@ pub fn cleaning_is_harmless(items: [Int?], window: Window, usual: UsualRange) ->
   rolling.replace_outliers(items, window, usual, (a, b) => a < b)
 }
 
-// At most half of the window is on either side of a replacement.
+// At most half of the window is on either side of a replacement. The table `far` can stand for any
+// `is_far`.
 pub proof fn replacement_is_in_the_middle(
   items: [Int?],
   window: Window,
   usual: UsualRange,
-  is_far: fn(Int, Int, Int) -> Bool,
+  far: Set<(Int, Int, Int)>,
   position: Size,
 ) {
   spec members = window.members(items, position)
@@ -155,7 +156,13 @@ pub proof fn replacement_is_in_the_middle(
   require 2 * usual.low.numerator <= usual.low.denominator
   require 2 * usual.high.numerator >= usual.high.denominator
 
-  claim if rolling.replace_outliers(items, window, usual, (a, b) => a < b, is_far) returns cleaned
+  claim if rolling.replace_outliers(
+    items,
+    window,
+    usual,
+    (a, b) => a < b,
+    (x, low, high) => far.has((x, low, high)),
+  ) returns cleaned
       and cleaned[position] != items[position]
       and cleaned[position] is some(replacement) {
     2 * members.count(at => items.get(at) is some(some(reading)) and reading < replacement)
@@ -175,11 +182,12 @@ pub proof fn wild_reading_never_spreads(
   items: [Int?],
   window: Window,
   usual: UsualRange,
-  is_far: fn(Int, Int, Int) -> Bool,
+  far: Set<(Int, Int, Int)>,
   position: Size,
   wild: Size,
 ) {
-  spec others = neighbors_of(wild, window.members(items, position))
+  spec members = window.members(items, position)
+  spec others = neighbors_of(wild, members)
 
   require position < items.size, wild < items.size, wild != position
 
@@ -187,7 +195,13 @@ pub proof fn wild_reading_never_spreads(
   require 2 * usual.low.numerator <= usual.low.denominator
   require 2 * usual.high.numerator >= usual.high.denominator
 
-  claim if rolling.replace_outliers(items, window, usual, (a, b) => a < b, is_far) returns cleaned
+  claim if rolling.replace_outliers(
+    items,
+    window,
+    usual,
+    (a, b) => a < b,
+    (x, low, high) => far.has((x, low, high)),
+  ) returns cleaned
       and cleaned[position] != items[position]
       and items[wild] is some(value)
       and (others.all(at => items.get(at) is some(some(reading)) and reading < value)
@@ -195,7 +209,8 @@ pub proof fn wild_reading_never_spreads(
     cleaned[position] != items[wild]
   }
 
-  replacement_is_in_the_middle(items, window, usual, is_far, position)
+  replacement_is_in_the_middle(items, window, usual, far, position)
+  if items[wild] is some(value) { lone_is_not_in_the_middle(value, wild, items, members) }
 }
 
 // `<=` is refused as soon as there's a reading to compare.

@@ -161,7 +161,8 @@ pub fn ranks<T>(items: [T?], window: Window, before: fn(T, T) -> Bool) -> List<R
 }
 
 // Says whether each reading is outside the usual range of the other readings in its window. There's
-// no verdict on one that's missing, or is alone in its window.
+// no verdict on one that's missing, or whose window has fewer than three readings, counting itself,
+// even if the window needs fewer.
 //
 // To let small departures pass, give `is_far`. It gets a reading that's outside the range, and the
 // range's low and high ends, and the reading is only flagged if it returns true.
@@ -306,7 +307,7 @@ spec fn is_verdict<T>(
   is_far: fn(T, T, T) -> Bool,
 ) -> Bool {
   members = window.members(items, position)
-  can_judge = members.has(position) and members.size >= max(window.min_readings, 2)
+  can_judge = members.has(position) and members.size >= max(window.min_readings, 3)
   verdict = answer else return not can_judge
   can_judge and outliers.is_fair(verdict, position, items, members, usual, before, is_far)
 }

@@ -71,6 +71,21 @@ proof fn medians_of_neighbors(
   prove low <= lower and high >= upper
 }
 
+// Among three or more readings, all but one are more than half.
+proof fn lone_is_not_in_the_middle(value: Int, wild: Int, items: [Int?], members: [Int]) {
+  spec others = neighbors_of(wild, members)
+
+  require items.get(wild) is some(some(reading)) and reading == value
+  require members.count_of(wild) <= 1
+
+  claim if members.size >= 3 and is_in_the_middle(value, items, members) {
+    not others.all(at => items.get(at) is some(some(reading)) and reading < value)
+      and not others.all(at => items.get(at) is some(some(reading)) and reading > value)
+  }
+
+  if members.has(wild) { counts_without(value, items, members, wild) }
+}
+
 proof fn splits_at(value: Int, place: Int, items: [Int?], members: [Int]) {
   require every member in members { items.get(member) is some(some(_)) }
   claim if is_at(value, place, items, members) {

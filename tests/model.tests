@@ -158,8 +158,9 @@ test "ranks agree with the model" (seed: u64) {
 // The other readings in a reading's window, sorted, or none if it can't be judged.
 fn Case.neighbors(self, position: Int) -> List<Reading>? {
   reading = try @items[position]
-  others = (try @sorted_window(position)).filter(other => other != reading)
-  if others.is_empty() { none } else { others }
+  sorted = try @sorted_window(position)
+  if sorted.size < 3 { return none }
+  sorted.filter(other => other != reading)
 }
 
 // The two fractions, with the lower first.

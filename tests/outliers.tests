@@ -17,10 +17,10 @@ test "a reading that ties with an end of the range is usual" {
     == [:usual, :usual, :usual, :usual]
 }
 
-test "a reading that's missing or alone isn't judged" {
-  readings: List<Int?> = [1, none, 9]
+test "a reading that's missing, alone or one of a pair isn't judged" {
+  readings: List<Int?> = [1, none, 9, 20]
   expect rolling.flag_outliers(readings, Window.trailing(3).needing(1), middle_half, less)
-    == [none, none, :too_high]
+    == [none, none, none, :too_high]
 }
 
 // Tukey's rule: an outlier is more than one and a half times the range's width outside it.
