@@ -1,11 +1,5 @@
 # Notes
 
-## Open questions about the spec
-- **Does a window measured by count reach past a gap?** SPEC.md says that missing readings never count toward a window's size, so here it does: the last 5 are the last five real readings, however old. The other reading, five positions of which some may be empty, can be had from a window measured by time.
-- **What is a reading's "neighbors' usual range"?** Here it runs between two quantiles, which the caller chooses, of the other readings in its window. The reading itself is left out, so it can't stretch the range that judges it, or be its own replacement.
-- **What replaces an outlier?** SPEC.md doesn't say. Here it's the neighbors' median, and of two in the middle, the one on the outlier's side. Always taking the lower, as `medians` does, would copy a wild low reading over its neighbor in a window of three.
-- **Should every NaN be refused?** SPEC.md doesn't mention them, and here some get through (README.md says which). Ordinary data can do it: a slow sensor's column that starts with a NaN and has a number in every fifth row is accepted, its medians are NaNs or even a wild reading, and nothing is flagged. To a comparison, a NaN looks just like a tie, so being sure would take either a comparison of every pair in a steady signal, or items that have `==`. Here a call stays fast and takes any type, and relies on the caller to use `nan_as_missing`. Looking further back would only move the gap.
-
 ## Rules that must always hold
 1. Every answer is one of my items: the very one that stably sorting that window would put there.
 2. A window holds the readings that I asked for and no others, and a missing reading never counts toward its size.
@@ -17,6 +11,10 @@
 8. A comparison with `<=` is refused. So is a NaN, if some reading differs from the first or from one of the four before it.
 
 ## Other rules
+- A window measured by count reaches past gaps: the last 5 are the last five real readings, however old.
+- A reading's neighbors are the other readings in its window, and never itself.
+- An outlier is replaced by its neighbors' median, and of two in the middle, by the one on its own side.
+- Refusing a NaN is a quick check that some NaNs get through. Treating NaNs as missing is the sure way, and README.md has to warn of that.
 - A position whose own reading is missing still gets its window's median and quantiles. It has no rank and no verdict, and `replace_outliers` leaves it missing.
 - At such a position, a centered window measured by count takes one more reading from before it, so that it keeps its size.
 - Near an end of the list, a centered window is cut short, and doesn't take more from its other side.
