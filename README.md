@@ -45,7 +45,7 @@ For a list with no gaps, pass `values.map(value => some(value))`. For floats, al
 | `Window.trailing_time(times, 10m)` | The readings up to and including the position that are less than 10 minutes older | 1 |
 | `Window.centered_time(times, 5m)` | The readings at most 5 minutes before or after it | 1 |
 
-`window.needing(k)` changes how many readings it takes to give an answer. A missing reading never counts, so a window measured by count reaches past gaps. `times` has a Moment for each item, and they may tie.
+`window.needing(k)` changes how many readings it takes to give an answer, though a verdict always takes at least three. A missing reading never counts, so a window measured by count reaches past gaps. `times` has a Moment for each item, and they may tie.
 
 ## Quantiles and outliers
 A quantile is an exact fraction, `Quantile.percent(95)` or `Quantile.ratio(1, 3)`. Among n sorted readings it's at place fraction × (n − 1), counting from 0. If that's between two readings, `rounding` picks one: `:floor` the lower, `:ceiling` the higher and `:half_even` the nearer, or from halfway the one whose place is even.

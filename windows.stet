@@ -64,7 +64,7 @@ pub fn Window.centered(size: Count) -> Window {
 }
 
 // The readings up to and including each position that are less than `length` older than it. `times`
-// has each item's time, in order. One reading is enough for an answer.
+// has each item's time, in order. One reading is enough for an answer, other than a verdict.
 pub fn Window.trailing_time(take times: List<Moment>, length: Duration) -> Window fails Problem {
   require length > 0s
   claim never panics
@@ -75,7 +75,7 @@ pub fn Window.trailing_time(take times: List<Moment>, length: Duration) -> Windo
 }
 
 // The readings whose times are at most `radius` before or after each position's. `times` has each
-// item's time, in order. One reading is enough for an answer.
+// item's time, in order. One reading is enough for an answer, other than a verdict.
 pub fn Window.centered_time(take times: List<Moment>, radius: Duration) -> Window fails Problem {
   require radius >= 0s
   claim never panics
@@ -93,7 +93,8 @@ fn in_order(take times: List<Moment>) -> Times {
   times
 }
 
-// The same window, but it gives an answer wherever it has at least `min_readings` readings.
+// The same window, but it gives an answer wherever it has at least `min_readings` readings. A
+// verdict always takes at least three.
 pub fn Window.needing(take self, min_readings: Count) -> Window { Window { ..self, min_readings } }
 
 // The positions in start..end.
