@@ -116,6 +116,8 @@ pub fn quantiles<T: Copy>(
     invariant sorted.can_go_to(position, items)  // For users' proofs, so don't prune it.
     invariant sorted.is_ready_for(position, items, window, before)
     invariant answers.size == position
+
+    // Each answer so far is right.
     invariant every done, answer in answers {
       are_quantiles(answer, done, items, window, wanted, before, rounding)
     }
