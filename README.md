@@ -91,7 +91,7 @@ With any comparison at all, even a faulty one:
 
 For floats, it's proved that `medians` with `<` never refuses their order unless there's a NaN, and that after `nan_as_missing` it never panics or answers NaN.
 
-`stet add` still reports 2 calls of `panic` and 37 unproved guards. Those checks stay in the code, since a proof here can't cover your own types and functions. To prove that none of them fails in your program, write `claim never panics` in your function that calls the package, or `must not panic` at the top of your program.
+`stet add` still reports 2 calls of `panic` and 36 unproved guards. Those checks stay in the code, since a proof here can't cover your own types and functions. To prove that none of them fails in your program, write `claim never panics` in your function that calls the package, or `must not panic` at the top of your program.
 
 ## What's only tested
 - That the work for each item grows slowly with the window. With windows of up to 20,000 readings, and with gaps, bursts and a steady signal, each call makes under 27 comparisons for each item, and does at most twice the work that it does with a window of 10 (test/work.sh). With that window, a gap of 20,000 adds at most a tenth to the comparisons.
