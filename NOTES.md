@@ -8,7 +8,11 @@
 5. A replacement never affects another window. If my usual range includes the median, cleaning never copies a lone wild reading over another, whatever the window.
 6. A long window doesn't cost me a sort at each position.
 7. A call always finishes, with its answers or a refusal, and never panics.
-8. A comparison with `<=` is refused. So is a NaN, if some reading differs from the first or from one of the four before it.
+8. A comparison with `<=` is refused. So is a NaN, if some reading differs from the first or from one of the four before it. A feed goes by the readings that it has already taken.
+9. With a sound comparison, a feed hands back exactly the answers that the list of the items it took would get, each once, in order, and just when it's due.
+10. A refused item changes nothing: the feed goes on as if I'd never sent it.
+11. A feed's memory depends on its longest window and on the positions still waiting, never on how long it has run.
+12. A feed never panics or hangs, whatever the comparison.
 
 ## Other rules
 - A window measured by count reaches past gaps: the last 5 are the last five real readings, however old.
@@ -21,3 +25,6 @@
 - A reading that ties with an end of its usual range is usual.
 - A usual range needn't include the median. If it doesn't, a replacement may itself be outside the range.
 - A window measured by count that needs more readings than its size never gives an answer.
+- An item that a feed could refuse for its time and for its reading is refused for its time.
+- A refused item's time doesn't count as having come, so it makes no answer due.
+- A NaN that a feed took before the readings changed is never refused afterward, though a list of the same items might be.
