@@ -1,0 +1,141 @@
+// Keeps a feed's window in stably sorted order, in a balanced tree. A feed can't sort a batch as a
+// list does, since it hasn't got the readings that are still to come.
+//
+// Only counts and marks decide the tree's shape and which reading leaves next. So a faulty
+// comparison can put readings in the wrong order, but can't strand one or slow the tree down.
+
+// Says how far along a feed an item is: its time in microseconds, or the number of readings up to
+// and including it. A feed's marks never go down.
+internal type Mark = Int where -(1 << 59) <= it <= 1 << 59
+
+internal data Entry<T> { position: Size, mark: Mark, reading: T }
+
+internal type Tree<T> = empty | node(Node<T>)
+
+// `size` and `oldest_mark` cover the node's own entry and both of its sides.
+type Node<T> { left: Tree<T>, entry: Entry<T>, right: Tree<T>, size: Int, oldest_mark: Int }
+
+internal fn Tree.size(self) -> Int {
+  match self {
+    :empty => 0
+    :node(node) => node.size
+  }
+}
+
+// The lowest mark in the tree. An empty tree's is above every mark.
+internal fn Tree.oldest_mark(self) -> Int {
+  match self {
+    :empty => Int.max_value()
+    :node(node) => node.oldest_mark
+  }
+}
+
+// The reading at `place` in the sorted window, counting from 0.
+internal fn Tree.reading_at(self, place: Int) -> read T {
+  :node(node) = self else panic("the place is inside the tree")
+  own = node.left.size()
+  if place < own { return node.left.reading_at(place) }
+  if place > own { return node.right.reading_at(place - own - 1) }
+  node.entry.reading
+}
+
+// The place of `reading`, which came at `position` and is in the tree. A faulty comparison may lead
+// the search astray, and the answer is then the place where it ended.
+internal fn Tree.place_of(self, position: Size, reading: T, before: fn(T, T) -> Bool) -> Int {
+  :node(node) = self else panic("the reading is in the tree")
+  own = node.left.size()
+  if position == node.entry.position { return own }
+
+  // Of readings that tie, the earlier is lower.
+  is_lower = if position < node.entry.position {
+    not before(node.entry.reading, reading)
+  } else {
+    before(reading, node.entry.reading)
+  }
+
+  if is_lower {
+    if node.left is :empty { own } else { node.left.place_of(position, reading, before) }
+  } else {
+    if node.right is :empty {
+      own
+    } else {
+      own + 1 + node.right.place_of(position, reading, before)
+    }
+  }
+}
+
+// Adds an entry that's newer than all the others, so it goes after any that it ties with.
+internal fn Tree.with_newest(
+  take self,
+  take newest: Entry<T>,
+  before: fn(T, T) -> Bool,
+) -> Tree<T> {
+  :node(node) = take self else return join(:empty, newest, :empty)
+  Node { left, entry, right, .. } = take node
+  if before(newest.reading, entry.reading) {
+    balance(left.with_newest(newest, before), entry, right)
+  } else {
+    balance(left, entry, right.with_newest(newest, before))
+  }
+}
+
+// Removes one of the entries that have the oldest mark.
+internal fn Tree.without_oldest(take self) -> Tree<T> {
+  :node(node) = take self else panic("there's an entry to remove")
+  Node { left, entry, right, oldest_mark, .. } = take node
+  if left.oldest_mark() == oldest_mark { return balance(left.without_oldest(), entry, right) }
+  if right.oldest_mark() == oldest_mark { return balance(left, entry, right.without_oldest()) }
+  if right is :empty { return left }
+
+  (next, rest) = right.split_first()
+  balance(left, next, rest)
+}
+
+// The entry at place 0, and a tree of the others.
+fn Tree.split_first(take self) -> (Entry<T>, Tree<T>) {
+  :node(node) = take self else panic("there's a first entry")
+  Node { left, entry, right, .. } = take node
+  if left is :empty { return (entry, right) }
+
+  (first, rest) = left.split_first()
+  (first, balance(rest, entry, right))
+}
+
+// Neither side of a node may weigh more than three times the other. With that limit, and the 2 in
+// the rotations below, one rotation makes up for any one entry that's added or removed.
+fn Tree.outweighs(self, other: Tree<T>) -> Bool { @weight() > 3 * other.weight() }
+
+fn Tree.weight(self) -> Int { @size() + 1 }
+
+// Joins two sides that were in balance until one of them gained or lost an entry.
+fn balance<T>(take left: Tree<T>, take entry: Entry<T>, take right: Tree<T>) -> Tree<T> {
+  if right.outweighs(left) { return rotate_left(left, entry, right) }
+  if left.outweighs(right) { return rotate_right(left, entry, right) }
+  join(left, entry, right)
+}
+
+fn rotate_left<T>(take left: Tree<T>, take entry: Entry<T>, take right: Tree<T>) -> Tree<T> {
+  :node(heavy) = take right else panic("the heavier side isn't empty")
+  Node { left: inner, entry: top, right: outer, .. } = take heavy
+  if inner.weight() < 2 * outer.weight() { return join(join(left, entry, inner), top, outer) }
+
+  :node(middle) = take inner else panic("the heavier side isn't empty")
+  Node { left: lower, entry: center, right: higher, .. } = take middle
+  join(join(left, entry, lower), center, join(higher, top, outer))
+}
+
+fn rotate_right<T>(take left: Tree<T>, take entry: Entry<T>, take right: Tree<T>) -> Tree<T> {
+  :node(heavy) = take left else panic("the heavier side isn't empty")
+  Node { left: outer, entry: top, right: inner, .. } = take heavy
+  if inner.weight() < 2 * outer.weight() { return join(outer, top, join(inner, entry, right)) }
+
+  :node(middle) = take inner else panic("the heavier side isn't empty")
+  Node { left: lower, entry: center, right: higher, .. } = take middle
+  join(join(outer, top, lower), center, join(higher, entry, right))
+}
+
+fn join<T>(take left: Tree<T>, take entry: Entry<T>, take right: Tree<T>) -> Tree<T> {
+  size = left.size() + 1 + right.size()
+  oldest_mark = min(Int(entry.mark), min(left.oldest_mark(), right.oldest_mark()))
+  :node(Node { left, entry, right, size, oldest_mark })
+}
