@@ -3,15 +3,20 @@
 // Each function takes the items, where none is a missing reading, a window, and a comparison such
 // as `(a, b) => a < b`. It returns one answer for each position, which is none if that position's
 // window has too few readings.
+//
+// For items that come one at a time, give a `Job` to a `Feed`.
 
 pub module
 
 import ./comparisons { is_plainly_faulty }
+import ./feeds
 import ./fractions
+import ./jobs
 import ./outliers
 import ./places { is_order, is_placed, is_reading_at }
 import ./problems
 import ./sorted_window { SortedWindow }
+import ./streams
 import ./windows
 
 pub type Count = windows.Count
@@ -21,6 +26,9 @@ pub type Quantile = fractions.Quantile
 pub type UsualRange = outliers.UsualRange
 pub type Verdict = outliers.Verdict
 pub type Problem = problems.Problem
+pub type Job<T, A> = jobs.Job<T, A>
+pub type Feed<T, A> = feeds.Feed<T, A>
+pub type Due<A> = streams.Due<A>
 
 // Where a reading stands among the `size` readings of its window. The lowest has place 0, and of
 // readings that tie, the earlier has the lower place.

@@ -4,17 +4,21 @@ import random
 import rolling { Count, Quantile, Rank, UsualRange, Verdict, Window }
 
 // Only the level is compared, so the position shows which of several tied readings was chosen.
-data Reading { level: Int, position: Int }
+pub data Reading { level: Int, position: Int }
 
-fn is_lower(a: Reading, b: Reading) -> Bool { a.level < b.level }
+pub fn is_lower(a: Reading, b: Reading) -> Bool { a.level < b.level }
 
-type Shape = trailing(Count) | centered(Count) | trailing_time(Duration) | centered_time(Duration)
+pub type Shape =
+  | trailing(Count)
+  | centered(Count)
+  | trailing_time(Duration)
+  | centered_time(Duration)
 
 // If `needing` is none, the window is left with its own default.
-data Case { items: List<Reading?>, times: List<Moment>, shape: Shape, needing: Count? }
+pub data Case { items: List<Reading?>, times: List<Moment>, shape: Shape, needing: Count? }
 
 // Generated lists are mostly too short to need a second batch, so cases are drawn from a seed.
-fn draw_case(seed: u64) -> Case {
+pub fn draw_case(seed: u64) -> Case {
   var rng = random.new(seed)
   levels = [2, 6, 1000][rng.below(3)]
   percent_missing = [0, 20, 85][rng.below(3)]
@@ -42,7 +46,7 @@ fn draw_case(seed: u64) -> Case {
   Case { items, times, shape, needing: if rng.below(3) == 0 { none } else { needing } }
 }
 
-fn Case.window(self) -> Window {
+pub fn Case.window(self) -> Window {
   window = match @shape {
     :trailing(size) => Window.trailing(size)
     :centered(size) => Window.centered(size)
@@ -78,8 +82,8 @@ fn Case.sorted_window(self, position: Int) -> List<Reading>? {
 }
 
 // A ratio is `below` parts out of `below + above`. Small ones often fall halfway between readings.
-type Parts = Int where 0 <= it <= 12
-type Fraction = percent(rolling.Percent) | ratio(below: Parts, above: Parts)
+pub type Parts = Int where 0 <= it <= 12
+pub type Fraction = percent(rolling.Percent) | ratio(below: Parts, above: Parts)
 
 fn Fraction.terms(self) -> (Int, Int) {
   match self {
@@ -88,7 +92,7 @@ fn Fraction.terms(self) -> (Int, Int) {
   }
 }
 
-fn Fraction.quantile(self) -> Quantile {
+pub fn Fraction.quantile(self) -> Quantile {
   match self {
     :percent(percent) => Quantile.percent(percent)
     :ratio(_, _) => Quantile.ratio(@terms().0, @terms().1)

@@ -1,0 +1,69 @@
+// Compares feeds with the calls on lists, which model.tests checks, and with a slow model of when
+// each position is due.
+
+import rolling { Due, Feed, Job }
+import ./model { Case, Fraction, Reading, draw_case, is_lower }
+
+// Whether `position` is due once the items up to and including `latest` have come.
+fn is_due(case: Case, position: Int, latest: Int) -> Bool {
+  match case.shape {
+    :trailing(_) | :trailing_time(_) => true
+    :centered(size) =>
+      case.items[position + 1..=latest].count(item => item is not none) >= (size - 1) / 2
+    :centered_time(radius) => case.times[latest] - case.times[position] > radius
+  }
+}
+
+// What should be handed back for each item, and then for finishing.
+fn schedule<A: Copy>(case: Case, answers: [A?]) -> List<List<Due<A>>> {
+  var handed = List.filled(answers.size + 1, List<Due<A>>())
+  for position, answer in answers {
+    var latest = position
+    while latest < answers.size and not is_due(case, position, latest) { latest += 1 }
+    handed[latest].push(Due { position, answer })
+  }
+
+  handed
+}
+
+// What is handed back for each item, and then for finishing.
+fn follow<A: Copy + Owned>(case: Case, job: Job<Reading, A>) -> List<List<Due<A>>>? {
+  var feed = match case.shape {
+    :trailing(size) => Feed.trailing(size, job, case.needing)
+    :centered(size) => Feed.centered(size, job, case.needing)
+    else => return none
+  }
+
+  case.items.map(item => feed.push(item)) + [feed.finish()]
+}
+
+fn agrees<A: Copy + Owned + Equal>(case: Case, job: Job<Reading, A>, answers: [A?]) -> Bool {
+  handed = follow(case, job) else return true
+  handed == schedule(case, answers)
+}
+
+test "a feed's medians are the list's, each when it's due" (seed: u64) {
+  case = draw_case(seed)
+  expect agrees(case, Job.medians(is_lower), rolling.medians(case.items, case.window(), is_lower))
+}
+
+test "a feed's quantiles are the list's, each when it's due" (
+  seed: u64,
+  first: Fraction,
+  second: Fraction,
+  rounding: Round,
+) {
+  case = draw_case(seed)
+  (items, window, wanted) = (case.items, case.window(), [first.quantile(), second.quantile()])
+  expect agrees(
+    case,
+    Job.quantile(wanted[0], is_lower, rounding),
+    rolling.quantile(items, window, wanted[0], is_lower, rounding),
+  )
+  expect agrees(
+    case,
+    Job.quantiles(wanted, is_lower, rounding),
+    rolling.quantiles(items, window, wanted, is_lower, rounding),
+  )
+  expect Job.quantile(wanted[0], is_lower) == Job.quantile(wanted[0], is_lower, :floor)
+}
