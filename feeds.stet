@@ -1,6 +1,7 @@
 // Feeds, which take one item at a time, and hand back each position once its answer can't change.
 
 import ./jobs { Job }
+import ./problems { Problem }
 import ./streams { Due, Reach, Stream }
 import ./windows { Count }
 
@@ -22,10 +23,50 @@ pub fn Feed.centered(size: Count, take job: Job<T, A>, needing: Count? = none) -
 }
 
 // Takes the next item, where none is a missing reading, and returns the positions that are now due.
-pub fn Feed.push(edit self, take item: T?) -> List<Due<A>> {
+// An item that's refused changes nothing.
+pub fn Feed.push(edit self, take item: T?) -> List<Due<A>> fails Problem {
   readings = (@stream.latest_mark else 0) + Int(item is not none)
   @stream.push(readings, item)
 }
 
 // Returns the positions that are left, answered as they would be at the end of a list.
 pub fn Feed.finish(take self) -> List<Due<A>> { @stream.finish() }
+
+// A feed whose window is measured by time, so each item brings its own.
+pub unique type TimedFeed<T: Copy + Owned, A: Owned> { stream: Stream<T, A> }
+
+// A feed over the readings that are less than `length` older than each position, which is due with
+// its own item.
+pub fn TimedFeed.trailing(
+  length: Duration,
+  take job: Job<T, A>,
+  needing: Count = 1,
+) -> TimedFeed<T, A> {
+  require length > 0s
+
+  reach = Reach { back: length.micros() - 1, ahead: -1, delay: 0 }
+  TimedFeed { stream: Stream.new(reach, needing, job) }
+}
+
+// A feed over the readings that are at most `radius` before or after each position. Times may tie,
+// so a position is only due once an item comes that's later by more than `radius`. That item may be
+// a missing one.
+pub fn TimedFeed.centered(
+  radius: Duration,
+  take job: Job<T, A>,
+  needing: Count = 1,
+) -> TimedFeed<T, A> {
+  require radius >= 0s
+
+  reach = Reach { back: radius.micros(), ahead: radius.micros(), delay: radius.micros() + 1 }
+  TimedFeed { stream: Stream.new(reach, needing, job) }
+}
+
+// Takes the next item, where none is a missing reading, and returns the positions that are now due.
+// An item that's refused changes nothing.
+pub fn TimedFeed.push(edit self, time: Moment, take item: T?) -> List<Due<A>> fails Problem {
+  @stream.push(time.micros(), item)
+}
+
+// Returns the positions that are left, answered as they would be at the end of a list.
+pub fn TimedFeed.finish(take self) -> List<Due<A>> { @stream.finish() }

@@ -4,7 +4,7 @@
 // as `(a, b) => a < b`. It returns one answer for each position, which is none if that position's
 // window has too few readings.
 //
-// For items that come one at a time, give a `Job` to a `Feed`.
+// For items that come one at a time, give a `Job` to a `Feed` or a `TimedFeed`.
 
 pub module
 
@@ -28,6 +28,7 @@ pub type Verdict = outliers.Verdict
 pub type Problem = problems.Problem
 pub type Job<T, A> = jobs.Job<T, A>
 pub type Feed<T, A> = feeds.Feed<T, A>
+pub type TimedFeed<T, A> = feeds.TimedFeed<T, A>
 pub type Due<A> = streams.Due<A>
 
 // Where a reading stands among the `size` readings of its window. The lowest has place 0, and of

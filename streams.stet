@@ -1,6 +1,7 @@
 // Slides a window along items that come one at a time, and answers each position once it's due.
 
 import ./jobs { Job, View }
+import ./problems { Problem }
 import ./trees { Entry, Mark, Tree }
 import ./windows { Count }
 
@@ -29,7 +30,10 @@ internal fn Stream.new(reach: Reach, min_readings: Count, take job: Job<T, A>) -
   Stream { reach, min_readings, job }
 }
 
-internal fn Stream.push(edit self, mark: Mark, take reading: T?) -> List<Due<A>> {
+internal fn Stream.push(edit self, mark: Mark, take reading: T?) -> List<Due<A>> fails Problem {
+  position = @answered + @waiting.size
+  if @latest_mark is some(latest) and mark < latest { fail :time_goes_back(position) }
+
   @waiting.push_back(Item { mark, reading })
   @latest_mark = mark
 
@@ -61,7 +65,7 @@ fn Stream.answer_next(edit self) -> Due<A> {
     @entered += 1
   }
 
-  while sorted.oldest_mark() < own_mark - @reach.back { sorted = sorted.without_oldest() }
+  while own_mark - sorted.oldest_mark() > @reach.back { sorted = sorted.without_oldest() }
 
   own = @waiting.pop_front() else panic("a position is waiting")
   @entered -= 1

@@ -25,7 +25,7 @@ internal fn Tree.size(self) -> Int {
 // The lowest mark in the tree. An empty tree's is above every mark.
 internal fn Tree.oldest_mark(self) -> Int {
   match self {
-    :empty => Int.max_value()
+    :empty => 1 << 60
     :node(node) => node.oldest_mark
   }
 }

@@ -16,11 +16,18 @@ check() {
   prints "$1" "$3" 'PANIC'
 }
 
+job='Job.medians(sorted.lt<Int>)'
+
 check 'Window.trailing(n)' 1 0
 check 'Window.centered(n)' 1 0
 check 'Window.trailing(3).needing(n)' 1 0
 check 'Window.trailing_time([], n * 1us)' 1 0
 check 'Window.centered_time([], n * 1us)' 0 -1
+check "Feed.trailing(n, $job)" 1 0
+check "Feed.centered(n, $job)" 1 0
+check "Feed.trailing(3, $job, needing: n)" 1 0
+check "TimedFeed.trailing(n * 1us, $job)" 1 0
+check "TimedFeed.centered(n * 1us, $job)" 0 -1
 check 'Quantile.percent(n)' 0 -1
 check 'Quantile.percent(n)' 100 101
 check 'Quantile.ratio(n, 3)' 0 -1

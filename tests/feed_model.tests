@@ -1,7 +1,7 @@
 // Compares feeds with the calls on lists, which model.tests checks, and with a slow model of when
 // each position is due.
 
-import rolling { Due, Feed, Job }
+import rolling { Due, Feed, Job, TimedFeed }
 import ./model { Case, Fraction, Reading, draw_case, is_lower }
 
 // Whether `position` is due once the items up to and including `latest` have come.
@@ -26,20 +26,38 @@ fn schedule<A: Copy>(case: Case, answers: [A?]) -> List<List<Due<A>>> {
   handed
 }
 
-// What is handed back for each item, and then for finishing.
-fn follow<A: Copy + Owned>(case: Case, job: Job<Reading, A>) -> List<List<Due<A>>>? {
-  var feed = match case.shape {
-    :trailing(size) => Feed.trailing(size, job, case.needing)
-    :centered(size) => Feed.centered(size, job, case.needing)
-    else => return none
-  }
+// A feed of either kind, so that a test can try each shape of window.
+type AnyFeed<A: Owned> = by_count(Feed<Reading, A>) | by_time(TimedFeed<Reading, A>)
 
-  case.items.map(item => feed.push(item)) + [feed.finish()]
+fn AnyFeed.new(case: Case, job: Job<Reading, A>) -> AnyFeed<A> {
+  match (case.shape, case.needing) {
+    (:trailing(size), needing) => :by_count(Feed.trailing(size, job, needing))
+    (:centered(size), needing) => :by_count(Feed.centered(size, job, needing))
+    (:trailing_time(length), none) => :by_time(TimedFeed.trailing(length, job))
+    (:centered_time(radius), none) => :by_time(TimedFeed.centered(radius, job))
+    (:trailing_time(length), some(needing)) => :by_time(TimedFeed.trailing(length, job, needing))
+    (:centered_time(radius), some(needing)) => :by_time(TimedFeed.centered(radius, job, needing))
+  }
+}
+
+fn AnyFeed.push(edit self, time: Moment, item: Reading?) -> List<Due<A>> {
+  match edit self {
+    :by_count(feed) => feed.push(item)
+    :by_time(feed) => feed.push(time, item)
+  }
+}
+
+fn AnyFeed.finish(take self) -> List<Due<A>> {
+  match take self {
+    :by_count(feed) => feed.finish()
+    :by_time(feed) => feed.finish()
+  }
 }
 
 fn agrees<A: Copy + Owned + Equal>(case: Case, job: Job<Reading, A>, answers: [A?]) -> Bool {
-  handed = follow(case, job) else return true
-  handed == schedule(case, answers)
+  var feed = AnyFeed.new(case, job), handed = List<List<Due<A>>>()
+  for position, item in case.items { handed.push(feed.push(case.times[position], item)) }
+  handed + [feed.finish()] == schedule(case, answers)
 }
 
 test "a feed's medians are the list's, each when it's due" (seed: u64) {

@@ -1,6 +1,6 @@
 // The owner's cases for feeds, and others that were worked out by hand.
 
-import rolling { Due, Feed, Job }
+import rolling { Due, Feed, Job, TimedFeed }
 
 fn less(a: Int, b: Int) -> Bool { a < b }
 
@@ -36,4 +36,37 @@ test "each of many sensors has its own feed of texts" {
   for _, feed in take feeds { heard.push(show(feed.finish())) }
 
   expect heard == ["", "", "0: fig", "0: nut", "1: fig", "2: date", "1: nut"]
+}
+
+fn minute(count: Int) -> Moment { Moment.epoch() + count * 1m }
+
+test "a centered window by time waits for an item that's beyond its reach" {
+  var feed = TimedFeed.centered(5m, Job.medians(less))
+  for (at, reading) in [(0, 10), (2, 30), (5, 20), (5, 40)] {
+    expect feed.push(minute(at), reading).is_empty()
+  }
+
+  expect show(feed.push(minute(6), none)) == "0: 20"
+  expect show(feed.push(minute(11), none)) == "1: 20, 2: 20, 3: 20"
+  expect show(feed.finish()) == "4: 30, 5: -"
+}
+
+test "an item whose time goes back is refused, and takes no position" {
+  var feed = TimedFeed.trailing(10m, Job.medians(less))
+  expect show(feed.push(minute(0), 5)) == "0: 5"
+  expect show(feed.push(minute(4), 9)) == "1: 5"
+  expect feed.push(minute(3), each(some(100), none)) fails :time_goes_back(2)
+  expect show(feed.push(minute(4), 7)) == "2: 7"
+  expect show(feed.push(minute(10), 8)) == "3: 8"
+}
+
+test "the longest windows work, from the earliest time to the latest" {
+  forever = Duration.from_seconds(Int.max_value())
+  (earliest, latest) = (Moment.epoch() - forever, Moment.epoch() + forever)
+  var by_time = TimedFeed.centered(forever, Job.medians(less))
+  expect by_time.push(earliest, 2).is_empty() and by_time.push(latest, 1).is_empty()
+  expect show(by_time.finish()) == "0: 1, 1: 1"
+
+  var by_count = Feed.trailing(Int.max_value(), Job.medians(less), needing: 1)
+  expect spiked[..3].map(item => show(by_count.push(item))) == ["0: 20", "1: 20", "2: 21"]
 }
