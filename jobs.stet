@@ -1,6 +1,8 @@
 // What a feed works out for each position. Each job follows the call on lists of the same name.
 
 import ./fractions { Quantile }
+import ./outliers { UsualRange, Verdict, neighbor_place }
+import ./rolling { Rank, any_distance }
 import ./trees { Tree }
 import ./windows { Count }
 
@@ -41,6 +43,29 @@ pub fn Job.quantiles<T: Copy + Owned>(
   Job { before, answer: find_quantiles(_, wanted, rounding) }
 }
 
+// Each reading's own rank in its window. A missing reading has none.
+pub fn Job.ranks<T: Copy + Owned>(take before: fn(T, T) -> Bool) -> Job<T, Rank> {
+  Job { before, answer: find_rank(_, before) }
+}
+
+// Says whether each reading is outside the usual range of the other readings in its window.
+pub fn Job.flag_outliers<T: Copy + Owned>(
+  usual: UsualRange,
+  take before: fn(T, T) -> Bool,
+  take is_far: fn(T, T, T) -> Bool = any_distance,
+) -> Job<T, Verdict> {
+  Job { before, answer: find_verdict(_, usual, before, is_far) }
+}
+
+// Each item, or the median of the other readings in its window if it would be flagged.
+pub fn Job.replace_outliers<T: Copy + Owned>(
+  usual: UsualRange,
+  take before: fn(T, T) -> Bool,
+  take is_far: fn(T, T, T) -> Bool = any_distance,
+) -> Job<T, T> {
+  Job { before, answer: find_cleaned(_, usual, before, is_far) }
+}
+
 fn find_quantile<T: Copy + Owned>(view: View<T>, wanted: Quantile, rounding: Round) -> T? {
   if not view.has_enough() { return none }
   view.sorted.reading_at(wanted.place_among(view.sorted.size(), rounding))
@@ -49,4 +74,38 @@ fn find_quantile<T: Copy + Owned>(view: View<T>, wanted: Quantile, rounding: Rou
 fn find_quantiles<T: Copy + Owned>(view: View<T>, wanted: [Quantile], rounding: Round) -> List<T>? {
   if not view.has_enough() { return none }
   wanted.map(one => copy view.sorted.reading_at(one.place_among(view.sorted.size(), rounding)))
+}
+
+fn find_rank<T: Copy + Owned>(view: View<T>, before: fn(T, T) -> Bool) -> Rank? {
+  reading = try view.item
+  if not view.has_enough() { return none }
+  Rank { place: view.sorted.place_of(view.position, reading, before), size: view.sorted.size() }
+}
+
+fn find_verdict<T: Copy + Owned>(
+  view: View<T>,
+  usual: UsualRange,
+  before: fn(T, T) -> Bool,
+  is_far: fn(T, T, T) -> Bool,
+) -> Verdict? {
+  reading = try view.item
+  Rank { place, size } = try find_rank(view, before)
+  if size < outliers.fewest_to_judge { return none }
+
+  low = view.sorted.reading_at(neighbor_place(usual.low, :floor, place, size))
+  high = view.sorted.reading_at(neighbor_place(usual.high, :ceiling, place, size))
+  outliers.verdict_on(reading, low, high, before, is_far)
+}
+
+fn find_cleaned<T: Copy + Owned>(
+  view: View<T>,
+  usual: UsualRange,
+  before: fn(T, T) -> Bool,
+  is_far: fn(T, T, T) -> Bool,
+) -> T? {
+  verdict = find_verdict(view, usual, before, is_far) else return view.item
+  if verdict is :usual { return view.item }
+
+  Rank { place, size } = find_rank(view, before) else panic("a reading that was judged has a rank")
+  view.sorted.reading_at(outliers.replacement_place(verdict, place, size))
 }

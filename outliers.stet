@@ -21,7 +21,7 @@ pub fn UsualRange.between(low: Quantile, high: Quantile) -> UsualRange {
 pub type Verdict = too_low | usual | too_high
 
 // Two readings can't show which of them is wild.
-const fewest_to_judge = 3
+internal const fewest_to_judge = 3
 
 internal spec fn neighbors_of(position: Int, members: [Int]) -> [Int] {
   members.filter(member => member != position)
@@ -96,13 +96,23 @@ internal fn judge<T>(
       )
   }
 
+  verdict_on(reading, low, high, before, is_far)
+}
+
+// The verdict on a reading whose usual range runs from `low` to `high`.
+internal fn verdict_on<T>(
+  reading: T,
+  low: T,
+  high: T,
+  before: fn(T, T) -> Bool,
+  is_far: fn(T, T, T) -> Bool,
+) -> Verdict {
   if before(reading, low) and is_far(reading, low, high) { return :too_low }
   if before(high, reading) and is_far(reading, low, high) { return :too_high }
   :usual
 }
 
-// The median of the neighbors of a reading that `judge` has flagged. Of two in the middle, it's the
-// one on the reading's side, since with only two neighbors the other may be wild itself.
+// The median of the neighbors of a reading that `judge` has flagged.
 internal fn neighbors_median<T>(
   items: [T?],
   position: Size,
@@ -123,12 +133,20 @@ internal fn neighbors_median<T>(
   }
 
   own = sorted.place_of(position) else panic("a reading that was judged isn't missing")
+  sorted.reading_at(items, replacement_place(verdict, own, sorted.size()))
+}
+
+// The place of the neighbors' median. Of two in the middle, it's the one on the flagged reading's
+// side, since with only two neighbors the other may be wild itself.
+internal fn replacement_place(verdict: Verdict, own: Int, size: Int) -> Int {
+  require size >= 2
+
   rounding: Round = if verdict is :too_high { :ceiling } else { :floor }
-  sorted.reading_at(items, neighbor_place(Quantile.percent(50), rounding, own, sorted.size()))
+  neighbor_place(Quantile.percent(50), rounding, own, size)
 }
 
 // The place, in a sorted window of `size` readings, of a quantile of all but the one at `own`.
-fn neighbor_place(wanted: Quantile, rounding: Round, own: Int, size: Int) -> Int {
+internal fn neighbor_place(wanted: Quantile, rounding: Round, own: Int, size: Int) -> Int {
   require size >= 2
 
   place = wanted.place_among(size - 1, rounding)

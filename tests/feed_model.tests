@@ -1,8 +1,8 @@
 // Compares feeds with the calls on lists, which model.tests checks, and with a slow model of when
 // each position is due.
 
-import rolling { Due, Feed, Job, TimedFeed }
-import ./model { Case, Fraction, Reading, draw_case, is_lower }
+import rolling { Due, Feed, Job, TimedFeed, UsualRange }
+import ./model { Case, Fraction, Reading, draw_case, in_order, is_far_by_position, is_lower }
 
 // Whether `position` is due once the items up to and including `latest` have come.
 fn is_due(case: Case, position: Int, latest: Int) -> Bool {
@@ -84,4 +84,40 @@ test "a feed's quantiles are the list's, each when it's due" (
     rolling.quantiles(items, window, wanted, is_lower, rounding),
   )
   expect Job.quantile(wanted[0], is_lower) == Job.quantile(wanted[0], is_lower, :floor)
+}
+
+test "a feed's ranks are the list's, each when it's due" (seed: u64) {
+  case = draw_case(seed)
+  expect agrees(case, Job.ranks(is_lower), rolling.ranks(case.items, case.window(), is_lower))
+}
+
+test "a feed's verdicts and replacements are the list's, each when it's due" (
+  seed: u64,
+  first: Fraction,
+  second: Fraction,
+) {
+  case = draw_case(seed)
+  (low, high) = in_order(first, second)
+  usual = UsualRange.between(low.quantile(), high.quantile())
+  (items, window) = (case.items, case.window())
+  expect agrees(
+    case,
+    Job.flag_outliers(usual, is_lower),
+    rolling.flag_outliers(items, window, usual, is_lower),
+  )
+  expect agrees(
+    case,
+    Job.flag_outliers(usual, is_lower, is_far_by_position),
+    rolling.flag_outliers(items, window, usual, is_lower, is_far_by_position),
+  )
+  expect agrees(
+    case,
+    Job.replace_outliers(usual, is_lower),
+    rolling.replace_outliers(items, window, usual, is_lower),
+  )
+  expect agrees(
+    case,
+    Job.replace_outliers(usual, is_lower, is_far_by_position),
+    rolling.replace_outliers(items, window, usual, is_lower, is_far_by_position),
+  )
 }

@@ -1,6 +1,6 @@
 // The owner's cases for feeds, and others that were worked out by hand.
 
-import rolling { Due, Feed, Job, TimedFeed }
+import rolling { Due, Feed, Job, Quantile, Rank, TimedFeed, UsualRange }
 
 fn less(a: Int, b: Int) -> Bool { a < b }
 
@@ -69,4 +69,49 @@ test "the longest windows work, from the earliest time to the latest" {
 
   var by_count = Feed.trailing(Int.max_value(), Job.medians(less), needing: 1)
   expect spiked[..3].map(item => show(by_count.push(item))) == ["0: 20", "1: 20", "2: 21"]
+}
+
+fn is_far(reading: Int, low: Int, high: Int) -> Bool { reading < low - 5 or reading > high + 5 }
+
+const middle_half = UsualRange.between(Quantile.percent(25), Quantile.percent(75))
+
+test "a centered window by count waits for later readings, and not for missing items" {
+  var feed = Feed.centered(5, Job.replace_outliers(middle_half, less, is_far), needing: 3)
+  expect spiked.map(item => show(feed.push(item)))
+    == ["", "", "0: 20", "", "1: 21", "2: 22, 3: -", "4: 22"]
+  expect show(feed.finish()) == "5: 24, 6: 23"
+}
+
+test "a verdict takes three readings, and a replacement never affects a later window" {
+  readings = [950, 20, 20, 20, 50, 50, 50]
+  var flags = Feed.trailing(3, Job.flag_outliers(middle_half, less, is_far), needing: 1)
+  expect readings.map(reading => show(flags.push(reading)))
+    == ["0: -", "1: -", "2: usual", "3: usual", "4: too_high", "5: usual", "6: usual"]
+
+  var cleaning = Feed.trailing(3, Job.replace_outliers(middle_half, less, is_far), needing: 1)
+  expect readings.map(reading => show(cleaning.push(reading)))
+    == ["0: 950", "1: 20", "2: 20", "3: 20", "4: 20", "5: 50", "6: 50"]
+}
+
+data Tagged { number: Int, tag: Char }
+
+fn has_lower_number(a: Tagged, b: Tagged) -> Bool { a.number < b.number }
+
+// The answers for five records that tie, in a window that hands each back one item late.
+fn answers_for_ties<A: Copy + Owned>(job: Job<Tagged, A>) -> List<A?> {
+  var feed = Feed.centered(4, job, needing: 1)
+  records = [(2, 'a'), (1, 'b'), (2, 'c'), (2, 'd'), (1, 'e')]
+  handed = records.map(((number, tag)) => feed.push(Tagged { number, tag })) + [feed.finish()]
+  expect handed.map(due => due.map(one => Int(one.position))) == [[], [0], [1], [2], [3], [4]]
+  handed[1..].map(due => copy due[0].answer)
+}
+
+test "records that tie keep their order" {
+  expect answers_for_ties(Job.ranks(has_lower_number))
+    == [(1, 2), (0, 3), (2, 4), (3, 4), (0, 3)].map(((place, size)) => some(Rank { place, size }))
+
+  wanted = [0, 50, 100].map(percent => Quantile.percent(percent))
+  picks = answers_for_ties(Job.quantiles(wanted, has_lower_number, :ceiling))
+  expect picks.filter_map(pick => pick?.map(one => "{one.number}{one.tag}").join(" "))
+    == ["1b 2a 2a", "1b 2a 2c", "1b 2c 2d", "1b 2c 2d", "1e 2c 2d"]
 }

@@ -168,12 +168,12 @@ fn Case.neighbors(self, position: Int) -> List<Reading>? {
 }
 
 // The two fractions, with the lower first.
-fn in_order(a: Fraction, b: Fraction) -> (Fraction, Fraction) {
+pub fn in_order(a: Fraction, b: Fraction) -> (Fraction, Fraction) {
   if a.terms().0 * b.terms().1 <= b.terms().0 * a.terms().1 { (a, b) } else { (b, a) }
 }
 
 // Each argument has its own weight, so the answer shows if any is the wrong reading or misplaced.
-fn is_far_by_position(reading: Reading, low: Reading, high: Reading) -> Bool {
+pub fn is_far_by_position(reading: Reading, low: Reading, high: Reading) -> Bool {
   (reading.position + 2 * low.position + 3 * high.position) % 5 < 3
 }
 
