@@ -112,3 +112,28 @@ inline fn unequal_pair<T>(
 internal inline fn is_before<T>(items: [T?], a: Size, b: Size, before: fn(T, T) -> Bool) -> Bool {
   items[a] is some(x) and items[b] is some(y) and before(x, y)
 }
+
+// What a feed remembers of the readings that it has taken, to make the same checks on the next.
+internal type Sample<T> =
+  // The first reading, and then up to `look_back` of the latest.
+  | steady(List<T>)
+  | changed(low: T, high: T)
+
+internal fn Sample.check(self, reading: T, position: Size, before: fn(T, T) -> Bool) fails Problem {
+  if before(reading, reading) { fail :before_itself(position) }
+  if self is :changed(low, high) and not before(low, reading) and not before(reading, high) {
+    fail :unordered(position)
+  }
+}
+
+internal fn Sample.add<T: Copy + Owned>(edit self, reading: T, before: fn(T, T) -> Bool) {
+  :steady(seen) = edit self else return
+  if seen.first_where(other => before(other, reading)) is some(lower) {
+    self = :changed(copy lower, reading)
+  } else if seen.first_where(other => before(reading, other)) is some(higher) {
+    self = :changed(reading, copy higher)
+  } else {
+    if seen.size > look_back { seen.remove(1) }
+    seen.push(reading)
+  }
+}

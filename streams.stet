@@ -1,5 +1,6 @@
 // Slides a window along items that come one at a time, and answers each position once it's due.
 
+import ./comparisons { Sample }
 import ./jobs { Job, View }
 import ./problems { Problem }
 import ./trees { Entry, Mark, Tree }
@@ -20,6 +21,7 @@ internal type Stream<T: Copy + Owned, A: Owned> {
   min_readings: Count,
   job: Job<T, A>,
   internal readonly latest_mark: Mark? = none,
+  sample: Sample<T> = :steady([]),
   answered: Size = 0,
   waiting: Deque<Item<T>> = Deque(),  // The items from position `answered` on.
   entered: Size = 0,                  // How many of those the window has reached.
@@ -33,6 +35,10 @@ internal fn Stream.new(reach: Reach, min_readings: Count, take job: Job<T, A>) -
 internal fn Stream.push(edit self, mark: Mark, take reading: T?) -> List<Due<A>> fails Problem {
   position = @answered + @waiting.size
   if @latest_mark is some(latest) and mark < latest { fail :time_goes_back(position) }
+  if reading is some(value) {
+    @sample.check(value, position, @job.before)
+    @sample.add(value, @job.before)
+  }
 
   @waiting.push_back(Item { mark, reading })
   @latest_mark = mark

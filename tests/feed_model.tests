@@ -1,7 +1,8 @@
 // Compares feeds with the calls on lists, which model.tests checks, and with a slow model of when
 // each position is due.
 
-import rolling { Due, Feed, Job, TimedFeed, UsualRange }
+import random
+import rolling { Due, Feed, Job, Problem, Quantile, TimedFeed, UsualRange }
 import ./model { Case, Fraction, Reading, draw_case, in_order, is_far_by_position, is_lower }
 
 // Whether `position` is due once the items up to and including `latest` have come.
@@ -27,9 +28,9 @@ fn schedule<A: Copy>(case: Case, answers: [A?]) -> List<List<Due<A>>> {
 }
 
 // A feed of either kind, so that a test can try each shape of window.
-type AnyFeed<A: Owned> = by_count(Feed<Reading, A>) | by_time(TimedFeed<Reading, A>)
+type AnyFeed<T: Copy + Owned, A: Owned> = by_count(Feed<T, A>) | by_time(TimedFeed<T, A>)
 
-fn AnyFeed.new(case: Case, job: Job<Reading, A>) -> AnyFeed<A> {
+fn AnyFeed.new(case: Case, job: Job<T, A>) -> AnyFeed<T, A> {
   match (case.shape, case.needing) {
     (:trailing(size), needing) => :by_count(Feed.trailing(size, job, needing))
     (:centered(size), needing) => :by_count(Feed.centered(size, job, needing))
@@ -40,7 +41,7 @@ fn AnyFeed.new(case: Case, job: Job<Reading, A>) -> AnyFeed<A> {
   }
 }
 
-fn AnyFeed.push(edit self, time: Moment, item: Reading?) -> List<Due<A>> {
+fn AnyFeed.push(edit self, time: Moment, item: T?) -> List<Due<A>> {
   match edit self {
     :by_count(feed) => feed.push(item)
     :by_time(feed) => feed.push(time, item)
@@ -120,4 +121,63 @@ test "a feed's verdicts and replacements are the list's, each when it's due" (
     Job.replace_outliers(usual, is_lower, is_far_by_position),
     rolling.replace_outliers(items, window, usual, is_lower, is_far_by_position),
   )
+}
+
+fn is_less(a: F64, b: F64) -> Bool { a < b }
+
+// Whether some reading differs from the first or from one of the four before it.
+fn has_changed(readings: [F64]) -> Bool {
+  any later in 0..readings.size {
+    (readings[..1] + readings[..later].last_items(4)).any(
+      earlier => earlier < readings[later] or earlier > readings[later]
+    )
+  }
+}
+
+// A NaN that's taken may spoil the answers, but it spoils both feeds' alike.
+test "just the faulty items are refused, and the feed goes on as if they'd never come" (seed: u64) {
+  (case, job) = (draw_case(seed), Job.ranks(is_less))
+  var rng = random.new(seed), feed = AnyFeed.new(case, job), spared = AnyFeed.new(case, job)
+  var readings = List<F64>(), position = 0, latest = Moment.epoch()
+  for _ in 0..60 {
+    time = latest + [-1us, 0s, 0s, 1s, 9s][rng.below(5)]
+    choices: List<F64?> = [none, F64.nan(), F64.nan(), F64.nan(), 1.0, F64(rng.below(3))]
+    item = choices[rng.below(choices.size)]
+    if feed is :by_time(_) and position > 0 and time < latest {
+      expect feed.push(time, item) fails Problem.time_goes_back(at) and at == position
+    } else if item?.is_nan() == true and has_changed(readings) {
+      expect feed.push(time + 1h, item) fails Problem.unordered(at) and at == position
+    } else {
+      expect feed.push(time, item) == spared.push(time, item)
+      if item is some(reading) { readings.push(reading) }
+      (position, latest) = (position + 1, time)
+    }
+  }
+
+  expect feed.finish() == spared.finish()
+}
+
+// No order at all, though it doesn't put a reading before itself.
+fn is_before_by_chance(a: Reading, b: Reading, seed: u64) -> Bool {
+  var rng = random.new(seed +% u64(a.position * 1000 + b.position))
+  a != b and rng.below(4) != 0
+}
+
+test "whatever the comparison, each position is handed back once, when it's due" (seed: u64) {
+  case = draw_case(seed)
+  before = is_before_by_chance(_, _, seed)
+  usual = UsualRange.between(Quantile.percent(25), Quantile.percent(75))
+  for job in [Job.medians(before), Job.replace_outliers(usual, before)] {
+    var feed = AnyFeed.new(case, job), handed = List<List<Due<Reading>>>()
+    var taken = Case { ..case, items: [], times: [] }
+    for at, item in case.items {
+      handed.push(feed.push(case.times[at], item) catch :unordered(_) { continue })
+      taken.items.push(item)
+      taken.times.push(case.times[at])
+    }
+
+    handed.push(feed.finish())
+    answers = handed.flat_map(due => due.map(one => one.answer))
+    expect answers.size == taken.items.size and handed == schedule(taken, answers)
+  }
 }

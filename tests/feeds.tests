@@ -115,3 +115,47 @@ test "records that tie keep their order" {
   expect picks.filter_map(pick => pick?.map(one => "{one.number}{one.tag}").join(" "))
     == ["1b 2a 2a", "1b 2a 2c", "1b 2c 2d", "1b 2c 2d", "1e 2c 2d"]
 }
+
+fn is_less(a: F64, b: F64) -> Bool { a < b }
+
+fn is_at_most(a: F64, b: F64) -> Bool { a <= b }
+
+const nan = F64.nan()
+
+test "a NaN is refused once the readings have changed" {
+  var feed = Feed.trailing(3, Job.medians(is_less), needing: 1)
+  expect feed.push(1.0) == [Due { position: 0, answer: 1.0 }]
+  expect feed.push(2.0) == [Due { position: 1, answer: 1.0 }]
+  expect feed.push(nan) fails :unordered(2)
+  expect feed.push(3.0) == [Due { position: 2, answer: 2.0 }]
+}
+
+test "a comparison with <= is refused at the first reading" {
+  var feed = Feed.trailing(3, Job.medians(is_at_most), needing: 1)
+  expect show(feed.push(none)) == "0: -"
+  expect feed.push(1.0) fails :before_itself(1)
+  expect show(feed.push(none)) == "1: -"
+}
+
+test "an item that's wrong twice over is refused for its time" {
+  var feed = TimedFeed.trailing(10m, Job.medians(is_at_most))
+  _ = feed.push(minute(1), none)
+  expect feed.push(minute(0), 1.0) fails :time_goes_back(1)
+}
+
+// Whether a NaN is refused after these readings, which are all taken.
+fn refuses_nan_after(readings: [F64?]) -> Bool {
+  var feed = Feed.trailing(2, Job.medians(is_less))
+  for reading in readings { _ = feed.push(reading) }
+  _ = feed.push(nan) catch :unordered(position) { return position == readings.size }
+  false
+}
+
+test "a change is seen from the first reading, or from one of the four before" {
+  changed = each(1.0, 10.0)
+  expect refuses_nan_after([none, some(9.0)] + List<F64?>.filled(100, nan) + [changed])
+
+  start = List<F64?>.filled(each(1..8), nan)
+  expect refuses_nan_after(start + [9.0, nan, none, none, nan, none, nan, changed])
+  expect not refuses_nan_after(start + [9.0, nan, nan, nan, nan, changed])
+}
