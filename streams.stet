@@ -24,6 +24,7 @@ internal type Stream<T: Copy + Owned, A: Owned> {
   sample: Sample<T> = :steady([]),
   answered: Size = 0,
   waiting: Deque<Item<T>> = Deque(),  // The items from position `answered` on.
+  most_waiting: Size = 0,             // The most that it has held since its spare room was freed.
   entered: Size = 0,                  // How many of those the window has reached.
   sorted: Tree<T> = :empty,           // The window at the last position that was answered.
 }
@@ -41,11 +42,18 @@ internal fn Stream.push(edit self, mark: Mark, take reading: T?) -> List<Due<A>>
   }
 
   @waiting.push_back(Item { mark, reading })
+  @most_waiting = max(@most_waiting, @waiting.size)
   @latest_mark = mark
 
   var due = List<Due<A>>()
   while @waiting.first() is some(next) and mark - next.mark >= @reach.delay {
     due.push(@answer_next())
+  }
+
+  // Otherwise one long gap would take up memory for good.
+  if @waiting.size < @most_waiting / 4 {
+    @waiting.shrink_to_fit()
+    @most_waiting = @waiting.size
   }
 
   due

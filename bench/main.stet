@@ -1,7 +1,7 @@
 // Times each call on a long list of random floats, with short and long windows.
 
 import random
-import rolling { Quantile, UsualRange, Window }
+import rolling { Feed, Job, Quantile, UsualRange, Window }
 
 const reading_count = 2_000_000
 
@@ -14,6 +14,17 @@ fn time(name: Str, work: fn() -> Int fails rolling.Problem) {
 }
 
 fn count_answers<T>(answers: [T?]) -> Int { answers.count(answer => answer is not none) }
+
+fn less(a: F64, b: F64) -> Bool { a < b }
+
+fn count_fed<A: Owned>(readings: [F64?], take feed: Feed<F64, A>) -> Int {
+  var answers = 0
+  for reading in readings {
+    answers += feed.push(reading).count(due => due.answer is not none)
+  }
+
+  answers + feed.finish().count(due => due.answer is not none)
+}
 
 fn main() {
   var rng = random.new(1)
@@ -48,5 +59,6 @@ fn main() {
         rolling.replace_outliers(readings, window, usual, (a, b) => a < b, (_, _, _) => true)
       ),
     )
+    time("a feed's medians", () => count_fed(readings, Feed.centered(size, Job.medians(less))))
   }
 }
