@@ -12,7 +12,7 @@ pub data Due<A> { position: Size, answer: A? }
 
 // A window reaches `back` below its position's mark and `ahead` above it, as a Ruler's does. The
 // position is due once an item has come whose mark is at least `delay` above its own.
-internal data Reach { back: Int, ahead: Int, delay: Int }
+internal data Reach { back: Int, ahead: Int, delay: Int } where back >= 0
 
 data Item<T> { mark: Mark, reading: T? }
 

@@ -4,6 +4,8 @@
 // Only counts and marks decide the tree's shape and which reading leaves next. So a faulty
 // comparison can put readings in the wrong order, but can't strand one or slow the tree down.
 
+part proofs/trees
+
 // Says how far along a feed an item is: its time in microseconds, or the number of readings up to
 // and including it. A feed's marks never go down.
 internal type Mark = Int where -(1 << 59) <= it <= 1 << 59
@@ -13,9 +15,26 @@ internal data Entry<T> { position: Size, mark: Mark, reading: T }
 internal type Tree<T> = empty | node(Node<T>)
 
 // `size` and `oldest_mark` cover the node's own entry and both of its sides.
-type Node<T> { left: Tree<T>, entry: Entry<T>, right: Tree<T>, size: Int, oldest_mark: Int }
+type Node<T> { left: Tree<T>, entry: Entry<T>, right: Tree<T>, size: Size, oldest_mark: Mark }
+  claim @size == @left.size() + 1 + @right.size()
+  claim @oldest_mark == min(@entry.mark, min(@left.oldest_mark(), @right.oldest_mark()))
+  // So a path from the top is only as long as the logarithm of the size.
+  claim in_balance(@left.size(), @right.size())
 
-internal fn Tree.size(self) -> Int {
+// The entries in order of place.
+internal spec fn Tree.entries(self) -> [Entry<T>] {
+  claim result.size == @size()
+
+  :node(node) = self else return []
+  node.left.entries() + [node.entry] + node.right.entries()
+}
+
+// Whether neither of two sides, of these sizes, outweighs the other.
+spec fn in_balance(left: Int, right: Int) -> Bool {
+  left + 1 <= 3 * (right + 1) and right + 1 <= 3 * (left + 1)
+}
+
+internal fn Tree.size(self) -> Size {
   match self {
     :empty => 0
     :node(node) => node.size
@@ -32,6 +51,9 @@ internal fn Tree.oldest_mark(self) -> Int {
 
 // The reading at `place` in the sorted window, counting from 0.
 internal fn Tree.reading_at(self, place: Int) -> read T {
+  proved require 0 <= place < @size()
+  claim identical(result, @entries()[place].reading)
+
   :node(node) = self else panic("the place is inside the tree")
   own = node.left.size()
   if place < own { return node.left.reading_at(place) }
@@ -42,8 +64,15 @@ internal fn Tree.reading_at(self, place: Int) -> read T {
 // The place of `reading`, which came at `position` and is in the tree. A faulty comparison may lead
 // the search astray, and the answer is then the place where it ended.
 internal fn Tree.place_of(self, position: Size, reading: T, before: fn(T, T) -> Bool) -> Int {
+  proved require @size() > 0
+  claim 0 <= result < @size()
+  claim every place in 0..@size() {
+    if belongs_at(place, position, reading, @entries(), before) { result == place }
+  }
+
   :node(node) = self else panic("the reading is in the tree")
   own = node.left.size()
+  proof belongs_on_one_side(node, position, reading, before)
   if position == node.entry.position { return own }
 
   // Of readings that tie, the earlier is lower.
@@ -70,6 +99,15 @@ internal fn Tree.with_newest(
   take newest: Entry<T>,
   before: fn(T, T) -> Bool,
 ) -> Tree<T> {
+  spec place = (old self).place_for((old newest).reading, before)
+
+  require @size() < 1 << 56
+  claim result.size() == (old self).size() + 1
+  claim identical(
+    result.entries(),
+    (old self).entries()[..place] + [old newest] + (old self).entries()[place..],
+  )
+
   :node(node) = take self else return join(:empty, newest, :empty)
   Node { left, entry, right, .. } = take node
   if before(newest.reading, entry.reading) {
@@ -81,6 +119,15 @@ internal fn Tree.with_newest(
 
 // Removes one of the entries that have the oldest mark.
 internal fn Tree.without_oldest(take self) -> Tree<T> {
+  spec place = (old self).place_of_oldest()
+
+  proved require @size() > 0
+  claim result.size() == (old self).size() - 1
+  claim identical(
+    result.entries(),
+    (old self).entries()[..place] + (old self).entries()[place + 1..],
+  )
+
   :node(node) = take self else panic("there's an entry to remove")
   Node { left, entry, right, oldest_mark, .. } = take node
   if left.oldest_mark() == oldest_mark { return balance(left.without_oldest(), entry, right) }
@@ -93,6 +140,10 @@ internal fn Tree.without_oldest(take self) -> Tree<T> {
 
 // The entry at place 0, and a tree of the others.
 fn Tree.split_first(take self) -> (Entry<T>, Tree<T>) {
+  proved require @size() > 0
+  claim result.1.size() == (old self).size() - 1
+  claim identical([result.0] + result.1.entries(), (old self).entries())
+
   :node(node) = take self else panic("there's a first entry")
   Node { left, entry, right, .. } = take node
   if left is :empty { return (entry, right) }
@@ -109,12 +160,20 @@ fn Tree.weight(self) -> Int { @size() + 1 }
 
 // Joins two sides that were in balance until one of them gained or lost an entry.
 fn balance<T>(take left: Tree<T>, take entry: Entry<T>, take right: Tree<T>) -> Tree<T> {
+  proved require left.size() + right.size() < 1 << 56
+  proved require nearly_in_balance(left.size(), right.size())
+  claim is_joined(result, old left, old entry, old right)
+
   if right.outweighs(left) { return rotate_left(left, entry, right) }
   if left.outweighs(right) { return rotate_right(left, entry, right) }
   join(left, entry, right)
 }
 
 fn rotate_left<T>(take left: Tree<T>, take entry: Entry<T>, take right: Tree<T>) -> Tree<T> {
+  proved require left.size() + right.size() < 1 << 56
+  proved require nearly_in_balance(left.size(), right.size()) and right.outweighs(left)
+  claim is_joined(result, old left, old entry, old right)
+
   :node(heavy) = take right else panic("the heavier side isn't empty")
   Node { left: inner, entry: top, right: outer, .. } = take heavy
   if inner.weight() < 2 * outer.weight() { return join(join(left, entry, inner), top, outer) }
@@ -125,6 +184,10 @@ fn rotate_left<T>(take left: Tree<T>, take entry: Entry<T>, take right: Tree<T>)
 }
 
 fn rotate_right<T>(take left: Tree<T>, take entry: Entry<T>, take right: Tree<T>) -> Tree<T> {
+  proved require left.size() + right.size() < 1 << 56
+  proved require nearly_in_balance(left.size(), right.size()) and left.outweighs(right)
+  claim is_joined(result, old left, old entry, old right)
+
   :node(heavy) = take left else panic("the heavier side isn't empty")
   Node { left: outer, entry: top, right: inner, .. } = take heavy
   if inner.weight() < 2 * outer.weight() { return join(outer, top, join(inner, entry, right)) }
@@ -135,6 +198,10 @@ fn rotate_right<T>(take left: Tree<T>, take entry: Entry<T>, take right: Tree<T>
 }
 
 fn join<T>(take left: Tree<T>, take entry: Entry<T>, take right: Tree<T>) -> Tree<T> {
+  proved require left.size() + right.size() < 1 << 56
+  proved require in_balance(left.size(), right.size())
+  claim is_joined(result, old left, old entry, old right)
+
   size = left.size() + 1 + right.size()
   oldest_mark = min(Int(entry.mark), min(left.oldest_mark(), right.oldest_mark()))
   :node(Node { left, entry, right, size, oldest_mark })

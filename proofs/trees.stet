@@ -1,0 +1,85 @@
+part of trees
+
+spec fn nearly_in_balance(left: Int, right: Int) -> Bool {
+  in_balance(left - 1, right)
+    or in_balance(left + 1, right)
+    or in_balance(left, right - 1)
+    or in_balance(left, right + 1)
+}
+
+spec fn is_joined<T>(tree: Tree<T>, left: Tree<T>, entry: Entry<T>, right: Tree<T>) -> Bool {
+  tree.size() == left.size() + 1 + right.size()
+    and identical(tree.entries(), left.entries() + [entry] + right.entries())
+}
+
+// Whether the entry at `place` is from `position`, and the comparison agrees that it goes there.
+internal spec fn belongs_at<T>(
+  place: Int,
+  position: Int,
+  reading: T,
+  entries: [Entry<T>],
+  before: fn(T, T) -> Bool,
+) -> Bool {
+  every at, entry in entries {
+    (entry.position == position) == (at == place)
+      and (at == place
+        or (place < at)
+          == if position < entry.position {
+            not before(entry.reading, reading)
+          } else {
+            before(reading, entry.reading)
+          })
+  }
+}
+
+proof fn belongs_on_one_side<T>(
+  node: Node<T>,
+  position: Int,
+  reading: T,
+  before: fn(T, T) -> Bool,
+) {
+  spec own = node.left.size()
+  spec entries = node.left.entries() + [node.entry] + node.right.entries()
+
+  claim every place in 0..node.size {
+    if belongs_at(place, position, reading, entries, before) {
+      (place >= own or belongs_at(place, position, reading, node.left.entries(), before))
+        and (place <= own
+          or belongs_at(place - own - 1, position, reading, node.right.entries(), before))
+        and identical(entries[own], node.entry)
+    }
+  }
+
+  prove every at, entry in node.left.entries() { identical(entries[at], entry) }
+  prove every at, entry in node.right.entries() { identical(entries[own + 1 + at], entry) }
+}
+
+// Where `with_newest` puts a reading.
+internal spec fn Tree.place_for(self, reading: T, before: fn(T, T) -> Bool) -> Int {
+  claim 0 <= result <= @size()
+  claim result == 0 or not before(reading, @entries()[result - 1].reading)
+  claim result == @size() or before(reading, @entries()[result].reading)
+
+  :node(node) = self else return 0
+  if before(reading, node.entry.reading) { return node.left.place_for(reading, before) }
+  node.left.size() + 1 + node.right.place_for(reading, before)
+}
+
+// The place of the entry that `without_oldest` removes.
+internal spec fn Tree.place_of_oldest(self) -> Int {
+  claim @size() == 0 or (0 <= result < @size() and @entries()[result].mark == @oldest_mark())
+
+  :node(node) = self else return 0
+  if node.left.oldest_mark() == node.oldest_mark { return node.left.place_of_oldest() }
+  if node.right.oldest_mark() != node.oldest_mark { return node.left.size() }
+  node.left.size() + 1 + node.right.place_of_oldest()
+}
+
+internal proof fn Tree.none_is_older(self) {
+  claim every entry in @entries() { entry.mark >= @oldest_mark() }
+
+  if self is :node(node) {
+    node.left.none_is_older()
+    node.right.none_is_older()
+  }
+}
