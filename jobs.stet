@@ -1,5 +1,7 @@
 // What a feed works out for each position. Each job follows the call on lists of the same name.
 
+part proofs/jobs
+
 import ./fractions { Quantile }
 import ./outliers { UsualRange, Verdict, neighbor_place }
 import ./rolling { Rank, any_distance }

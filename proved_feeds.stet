@@ -2,11 +2,10 @@
 
 part of proved
 
+import ./jobs { is_lower_in }
 import ./rolling { Feed, Job }
 
-// A table can stand for any comparison, and another for any `is_far`.
-fn is_lower_in(a: Int, b: Int, lower: Set<(Int, Int)>) -> Bool { lower.has((a, b)) }
-
+// A table can stand for any `is_far`.
 fn is_far_in(reading: Int, low: Int, high: Int, far: Set<(Int, Int, Int)>) -> Bool {
   far.has((reading, low, high))
 }

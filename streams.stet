@@ -1,10 +1,13 @@
 // Slides a window along items that come one at a time, and answers each position once it's due.
 
+part proofs/streams
+
 import ./comparisons { Sample }
 import ./jobs { Job, View }
+import ./places { is_lower, is_order, sorts_ahead }
 import ./problems { Problem }
-import ./trees { Entry, Mark, Tree }
-import ./windows { Count }
+import ./trees { Entry, Mark, Tree, is_sorted_from, times_held }
+import ./windows { Count, never_falls }
 
 // A position that a feed hands back. Its answer is what the same call on a list has there, so none
 // never means "not yet".
@@ -17,16 +20,100 @@ internal data Reach { back: Int, ahead: Int, delay: Int } where back >= 0
 data Item<T> { mark: Mark, reading: T? }
 
 internal type Stream<T: Copy + Owned, A: Owned> {
-  reach: Reach,
-  min_readings: Count,
-  job: Job<T, A>,
+  internal readonly reach: Reach,
+  internal readonly min_readings: Count,
+  internal readonly job: Job<T, A>,
   internal readonly latest_mark: Mark? = none,
   sample: Sample<T> = :steady([]),
-  answered: Size = 0,
+  internal readonly answered: Size = 0,
   waiting: Deque<Item<T>> = Deque(),  // The items from position `answered` on.
   most_waiting: Size = 0,             // The most that it has held since its spare room was freed.
   entered: Size = 0,                  // How many of those the window has reached.
   sorted: Tree<T> = :empty,           // The window at the last position that was answered.
+  internal readonly items: ProofOnly<List<T?>> = proof_only([]),
+  internal readonly marks: ProofOnly<List<Int>> = proof_only([]),
+}
+  claim @answered + @waiting.size == @items.size and @marks.size == @items.size
+  claim @entered <= @waiting.size and @sorted.size() <= @answered + @entered
+  claim never_falls(@marks)
+  claim match @latest_mark {
+    none => @items.size == 0
+    some(latest) => @items.size > 0 and latest == @marks[@items.size - 1]
+  }
+  claim are_waiting(@waiting.items(), @answered, @items, @marks)
+  claim is_sorted_from(@sorted.entries(), @items, @job.before)
+  claim has_all(
+    @sorted.entries(),
+    @items,
+    @marks,
+    @answered + @entered,
+    lowest_mark(@reach, @marks, @answered),
+  )
+  // The tree has no reading from outside that window.
+  claim @sorted.oldest_mark() >= lowest_mark(@reach, @marks, @answered)
+  claim @entered == 0
+    or (@answered > 0 and @marks[@answered + @entered - 1] - @marks[@answered - 1] <= @reach.ahead)
+
+internal spec fn Reach.covers(self, marks: [Int], position: Int, other: Int) -> Bool {
+  0 <= position < marks.size
+    and 0 <= other < marks.size
+    and if other <= position {
+      marks[position] - marks[other] <= @back
+    } else {
+      marks[other] - marks[position] <= @ahead
+    }
+}
+
+internal spec fn Reach.is_due(self, marks: [Int], position: Int) -> Bool {
+  0 <= position < marks.size and marks[marks.size - 1] - marks[position] >= @delay
+}
+
+// Whether `view` is the window at its position in these items.
+internal spec fn Reach.frames<T>(
+  self,
+  view: View<T>,
+  items: [T?],
+  marks: [Int],
+  before: fn(T, T) -> Bool,
+) -> Bool {
+  identical(items.get(view.position), some(view.item))
+    and is_sorted_from(view.sorted.entries(), items, before)
+    and every other, item in items {
+      times_held(view.sorted.entries(), other)
+        == Int(item is not none and @covers(marks, view.position, other))
+    }
+}
+
+// Whether `due` has the job's answer for the window at its position in these items.
+internal spec fn is_answer<T: Copy + Owned, A>(
+  due: Due<A>,
+  job: Job<T, A>,
+  reach: Reach,
+  min_readings: Int,
+  items: [T?],
+  marks: [Int],
+) -> Bool {
+  any view: View<T> {
+    view.position == due.position
+      and view.min_readings == min_readings
+      and reach.frames(view, items, marks, job.before)
+      and identical(job.answer(view), due.answer)
+  }
+}
+
+// Whether `handed` has each position that has been answered from `start` on, in order.
+internal spec fn Stream.has_handed(self, handed: [Due<A>], start: Int) -> Bool {
+  start + handed.size == @answered and every at, due in handed {
+    due.position == start + at and is_answer(due, @job, @reach, @min_readings, @items, @marks)
+  }
+}
+
+internal spec fn Stream.is_set_like(self, other: Stream<T, A>) -> Bool {
+  @reach == other.reach and @min_readings == other.min_readings and identical(@job, other.job)
+}
+
+internal spec fn Stream.has_taken_as(self, other: Stream<T, A>) -> Bool {
+  @is_set_like(other) and identical(@items, other.items) and @marks == other.marks
 }
 
 internal fn Stream.new(reach: Reach, min_readings: Count, take job: Job<T, A>) -> Stream<T, A> {
@@ -34,6 +121,20 @@ internal fn Stream.new(reach: Reach, min_readings: Count, take job: Job<T, A>) -
 }
 
 internal fn Stream.push(edit self, mark: Mark, take reading: T?) -> List<Due<A>> fails Problem {
+  claim if fails { identical(self, old self) }
+  claim if succeeds {
+    @is_set_like(old self)
+      and identical(@items, old @items + [old reading])
+      and @marks == old @marks + [Int(mark)]
+      and @has_handed(result, old @answered)
+  }
+
+  claim if succeeds {
+    every position in old @answered..@items.size {
+      (position < @answered) == @reach.is_due(@marks, position)
+    }
+  }
+
   position = @answered + @waiting.size
   if @latest_mark is some(latest) and mark < latest { fail :time_goes_back(position) }
   if reading is some(value) {
@@ -41,12 +142,20 @@ internal fn Stream.push(edit self, mark: Mark, take reading: T?) -> List<Due<A>>
     @sample.add(value, @job.before)
   }
 
+  proof stays_sorted(@sorted.entries(), @items, @items + [reading], @job.before)
+  @items = proof_only(@items + [reading])
+  @marks = proof_only(@marks + [Int(mark)])
   @waiting.push_back(Item { mark, reading })
   @most_waiting = max(@most_waiting, @waiting.size)
   @latest_mark = mark
 
+  spec taken = self
   var due = List<Due<A>>()
   while @waiting.first() is some(next) and mark - next.mark >= @reach.delay {
+    invariant @has_taken_as(taken) and @has_handed(due, taken.answered)
+    invariant @answered == taken.answered or @reach.is_due(@marks, @answered - 1)
+    decreases @waiting.size
+
     due.push(@answer_next())
   }
 
@@ -60,32 +169,81 @@ internal fn Stream.push(edit self, mark: Mark, take reading: T?) -> List<Due<A>>
 }
 
 internal fn Stream.finish(edit self) -> List<Due<A>> {
+  claim @has_taken_as(old self) and @has_handed(result, old @answered) and @answered == @items.size
+
   var due = List<Due<A>>()
-  while not @waiting.is_empty() { due.push(@answer_next()) }
+  while not @waiting.is_empty() {
+    invariant @has_taken_as(old self) and @has_handed(due, old @answered)
+    decreases @waiting.size
+
+    due.push(@answer_next())
+  }
+
   due
 }
 
 // Slides the window to the first position that's waiting, and answers it.
 fn Stream.answer_next(edit self) -> Due<A> {
+  proved require @waiting.size > 0
+  claim @has_taken_as(old self)
+    and @answered == old @answered + 1
+    and result.position == old @answered
+  claim is_answer(result, @job, @reach, @min_readings, @items, @marks)
+
   (position, own_mark) = (@answered, @waiting[0].mark)
   var sorted = replace(edit @sorted, :empty)
   while @waiting.get(@entered) is some(item)
       and (@entered == 0 or item.mark - own_mark <= @reach.ahead) {
+    invariant @entered <= @waiting.size and sorted.size() <= position + @entered
+    invariant @entered <= 1 or @marks[position + @entered - 1] - own_mark <= @reach.ahead
+    invariant is_sorted_from(sorted.entries(), @items, @job.before)
+    invariant has_all(sorted.entries(), @items, @marks, position + @entered, own_mark - @reach.back)
+    decreases @waiting.size - @entered
+
     if item.reading is some(reading) {
       entry = Entry { position: position + @entered, mark: item.mark, reading }
+      proof adding(
+        sorted.entries(),
+        sorted.place_for(reading, @job.before),
+        entry,
+        @items,
+        @marks,
+        own_mark - @reach.back,
+        @job.before,
+      )
       sorted = sorted.with_newest(entry, @job.before)
     }
 
     @entered += 1
   }
 
-  while own_mark - sorted.oldest_mark() > @reach.back { sorted = sorted.without_oldest() }
+  while own_mark - sorted.oldest_mark() > @reach.back {
+    invariant sorted.size() <= position + @entered
+    invariant is_sorted_from(sorted.entries(), @items, @job.before)
+    invariant has_all(sorted.entries(), @items, @marks, position + @entered, own_mark - @reach.back)
+    decreases sorted.size()
+
+    proof removing(
+      sorted.entries(),
+      sorted.place_of_oldest(),
+      @items,
+      @marks,
+      position + @entered,
+      own_mark - @reach.back,
+      @job.before,
+    )
+    sorted = sorted.without_oldest()
+  }
+
+  proof sorted.none_is_older()
+  proof has_just(sorted.entries(), @items, @marks, position + @entered, own_mark - @reach.back)
 
   own = @waiting.pop_front() else panic("a position is waiting")
   @entered -= 1
   @answered += 1
 
   view = View { sorted, position, item: take own.reading, min_readings: @min_readings }
+  prove @reach.frames(view, @items, @marks, @job.before)
   answer = @job.answer(view)
   @sorted = take view.sorted
   Due { position, answer }

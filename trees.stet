@@ -6,6 +6,8 @@
 
 part proofs/trees
 
+import ./places { is_order, sorts_ahead }
+
 // Says how far along a feed an item is: its time in microseconds, or the number of readings up to
 // and including it. A feed's marks never go down.
 internal type Mark = Int where -(1 << 59) <= it <= 1 << 59
@@ -27,6 +29,26 @@ internal spec fn Tree.entries(self) -> [Entry<T>] {
 
   :node(node) = self else return []
   node.left.entries() + [node.entry] + node.right.entries()
+}
+
+// Whether the entries are readings from these items, in stably sorted order if there is one.
+internal spec fn is_sorted_from<T>(
+  entries: [Entry<T>],
+  items: [T?],
+  before: fn(T, T) -> Bool,
+) -> Bool {
+  (every entry in entries {
+    identical(items.get(entry.position), some(some(entry.reading)))
+  })
+    and (not is_order(items, before) or every later in 0..entries.size {
+      every earlier in 0..later {
+        sorts_ahead(items, entries[earlier].position, entries[later].position, before)
+      }
+    })
+}
+
+internal spec fn times_held<T>(entries: [Entry<T>], position: Int) -> Int {
+  entries.count(entry => entry.position == position)
 }
 
 // Whether neither of two sides, of these sizes, outweighs the other.

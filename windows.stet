@@ -113,7 +113,7 @@ spec fn can_be_subtracted(marks: [Int]) -> Bool {
   every mark in marks { -(1 << 62) < mark < 1 << 62 }
 }
 
-spec fn never_falls(marks: [Int]) -> Bool {
+internal spec fn never_falls(marks: [Int]) -> Bool {
   every later in 0..marks.size {
     every earlier in 0..later { marks[earlier] <= marks[later] }
   }

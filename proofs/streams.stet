@@ -1,0 +1,121 @@
+part of streams
+
+spec fn are_waiting<T>(waiting: [Item<T>], start: Int, items: [T?], marks: [Int]) -> Bool {
+  every at, item in waiting {
+    identical(items.get(start + at), some(item.reading)) and marks.get(start + at) == Int(item.mark)
+  }
+}
+
+// The lowest mark that the window reaches at the last position that was answered.
+spec fn lowest_mark(reach: Reach, marks: [Int], answered: Int) -> Int {
+  if 0 < answered <= marks.size { marks[answered - 1] - reach.back } else { -(1 << 64) }
+}
+
+// Whether the entries have each reading before `end` whose mark is at least `lowest`. They may have
+// older ones too, but none twice.
+spec fn has_all<T>(entries: [Entry<T>], items: [T?], marks: [Int], end: Int, lowest: Int) -> Bool {
+  0 <= end <= items.size
+    and marks.size == items.size
+    and (every entry in entries { entry.position < end and entry.mark == marks[entry.position] })
+    and every position in 0..end {
+      if items[position] is not none and marks[position] >= lowest {
+        times_held(entries, position) == 1
+      } else {
+        times_held(entries, position) <= Int(items[position] is not none)
+      }
+    }
+}
+
+proof fn has_just<T>(entries: [Entry<T>], items: [T?], marks: [Int], end: Int, lowest: Int) {
+  require has_all(entries, items, marks, end, lowest),
+    every entry in entries { entry.mark >= lowest }
+  claim every position, item in items {
+    times_held(entries, position)
+      == Int(item is not none and position < end and marks[position] >= lowest)
+  }
+}
+
+proof fn adding<T>(
+  entries: [Entry<T>],
+  place: Int,
+  newest: Entry<T>,
+  items: [T?],
+  marks: [Int],
+  lowest: Int,
+  before: fn(T, T) -> Bool,
+) {
+  spec longer = entries[..place] + [newest] + entries[place..]
+
+  require 0 <= place <= entries.size
+  require place == 0 or not before(newest.reading, entries[place - 1].reading)
+  require place == entries.size or before(newest.reading, entries[place].reading)
+  require identical(items.get(newest.position), some(some(newest.reading)))
+  require marks.get(newest.position) == Int(newest.mark)
+  require is_sorted_from(entries, items, before),
+    has_all(entries, items, marks, newest.position, lowest)
+
+  claim is_sorted_from(longer, items, before)
+  claim has_all(longer, items, marks, newest.position + 1, lowest)
+
+  prove every position in 0..items.size {
+    times_held(longer, position) == times_held(entries, position) + Int(position == newest.position)
+  }
+
+  prove times_held(entries, newest.position) == 0
+  if is_order(items, before) {
+    prove every at in 0..place {
+      sorts_ahead(items, entries[at].position, newest.position, before)
+    }
+
+    prove every at in place..entries.size {
+      sorts_ahead(items, newest.position, entries[at].position, before)
+    }
+  }
+}
+
+proof fn removing<T>(
+  entries: [Entry<T>],
+  place: Int,
+  items: [T?],
+  marks: [Int],
+  end: Int,
+  lowest: Int,
+  before: fn(T, T) -> Bool,
+) {
+  spec shorter = entries[..place] + entries[place + 1..]
+
+  require 0 <= place < entries.size, entries[place].mark < lowest
+  require is_sorted_from(entries, items, before), has_all(entries, items, marks, end, lowest)
+
+  claim is_sorted_from(shorter, items, before)
+  claim has_all(shorter, items, marks, end, lowest)
+
+  prove every position in 0..items.size {
+    times_held(shorter, position)
+      == times_held(entries, position) - Int(position == entries[place].position)
+  }
+}
+
+internal proof fn is_order_so_far<T: Exact>(so_far: [T?], items: [T?], before: fn(T, T) -> Bool) {
+  require so_far.size <= items.size, identical(so_far, items[..so_far.size])
+  claim if is_order(items, before) { is_order(so_far, before) }
+
+  prove every a in 0..so_far.size {
+    every b in 0..so_far.size {
+      is_lower(so_far, a, b, before) == is_lower(items, a, b, before)
+    }
+  }
+}
+
+internal proof fn stays_sorted<T>(
+  entries: [Entry<T>],
+  so_far: [T?],
+  items: [T?],
+  before: fn(T, T) -> Bool,
+) {
+  require so_far.size <= items.size, identical(so_far, items[..so_far.size])
+  require is_sorted_from(entries, so_far, before)
+  claim is_sorted_from(entries, items, before)
+
+  is_order_so_far(so_far, items, before)
+}
