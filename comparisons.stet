@@ -2,6 +2,8 @@
 // among floats. Either would silently give wrong answers, and a NaN could spoil windows that it
 // isn't even in. To catch every faulty comparison, we'd have to try every three readings.
 
+part proofs/comparisons
+
 import ./places { is_lower, is_order }
 import ./problems { Problem }
 import ./windows { count_readings }
@@ -119,6 +121,16 @@ internal type Sample<T> =
   | steady(List<T>)
   | changed(low: T, high: T)
 
+// Whether it's what's remembered of these items.
+internal spec fn Sample.is_of(self, items: [T?], before: fn(T, T) -> Bool) -> Bool {
+  match self {
+    :changed(low, high) => before(low, high) and is_among(low, items) and is_among(high, items)
+    :steady(seen) => not shows_a_change(items, before)
+      and has_first_and_latest(seen, items)
+      and every reading in seen { is_among(reading, items) }
+  }
+}
+
 internal fn Sample.check(self, reading: T, position: Size, before: fn(T, T) -> Bool) fails Problem {
   if before(reading, reading) { fail :before_itself(position) }
   if self is :changed(low, high) and not before(low, reading) and not before(reading, high) {
@@ -126,7 +138,15 @@ internal fn Sample.check(self, reading: T, position: Size, before: fn(T, T) -> B
   }
 }
 
-internal fn Sample.add<T: Copy + Owned>(edit self, reading: T, before: fn(T, T) -> Bool) {
+internal fn Sample.add<T: Copy + Owned>(
+  edit self,
+  reading: T,
+  taken: ProofOnly<List<T?>>,
+  before: fn(T, T) -> Bool,
+) {
+  claim if (old self).is_of(taken, before) { @is_of(taken + [some(reading)], before) }
+
+  proof one_more_reading(self, taken, reading, before)
   :steady(seen) = edit self else return
   if seen.first_where(other => before(other, reading)) is some(lower) {
     self = :changed(copy lower, reading)

@@ -2,7 +2,7 @@
 
 part proofs/streams
 
-import ./comparisons { Sample }
+import ./comparisons { Sample, shows_a_change, ties_with_all }
 import ./jobs { Job, View }
 import ./places { is_lower, is_order, sorts_ahead }
 import ./problems { Problem }
@@ -40,6 +40,7 @@ internal type Stream<T: Copy + Owned, A: Owned> {
     none => @items.size == 0
     some(latest) => @items.size > 0 and latest == @marks[@items.size - 1]
   }
+  claim @sample.is_of(@items, @job.before)
   claim are_waiting(@waiting.items(), @answered, @items, @marks)
   claim is_sorted_from(@sorted.entries(), @items, @job.before)
   claim has_all(
@@ -121,6 +122,22 @@ internal fn Stream.new(reach: Reach, min_readings: Count, take job: Job<T, A>) -
 }
 
 internal fn Stream.push(edit self, mark: Mark, take reading: T?) -> List<Due<A>> fails Problem {
+  spec next = old @items.size
+  spec longer = old @items + [old reading]
+  spec goes_back = next > 0 and mark < (old @marks)[next - 1]
+
+  claim if goes_back { fails :time_goes_back(position) and position == next }
+  claim if not goes_back and is_lower(longer, next, next, old @job.before) {
+    fails :before_itself(position) and position == next
+  }
+
+  claim if not goes_back
+      and shows_a_change(old @items, old @job.before)
+      and ties_with_all(longer, next, old @job.before) {
+    fails :unordered(position) and position == next
+  }
+
+  claim if not goes_back and is_order(longer, old @job.before) { succeeds }
   claim if fails { identical(self, old self) }
   claim if succeeds {
     @is_set_like(old self)
@@ -138,8 +155,11 @@ internal fn Stream.push(edit self, mark: Mark, take reading: T?) -> List<Due<A>>
   position = @answered + @waiting.size
   if @latest_mark is some(latest) and mark < latest { fail :time_goes_back(position) }
   if reading is some(value) {
+    proof @sample.tells_nans(@items, value, @job.before)
     @sample.check(value, position, @job.before)
-    @sample.add(value, @job.before)
+    @sample.add(value, @items, @job.before)
+  } else {
+    proof @sample.ignores_a_gap(@items, @job.before)
   }
 
   proof stays_sorted(@sorted.entries(), @items, @items + [reading], @job.before)
