@@ -4,9 +4,10 @@ part proofs/jobs
 
 import ./fractions { Quantile }
 import ./outliers { UsualRange, Verdict, neighbor_place }
+import ./places { is_order, is_placed, is_reading_at, sorted_place, sorts_ahead }
 import ./rolling { Rank, any_distance }
-import ./trees { Tree }
-import ./windows { Count }
+import ./trees { Entry, Tree, belongs_at, is_sorted_from, times_held }
+import ./windows { Count, Window }
 
 // A job on items of type T, whose answers are of type A. Many feeds can be given the same one.
 //
@@ -19,6 +20,17 @@ pub type Job<T: Copy + Owned, A> {
 
 // The window around the position that's being answered.
 internal data View<T> { sorted: Tree<T>, position: Size, item: T?, min_readings: Count }
+
+// Whether it has what `window` holds at its position in a list of these items.
+internal spec fn View.shows(self, items: [T?], window: Window, before: fn(T, T) -> Bool) -> Bool {
+  identical(items.get(@position), some(@item))
+    and @min_readings == window.min_readings
+    and window.reaches(items, @position, @position)
+    and is_sorted_from(@sorted.entries(), items, before)
+    and every other in 0..items.size {
+      times_held(@sorted.entries(), other) == Int(window.holds(items, @position, other))
+    }
+}
 
 fn View.has_enough(self) -> Bool { @sorted.size() >= @min_readings }
 

@@ -257,9 +257,10 @@ pub fn any_distance<T>(_reading: T, _low: T, _high: T) -> Bool {
   true
 }
 
-// The claims above say that each position has the right answer, by these definitions.
+// The claims above say that each position has the right answer, by these definitions. Feeds are
+// held to the same ones.
 
-spec fn is_quantile<T: Exact>(
+internal spec fn is_quantile<T: Exact>(
   answer: T?,
   position: Int,
   items: [T?],
@@ -274,7 +275,7 @@ spec fn is_quantile<T: Exact>(
     and is_reading_at(reading, wanted.place(members.size, rounding), items, members, before)
 }
 
-spec fn are_quantiles<T: Exact>(
+internal spec fn are_quantiles<T: Exact>(
   answer: List<T>?,
   position: Int,
   items: [T?],
@@ -292,7 +293,7 @@ spec fn are_quantiles<T: Exact>(
     }
 }
 
-spec fn is_rank<T: Exact>(
+internal spec fn is_rank<T: Exact>(
   answer: Rank?,
   position: Int,
   items: [T?],
@@ -308,7 +309,7 @@ spec fn is_rank<T: Exact>(
     and is_placed(position, rank.place, items, members, before)
 }
 
-spec fn is_verdict<T>(
+internal spec fn is_verdict<T>(
   answer: Verdict?,
   position: Int,
   items: [T?],
@@ -324,7 +325,7 @@ spec fn is_verdict<T>(
 }
 
 // It only reads the original items, so no replacement can affect another.
-spec fn is_cleaned<T>(
+internal spec fn is_cleaned<T>(
   answer: T?,
   position: Int,
   items: [T?],
