@@ -6,7 +6,7 @@ import ./streams { Due, Reach, Stream }
 import ./windows { Count }
 
 // A feed whose window is measured by count. It's unique so that `finish` uses it up.
-pub unique type Feed<T: Copy + Owned, A: Owned> { stream: Stream<T, A> }
+pub unique type Feed<T: Copy + Owned, A: Owned> { internal readonly stream: Stream<T, A> }
 
 // A feed over the last `size` readings. Each position is due with its own item. It needs them all
 // to give an answer, unless `needing` gives another number.
@@ -25,6 +25,8 @@ pub fn Feed.centered(size: Count, take job: Job<T, A>, needing: Count? = none) -
 // Takes the next item, where none is a missing reading, and returns the positions that are now due.
 // An item that's refused changes nothing.
 pub fn Feed.push(edit self, take item: T?) -> List<Due<A>> fails Problem {
+  claim if fails { identical(self, old self) }
+
   readings = (@stream.latest_mark else 0) + Int(item is not none)
   @stream.push(readings, item)
 }
@@ -33,7 +35,7 @@ pub fn Feed.push(edit self, take item: T?) -> List<Due<A>> fails Problem {
 pub fn Feed.finish(take self) -> List<Due<A>> { @stream.finish() }
 
 // A feed whose window is measured by time, so each item brings its own.
-pub unique type TimedFeed<T: Copy + Owned, A: Owned> { stream: Stream<T, A> }
+pub unique type TimedFeed<T: Copy + Owned, A: Owned> { internal readonly stream: Stream<T, A> }
 
 // A feed over the readings that are less than `length` older than each position, which is due with
 // its own item.
@@ -65,6 +67,8 @@ pub fn TimedFeed.centered(
 // Takes the next item, where none is a missing reading, and returns the positions that are now due.
 // An item that's refused changes nothing.
 pub fn TimedFeed.push(edit self, time: Moment, take item: T?) -> List<Due<A>> fails Problem {
+  claim if fails { identical(self, old self) }
+
   @stream.push(time.micros(), item)
 }
 

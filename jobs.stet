@@ -4,7 +4,7 @@ part proofs/jobs
 
 import ./fractions { Quantile }
 import ./outliers { UsualRange, Verdict, neighbor_place }
-import ./places { is_order, is_placed, is_reading_at, sorted_place, sorts_ahead }
+import ./places { is_lower, is_order, is_placed, sorted_place, sorts_ahead }
 import ./rolling { Rank, any_distance }
 import ./trees { Entry, Tree, belongs_at, is_sorted_from, times_held }
 import ./windows { Count, Window }
@@ -91,6 +91,8 @@ fn find_quantiles<T: Copy + Owned>(view: View<T>, wanted: [Quantile], rounding: 
 }
 
 fn find_rank<T: Copy + Owned>(view: View<T>, before: fn(T, T) -> Bool) -> Rank? {
+  claim if view.is_searchable(before) { result == view.rank() }
+
   reading = try view.item
   if not view.has_enough() { return none }
   Rank { place: view.sorted.place_of(view.position, reading, before), size: view.sorted.size() }
@@ -102,6 +104,8 @@ fn find_verdict<T: Copy + Owned>(
   before: fn(T, T) -> Bool,
   is_far: fn(T, T, T) -> Bool,
 ) -> Verdict? {
+  claim if view.is_searchable(before) { result == view.verdict(usual, before, is_far) }
+
   reading = try view.item
   Rank { place, size } = try find_rank(view, before)
   if size < outliers.fewest_to_judge { return none }
@@ -117,6 +121,8 @@ fn find_cleaned<T: Copy + Owned>(
   before: fn(T, T) -> Bool,
   is_far: fn(T, T, T) -> Bool,
 ) -> T? {
+  claim if view.is_searchable(before) { identical(result, view.cleaned(usual, before, is_far)) }
+
   verdict = find_verdict(view, usual, before, is_far) else return view.item
   if verdict is :usual { return view.item }
 

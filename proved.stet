@@ -1,7 +1,7 @@
 // Rules that a user relies on, stated without the definitions that the package's own claims use for
 // them. This file is only here for its proofs, and users can't import it.
 
-part proofs/proved, proved_feeds
+part proofs/proved, proved_feeds, proofs/proved_feeds
 
 import ./outliers { neighbors_of }
 import ./places { is_reading_at }

@@ -1,27 +1,328 @@
-// The rules that a user relies on for feeds.
+// The rules that a user relies on for feeds. Each function here runs a real feed.
 
 part of proved
 
-import ./jobs { is_lower_in }
-import ./rolling { Feed, Job }
+import ./jobs { View, is_far_in, is_lower_in }
+import ./places { is_order }
+import ./rolling { Due, Feed, Job, Problem, Rank, TimedFeed, Verdict }
+import ./streams { Reach, Stream, is_answer }
+import ./trees
 
-// A table can stand for any `is_far`.
-fn is_far_in(reading: Int, low: Int, high: Int, far: Set<(Int, Int, Int)>) -> Bool {
-  far.has((reading, low, high))
+// Any kind of window. If `needing` is none, it's left with its own default.
+pub type Shape =
+  | trailing(size: Count, needing: Count?)
+  | centered(size: Count, needing: Count?)
+  | trailing_time(length: Duration, needing: Count?)
+  | centered_time(radius: Duration, needing: Count?)
+
+// A feed is given the first `sent` of the items. If that's none, it's given them all and finished.
+pub data Run { shape: Shape, items: List<Int?>, times: List<Moment>, sent: Size? }
+  where times.size == items.size
+    and times.is_sorted()
+    and (sent else 0) <= items.size
+    and match shape {
+      :trailing_time(length, _) => length > 0s
+      :centered_time(radius, _) => radius >= 0s
+      else => true
+    }
+
+// Whether `position` is due once the first `sent` items have come.
+spec fn Run.is_due(self, position: Int, sent: Int) -> Bool {
+  0 <= position < sent <= @items.size and match @shape {
+    :trailing(_, _) | :trailing_time(_, _) => true
+    :centered(size, _) => count_readings(@items[position + 1..sent]) >= (size - 1) / 2
+    :centered_time(radius, _) => @times[sent - 1] - @times[position] > radius
+  }
 }
 
-// A generic function is proved for the types and functions that it's called with.
-pub fn clean_with_any_comparison(
-  items: [Int?],
-  size: Count,
+// All that the feed hands back.
+fn Run.follow<A: Owned>(self, job: Job<Int, A>) -> List<Due<A>> fails Problem {
+  // A sound comparison is never refused.
+  claim if is_order(@items, job.before) { succeeds }
+
+  // Each position comes once, in order, and just when it's due.
+  claim if succeeds {
+    result.size <= @items.size
+      and (every position, due in result { due.position == position })
+      and every position in 0..@items.size {
+        (position < result.size) == (@sent is none or @is_due(position, @sent else 0))
+      }
+  }
+
+  claim if succeeds {
+    every due in result {
+      is_answer(due, job, @reach(), @min_readings(), @items, @marks())
+    }
+  }
+
+  var feed = @feed(job), handed = List<Due<A>>()
+  proof @has_its_marks()
+  for sent in 0..(@sent else @items.size) {
+    invariant @has_fed(feed, job, sent) and handed.size == feed.stream().answered
+    invariant every position in 0..sent { (position < handed.size) == @is_due(position, sent) }
+    invariant every position, due in handed {
+      due.position == position and is_answer(due, job, @reach(), @min_readings(), @items, @marks())
+    }
+
+    proof streams.is_order_so_far(@items[..sent] + [@items[sent]], @items, job.before)
+    proof @is_due_by_marks(sent + 1)
+    due = @push(edit feed, job, sent)
+    prove every one in due {
+      is_answer(one, job, @reach(), @min_readings(), @items, @marks())
+    } by {
+      @stays_an_answer(one, job, sent + 1)
+    }
+
+    handed.append(due)
+  }
+
+  if @sent is none { handed.append(feed.finish()) }
+  handed
+}
+
+type AnyFeed<A: Owned> = by_count(Feed<Int, A>) | by_time(TimedFeed<Int, A>)
+
+fn Run.feed<A: Owned>(self, job: Job<Int, A>) -> AnyFeed<A> {
+  claim @has_fed(result, job, 0) and result.stream().answered == 0
+
+  match @shape {
+    :trailing(size, needing) => :by_count(Feed.trailing(size, job, needing))
+    :centered(size, needing) => :by_count(Feed.centered(size, job, needing))
+    :trailing_time(length, none) => :by_time(TimedFeed.trailing(length, job))
+    :centered_time(radius, none) => :by_time(TimedFeed.centered(radius, job))
+    :trailing_time(length, some(needing)) => :by_time(TimedFeed.trailing(length, job, needing))
+    :centered_time(radius, some(needing)) => :by_time(TimedFeed.centered(radius, job, needing))
+  }
+}
+
+fn Run.push<A: Owned>(self, edit feed: AnyFeed<A>, job: Job<Int, A>, sent: Size) -> List<Due<A>>
+    fails Problem {
+  proved require sent < @items.size and @has_fed(feed, job, sent)
+  claim if is_order(@items[..sent] + [@items[sent]], job.before) { succeeds }
+  claim if succeeds {
+    @has_fed(feed, job, sent + 1)
+      and feed.stream().has_handed(result, (old feed).stream().answered)
+      and every position in (old feed).stream().answered..sent + 1 {
+        (position < feed.stream().answered) == @reach().is_due(@marks()[..sent + 1], position)
+      }
+  }
+
+  proof @has_its_marks()
+  match edit feed {
+    :by_count(counted) => counted.push(@items[sent])
+    :by_time(timed) => timed.push(@times[sent], @items[sent])
+  }
+}
+
+fn AnyFeed.finish(take self) -> List<Due<A>> {
+  match take self {
+    :by_count(feed) => feed.finish()
+    :by_time(feed) => feed.finish()
+  }
+}
+
+// The same window, for a list.
+fn Run.window(self) -> Window fails Problem {
+  claim succeeds and result.fits(@items.size) and @is_measured_as(result)
+
+  proof @has_its_marks()
+  (window, needing) = match @shape {
+    :trailing(size, needing) => (Window.trailing(size), needing)
+    :centered(size, needing) => (Window.centered(size), needing)
+    :trailing_time(length, needing) => (Window.trailing_time(@times, length), needing)
+    :centered_time(radius, needing) => (Window.centered_time(@times, radius), needing)
+  }
+
+  if needing is some(count) { window.needing(count) } else { window }
+}
+
+// With a sound comparison, each answer that a feed hands back is the one that the whole list gets.
+// That's stated for each job in turn, where the table `lower` can stand for any comparison.
+pub fn Run.has_the_medians_of_a_list(self, lower: Set<(Int, Int)>) -> Bool fails Problem {
+  claim if is_order(@items, (a, b) => is_lower_in(a, b, lower)) { succeeds and result }
+
+  (job, window) = (Job.medians(is_lower_in(_, _, lower)), @window())
+  listed = rolling.medians(@items, window, job.before)
+  prove every view: View<Int> {
+    if is_order(@items, job.before) and view.shows(@items, window, job.before) {
+      job.answer(view) == listed[view.position]
+    }
+  } by {
+    view.gives_places(@items, window, job.before)
+  }
+
+  @agrees(job, window, listed)
+}
+
+pub fn Run.has_the_quantile_of_a_list(
+  self,
+  wanted: Quantile,
+  rounding: Round,
+  lower: Set<(Int, Int)>,
+) -> Bool fails Problem {
+  claim if is_order(@items, (a, b) => is_lower_in(a, b, lower)) { succeeds and result }
+
+  (job, window) = (Job.quantile(wanted, is_lower_in(_, _, lower), rounding), @window())
+  listed = rolling.quantile(@items, window, wanted, job.before, rounding)
+  prove every view: View<Int> {
+    if is_order(@items, job.before) and view.shows(@items, window, job.before) {
+      job.answer(view) == listed[view.position]
+    }
+  } by {
+    view.gives_places(@items, window, job.before)
+  }
+
+  @agrees(job, window, listed)
+}
+
+pub fn Run.has_the_quantiles_of_a_list(
+  self,
+  wanted: [Quantile],
+  rounding: Round,
+  lower: Set<(Int, Int)>,
+) -> Bool fails Problem {
+  claim if is_order(@items, (a, b) => is_lower_in(a, b, lower)) { succeeds and result }
+
+  (job, window) = (Job.quantiles(wanted, is_lower_in(_, _, lower), rounding), @window())
+  listed = rolling.quantiles(@items, window, wanted, job.before, rounding)
+  prove every view: View<Int> {
+    if is_order(@items, job.before) and view.shows(@items, window, job.before) {
+      job.answer(view) == listed[view.position]
+    }
+  } by {
+    view.has_the_only_quantiles(listed[view.position], @items, window, wanted, job.before, rounding)
+  }
+
+  @agrees(job, window, listed)
+}
+
+pub fn Run.has_the_ranks_of_a_list(self, lower: Set<(Int, Int)>) -> Bool fails Problem {
+  claim if is_order(@items, (a, b) => is_lower_in(a, b, lower)) { succeeds and result }
+
+  (job, window) = (Job.ranks(is_lower_in(_, _, lower)), @window())
+  listed = rolling.ranks(@items, window, job.before)
+  prove every view: View<Int> {
+    if is_order(@items, job.before) and view.shows(@items, window, job.before) {
+      job.answer(view) == listed[view.position]
+    }
+  } by {
+    view.gives_places(@items, window, job.before)
+  }
+
+  @agrees(job, window, listed)
+}
+
+pub fn Run.has_the_verdicts_of_a_list(
+  self,
+  usual: UsualRange,
   lower: Set<(Int, Int)>,
   far: Set<(Int, Int, Int)>,
+) -> Bool fails Problem {
+  claim if is_order(@items, (a, b) => is_lower_in(a, b, lower)) { succeeds and result }
+
+  (job, window) =
+    (Job.flag_outliers(usual, is_lower_in(_, _, lower), is_far_in(_, _, _, far)), @window())
+  listed =
+    list_verdicts(@items, window, usual, job.before, (x, low, high) => is_far_in(x, low, high, far))
+  prove every view: View<Int> {
+    if is_order(@items, job.before) and view.shows(@items, window, job.before) {
+      job.answer(view) == listed[view.position]
+    }
+  } by {
+    view.gives_places(@items, window, job.before)
+  }
+
+  @agrees(job, window, listed)
+}
+
+pub fn Run.has_the_replacements_of_a_list(
+  self,
   usual: UsualRange,
-) fails rolling.Problem {
-  var feed = Feed.centered(
-    size,
-    Job.replace_outliers(usual, is_lower_in(_, _, lower), is_far_in(_, _, _, far)),
+  lower: Set<(Int, Int)>,
+  far: Set<(Int, Int, Int)>,
+) -> Bool fails Problem {
+  claim if is_order(@items, (a, b) => is_lower_in(a, b, lower)) { succeeds and result }
+
+  (job, window) =
+    (Job.replace_outliers(usual, is_lower_in(_, _, lower), is_far_in(_, _, _, far)), @window())
+  listed = list_replacements(
+    @items,
+    window,
+    usual,
+    job.before,
+    (x, low, high) => is_far_in(x, low, high, far),
   )
-  for item in items { _ = feed.push(item) }
-  _ = feed.finish()
+  prove every view: View<Int> {
+    if is_order(@items, job.before) and view.shows(@items, window, job.before) {
+      job.answer(view) == listed[view.position]
+    }
+  } by {
+    view.gives_places(@items, window, job.before)
+  }
+
+  @agrees(job, window, listed)
+}
+
+fn list_verdicts(
+  items: [Int?],
+  window: Window,
+  usual: UsualRange,
+  before: fn(Int, Int) -> Bool,
+  is_far: fn(Int, Int, Int) -> Bool,
+) -> List<Verdict?> fails Problem {
+  claim if window.fits(items.size) and is_order(items, before) { succeeds }
+  claim if succeeds { result.size == items.size }
+  claim every view: View<Int> {
+    if succeeds and is_order(items, before) and view.shows(items, window, before) {
+      result[view.position] == view.verdict(usual, before, is_far)
+    }
+  } by {
+    view.has_the_only_verdict(result[view.position], items, window, usual, before, is_far)
+  }
+
+  rolling.flag_outliers(items, window, usual, before, is_far)
+}
+
+fn list_replacements(
+  items: [Int?],
+  window: Window,
+  usual: UsualRange,
+  before: fn(Int, Int) -> Bool,
+  is_far: fn(Int, Int, Int) -> Bool,
+) -> List<Int?> fails Problem {
+  claim if window.fits(items.size) and is_order(items, before) { succeeds }
+  claim if succeeds { result.size == items.size }
+  claim every view: View<Int> {
+    if succeeds and is_order(items, before) and view.shows(items, window, before) {
+      result[view.position] == view.cleaned(usual, before, is_far)
+    }
+  } by {
+    view.has_the_only_replacement(result[view.position], items, window, usual, before, is_far)
+  }
+
+  rolling.replace_outliers(items, window, usual, before, is_far)
+}
+
+// Whether each answer that the feed hands back is the one in `listed`.
+fn Run.agrees<A: Owned + Equal>(self, job: Job<Int, A>, window: Window, listed: [A?]) -> Bool
+    fails Problem {
+  proved require @is_measured_as(window) and listed.size == @items.size
+  proved require every view: View<Int> {
+    if is_order(@items, job.before) and view.shows(@items, window, job.before) {
+      job.answer(view) == listed[view.position]
+    }
+  }
+
+  claim if is_order(@items, job.before) { succeeds and result }
+
+  prove every view: View<Int> {
+    if view.min_readings == @min_readings()
+        and @reach().frames(view, @items, @marks(), job.before) {
+      view.shows(@items, window, job.before)
+    }
+  } by {
+    @frames_its_window(view, window, job.before)
+  }
+
+  @follow(job).all(due => due.answer == listed[due.position])
 }

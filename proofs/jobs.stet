@@ -1,27 +1,88 @@
 part of jobs
 
-// A table can stand for any comparison, even one that's no order at all.
+// A table can stand for any comparison, even one that's no order at all, and for any `is_far`.
 internal fn is_lower_in(a: Int, b: Int, lower: Set<(Int, Int)>) -> Bool { lower.has((a, b)) }
 
-// A call of a stored function is proved for each one that the program stores. This has every
-// program's proofs cover every comparison of Ints, even in one that stores none, such as the demo.
-internal fn job_by_table(lower: Set<(Int, Int)>) -> Job<Int, Int> {
-  claim never panics
-
-  Job.medians(is_lower_in(_, _, lower))
+internal fn is_far_in(reading: Int, low: Int, high: Int, far: Set<(Int, Int, Int)>) -> Bool {
+  far.has((reading, low, high))
 }
 
-// Whether the entries are the readings at `members`, each at its place in a stable sort.
-spec fn are_placed<T>(
+// A call of a stored function is proved for each one that the program stores. This has every
+// program's proofs cover every function on Ints, even in one that stores none, such as the demo.
+internal fn job_by_tables(
+  usual: UsualRange,
+  lower: Set<(Int, Int)>,
+  far: Set<(Int, Int, Int)>,
+) -> Job<Int, Int> {
+  claim never panics
+
+  Job.replace_outliers(usual, is_lower_in(_, _, lower), is_far_in(_, _, _, far))
+}
+
+// The answers that a view gives by looking up places, if its own reading can be found.
+
+spec fn View.own_place(self) -> Int {
+  @sorted.entries().find_where(entry => entry.position == @position) else 0
+}
+
+internal spec fn View.is_searchable(self, before: fn(T, T) -> Bool) -> Bool {
+  reading = @item else return true
+  0 <= @own_place() < @sorted.size()
+    and belongs_at(@own_place(), @position, reading, @sorted.entries(), before)
+}
+
+spec fn View.neighbor(self, place: Int) -> T? {
+  entry = try @sorted.entries().get(place + Int(place >= @own_place()))
+  entry.reading
+}
+
+internal spec fn View.rank(self) -> Rank? {
+  if @item is none or @sorted.size() < @min_readings or not 0 <= @own_place() < @sorted.size() {
+    return none
+  }
+
+  Rank { place: @own_place(), size: @sorted.size() }
+}
+
+internal spec fn View.verdict(
+  self,
+  usual: UsualRange,
+  before: fn(T, T) -> Bool,
+  is_far: fn(T, T, T) -> Bool,
+) -> Verdict? {
+  reading = try @item
+  if @sorted.size() < max(@min_readings, 3) { return none }
+
+  low = try @neighbor(usual.low.place(@sorted.size() - 1, :floor))
+  high = try @neighbor(usual.high.place(@sorted.size() - 1, :ceiling))
+  if not is_far(reading, low, high) { return :usual }
+  if before(reading, low) { :too_low } else if before(high, reading) { :too_high } else { :usual }
+}
+
+internal spec fn View.cleaned(
+  self,
+  usual: UsualRange,
+  before: fn(T, T) -> Bool,
+  is_far: fn(T, T, T) -> Bool,
+) -> T? {
+  match @verdict(usual, before, is_far) {
+    some(:too_low) => @neighbor((@sorted.size() - 2) / 2)
+    some(:too_high) => @neighbor((@sorted.size() - 1) / 2)
+    some(:usual) | none => @item
+  }
+}
+
+// Whether each of the readings at `members` is the entry at its place in a stable sort.
+internal spec fn are_placed<T>(
   entries: [Entry<T>],
   items: [T?],
   members: [Int],
   before: fn(T, T) -> Bool,
 ) -> Bool {
-  entries.size == members.size and every place, entry in entries {
-    members.has(entry.position)
-      and identical(items.get(entry.position), some(some(entry.reading)))
-      and is_placed(entry.position, place, items, members, before)
+  entries.size == members.size and every member in members {
+    entries.get(sorted_place(items, members, member, before)) is some(entry)
+      and entry.position == member
+      and identical(items.get(member), some(some(entry.reading)))
   }
 }
 
@@ -33,7 +94,7 @@ proof fn sorted_entries_are_placed<T>(
 ) {
   spec positions = entries.map(entry => Int(entry.position))
 
-  require is_sorted_from(entries, items, before)
+  require is_order(items, before), is_sorted_from(entries, items, before)
   require every position in 0..items.size {
     times_held(entries, position) == members.count_of(position)
   }
@@ -49,21 +110,23 @@ proof fn sorted_entries_are_placed<T>(
   }
 
   prove is_permutation(positions, members)
-  prove every entry in entries { members.has(entry.position) }
-  if is_order(items, before) {
-    prove every place, entry in entries {
-      sorted_place(items, members, entry.position, before) == place
-    } by {
-      prove every at, other in positions {
-        sorts_ahead(items, other, entry.position, before) == (at < place)
-      }
-
-      prove positions[..place].count(other => sorts_ahead(items, other, entry.position, before))
-        == place
-      prove positions[place..].count(other => sorts_ahead(items, other, entry.position, before))
-        == 0
-      prove sorted_place(items, positions, entry.position, before) == place
+  prove every place, entry in entries {
+    sorted_place(items, members, entry.position, before) == place
+  } by {
+    prove every at, other in positions {
+      sorts_ahead(items, other, entry.position, before) == (at < place)
     }
+
+    prove positions[..place].count(other => sorts_ahead(items, other, entry.position, before))
+      == place
+    prove positions[place..].count(other => sorts_ahead(items, other, entry.position, before)) == 0
+    prove sorted_place(items, positions, entry.position, before) == place
+  }
+
+  prove every member in members {
+    any entry in entries { entry.position == member }
+  } by {
+    prove times_held(entries, member) > 0
   }
 }
 
@@ -73,122 +136,45 @@ proof fn members_appear_once<T>(items: [T?], window: Window, position: Int) {
   }
 }
 
-proof fn View.gives_places(self, items: [T?], window: Window, before: fn(T, T) -> Bool) {
+internal proof fn View.gives_places(self, items: [T?], window: Window, before: fn(T, T) -> Bool) {
+  spec entries = @sorted.entries()
   spec members = window.members(items, @position)
 
-  require @shows(items, window, before)
+  require is_order(items, before), @shows(items, window, before)
 
-  claim are_placed(@sorted.entries(), items, members, before)
+  claim are_placed(entries, items, members, before)
   claim members.has(@position) == (@item is not none)
+  claim @is_searchable(before)
+  claim @item is none or entries[@own_place()].position == @position
 
   members_appear_once(items, window, @position)
-  sorted_entries_are_placed(@sorted.entries(), items, members, before)
+  sorted_entries_are_placed(entries, items, members, before)
+  if @item is not none { prove times_held(entries, @position) == 1 }
 }
 
-// The search finds the view's own reading, if the comparison is an order.
-proof fn View.finds_its_own(
+// Leaving out the view's own reading moves each one above it down a place.
+proof fn View.gives_neighbor(
   self,
-  reading: T,
-  own: Int,
+  place: Int,
   items: [T?],
   window: Window,
   before: fn(T, T) -> Bool,
 ) {
-  spec entries = @sorted.entries()
-
-  require @shows(items, window, before), is_order(items, before), identical(@item, some(reading))
-  require 0 <= own < entries.size, entries[own].position == @position
-
-  claim @sorted.place_of(@position, reading, before) == own
-
-  prove belongs_at(own, @position, reading, entries, before)
-}
-
-internal proof fn View.has_right_quantile<T: Copy + Owned>(
-  self,
-  items: [T?],
-  window: Window,
-  wanted: Quantile,
-  before: fn(T, T) -> Bool,
-  rounding: Round,
-) {
-  require @shows(items, window, before)
-  claim rolling.is_quantile(
-    find_quantile(self, wanted, rounding),
-    @position,
-    items,
-    window,
-    wanted,
-    before,
-    rounding,
-  )
-
-  @gives_places(items, window, before)
-}
-
-internal proof fn View.has_right_quantiles<T: Copy + Owned>(
-  self,
-  items: [T?],
-  window: Window,
-  wanted: [Quantile],
-  before: fn(T, T) -> Bool,
-  rounding: Round,
-) {
-  require @shows(items, window, before)
-  claim rolling.are_quantiles(
-    find_quantiles(self, wanted, rounding),
-    @position,
-    items,
-    window,
-    wanted,
-    before,
-    rounding,
-  )
-
-  @gives_places(items, window, before)
-}
-
-internal proof fn View.has_right_rank<T: Copy + Owned>(
-  self,
-  items: [T?],
-  window: Window,
-  before: fn(T, T) -> Bool,
-) {
-  require @shows(items, window, before)
-  claim rolling.is_rank(find_rank(self, before), @position, items, window, before)
-  claim if is_order(items, before) and find_rank(self, before) is some(rank) {
-    rank.place < @sorted.size() and @sorted.entries()[rank.place].position == @position
-  }
-
-  @gives_places(items, window, before)
-  if is_order(items, before) and @item is some(reading) {
-    prove times_held(@sorted.entries(), @position) == 1
-    if @sorted.entries().find_where(entry => entry.position == @position) is some(own) {
-      @finds_its_own(reading, own, items, window, before)
-    }
-  }
-}
-
-// Leaving out the view's own reading, at `own`, moves each one above it down a place.
-proof fn View.gives_neighbors(
-  self,
-  own: Int,
-  items: [T?],
-  window: Window,
-  before: fn(T, T) -> Bool,
-) {
-  spec entries = @sorted.entries()
+  spec (entries, own) = (@sorted.entries(), @own_place())
   spec members = window.members(items, @position)
   spec neighbors = outliers.neighbors_of(@position, members)
   spec others = entries[..own] + entries[own + 1..]
 
-  require @shows(items, window, before), 0 <= own < entries.size, entries[own].position == @position
+  require is_order(items, before), @shows(items, window, before), @item is not none
 
-  claim neighbors.size == entries.size - 1
-  claim every place in 0..neighbors.size {
-    is_reading_at(entries[place + Int(place >= own)].reading, place, items, neighbors, before)
+  claim neighbors.size == @sorted.size() - 1
+  claim every member in neighbors {
+    if is_placed(member, place, items, neighbors, before) {
+      identical(items.get(member), some(@neighbor(place)))
+    }
   }
 
+  @gives_places(items, window, before)
   members_appear_once(items, window, @position)
   prove every other in 0..items.size {
     times_held(others, other) == times_held(entries, other) - Int(other == @position)
@@ -199,62 +185,120 @@ proof fn View.gives_neighbors(
   }
 
   sorted_entries_are_placed(others, items, neighbors, before)
-  prove every place in 0..neighbors.size {
-    identical(others[place], entries[place + Int(place >= own)])
+  prove if 0 <= place < others.size { identical(@neighbor(place), some(others[place].reading)) }
+}
+
+proof fn ends_are_in_order(usual: UsualRange, size: Int) {
+  spec (low, high) = (usual.low, usual.high)
+  spec (bottom, top) = (low.place(size, :floor), high.place(size, :ceiling))
+  spec steps = max(size - 1, 0)
+
+  claim bottom <= top
+
+  prove bottom * low.denominator <= steps * low.numerator
+  prove steps * high.numerator <= top * high.denominator
+  scaling_keeps_order(bottom * low.denominator, steps * low.numerator, high.denominator)
+  scaling_keeps_order(low.numerator * high.denominator, high.numerator * low.denominator, steps)
+  scaling_keeps_order(steps * high.numerator, top * high.denominator, low.denominator)
+  prove bottom * (low.denominator * high.denominator) <= top * (low.denominator * high.denominator)
+}
+
+// No reading is both below one neighbor and above a later one.
+proof fn View.is_not_beyond_both(
+  self,
+  low: Int,
+  high: Int,
+  items: [T?],
+  window: Window,
+  before: fn(T, T) -> Bool,
+) {
+  spec (entries, own) = (@sorted.entries(), @own_place())
+
+  require is_order(items, before), @shows(items, window, before), low <= high
+
+  claim if @item is some(reading)
+      and @neighbor(low) is some(bottom)
+      and @neighbor(high) is some(top) {
+    not (before(reading, bottom) and before(top, reading))
+  }
+
+  if entries.get(low + Int(low >= own)) is some(bottom)
+      and entries.get(high + Int(high >= own)) is some(top) {
+    prove not is_lower(items, top.position, bottom.position, before)
+    prove not (is_lower(items, @position, bottom.position, before)
+      and is_lower(items, top.position, @position, before))
   }
 }
 
-internal proof fn View.has_right_verdict<T: Copy + Owned>(
+// What a call on a list claims of an answer leaves only the one that the view gives.
+
+internal proof fn View.has_the_only_verdict(
   self,
+  answer: Verdict?,
   items: [T?],
   window: Window,
   usual: UsualRange,
   before: fn(T, T) -> Bool,
   is_far: fn(T, T, T) -> Bool,
 ) {
-  require @shows(items, window, before), is_order(items, before)
-  claim rolling.is_verdict(
-    find_verdict(self, usual, before, is_far),
-    @position,
-    items,
-    window,
-    usual,
-    before,
-    is_far,
-  )
+  spec low = usual.low.place(@sorted.size() - 1, :floor)
+  spec high = usual.high.place(@sorted.size() - 1, :ceiling)
+
+  require is_order(items, before), @shows(items, window, before)
+
+  claim if rolling.is_verdict(answer, @position, items, window, usual, before, is_far) {
+    answer == @verdict(usual, before, is_far)
+  }
 
   @gives_places(items, window, before)
-  @has_right_rank(items, window, before)
-  if find_rank(self, before) is some(rank) and rank.size >= 3 {
-    @gives_neighbors(rank.place, items, window, before)
-    neighbors = outliers.neighbors_of(@position, window.members(items, @position))
-    low = @sorted.reading_at(neighbor_place(usual.low, :floor, rank.place, rank.size))
-    high = @sorted.reading_at(neighbor_place(usual.high, :ceiling, rank.place, rank.size))
-    prove is_reading_at(low, usual.low.place(neighbors.size, :floor), items, neighbors, before)
-    prove is_reading_at(high, usual.high.place(neighbors.size, :ceiling), items, neighbors, before)
+  if @item is not none {
+    @gives_neighbor(low, items, window, before)
+    @gives_neighbor(high, items, window, before)
+    ends_are_in_order(usual, @sorted.size() - 1)
+    @is_not_beyond_both(low, high, items, window, before)
   }
 }
 
-internal proof fn View.is_rightly_cleaned<T: Copy + Owned>(
+internal proof fn View.has_the_only_replacement(
   self,
+  answer: T?,
   items: [T?],
   window: Window,
   usual: UsualRange,
   before: fn(T, T) -> Bool,
   is_far: fn(T, T, T) -> Bool,
 ) {
-  require @shows(items, window, before), is_order(items, before)
-  claim rolling.is_cleaned(
-    find_cleaned(self, usual, before, is_far),
-    @position,
-    items,
-    window,
-    usual,
-    before,
-    is_far,
-  )
+  require is_order(items, before), @shows(items, window, before)
+  require rolling.is_cleaned(answer, @position, items, window, usual, before, is_far)
+  claim identical(answer, @cleaned(usual, before, is_far))
 
-  @has_right_verdict(items, window, usual, before, is_far)
-  @has_right_rank(items, window, before)
-  if find_rank(self, before) is some(rank) { @gives_neighbors(rank.place, items, window, before) }
+  @has_the_only_verdict(none, items, window, usual, before, is_far)
+  @has_the_only_verdict(:usual, items, window, usual, before, is_far)
+  @has_the_only_verdict(:too_low, items, window, usual, before, is_far)
+  @has_the_only_verdict(:too_high, items, window, usual, before, is_far)
+  if @item is not none {
+    @gives_neighbor((@sorted.size() - 2) / 2, items, window, before)
+    @gives_neighbor((@sorted.size() - 1) / 2, items, window, before)
+  }
+}
+
+internal proof fn View.has_the_only_quantiles<T: Copy + Owned>(
+  self,
+  answer: List<T>?,
+  items: [T?],
+  window: Window,
+  wanted: [Quantile],
+  before: fn(T, T) -> Bool,
+  rounding: Round,
+) {
+  require is_order(items, before), @shows(items, window, before)
+  require rolling.are_quantiles(answer, @position, items, window, wanted, before, rounding)
+  claim identical(answer, find_quantiles(self, wanted, rounding))
+
+  @gives_places(items, window, before)
+  if answer is some(readings) {
+    prove every at, reading in readings {
+      identical(reading, @sorted.entries()[wanted[at].place(@sorted.size(), rounding)].reading)
+    }
+  }
 }
