@@ -7,6 +7,7 @@ import ./windows { Count }
 
 // A feed whose window is measured by count. It's unique so that `finish` uses it up.
 pub unique type Feed<T: Copy + Owned, A: Owned> { internal readonly stream: Stream<T, A> }
+  claim 0 <= (@stream.latest_mark else 0) <= @stream.items.size
 
 // A feed over the last `size` readings. Each position is due with its own item. It needs them all
 // to give an answer, unless `needing` gives another number.

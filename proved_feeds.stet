@@ -326,3 +326,47 @@ fn Run.agrees<A: Owned + Equal>(self, job: Job<Int, A>, window: Window, listed: 
 
   @follow(job).all(due => due.answer == listed[due.position])
 }
+
+// Even if the tables are no order at all, a feed returns or refuses each item. It only recurses
+// down a balanced tree, and only runs out of positions after 2^56 items.
+pub fn Run.with_any_comparison(
+  self,
+  times: [Moment],
+  call: Call,
+  one: Quantile,
+  several: [Quantile],
+  rounding: Round,
+  usual: UsualRange,
+  lower: Set<(Int, Int)>,
+  far: Set<(Int, Int, Int)>,
+) {
+  claim never panics except ["deep recursion", Stream.next_position]
+  claim terminates
+
+  (before, is_far) = (is_lower_in(_, _, lower), is_far_in(_, _, _, far))
+  match call {
+    :medians => @offer_all(Job.medians(before), times)
+    :quantile => @offer_all(Job.quantile(one, before, rounding), times)
+    :quantiles => @offer_all(Job.quantiles(several, before, rounding), times)
+    :ranks => @offer_all(Job.ranks(before), times)
+    :flag_outliers => @offer_all(Job.flag_outliers(usual, before, is_far), times)
+    :replace_outliers => @offer_all(Job.replace_outliers(usual, before, is_far), times)
+  }
+}
+
+// Offers the items at these times, which may be out of order, and carries on after any refusal.
+fn Run.offer_all<A: Owned>(self, job: Job<Int, A>, times: [Moment]) {
+  var feed = @feed(job)
+  for at in 0..min(@items.size, times.size) {
+    _ = feed.offer(times[at], @items[at]) catch _ { continue }
+  }
+
+  _ = feed.finish()
+}
+
+fn AnyFeed.offer(edit self, time: Moment, item: Int?) -> List<Due<A>> fails Problem {
+  match edit self {
+    :by_count(feed) => feed.push(item)
+    :by_time(feed) => feed.push(time, item)
+  }
+}

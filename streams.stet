@@ -34,6 +34,7 @@ internal type Stream<T: Copy + Owned, A: Owned> {
   internal readonly marks: ProofOnly<List<Int>> = proof_only([]),
 }
   claim @answered + @waiting.size == @items.size and @marks.size == @items.size
+  claim @items.size <= 1 << 56
   claim @entered <= @waiting.size and @sorted.size() <= @answered + @entered
   claim never_falls(@marks)
   claim match @latest_mark {
@@ -152,7 +153,7 @@ internal fn Stream.push(edit self, mark: Mark, take reading: T?) -> List<Due<A>>
     }
   }
 
-  position = @answered + @waiting.size
+  position = @next_position()
   if @latest_mark is some(latest) and mark < latest { fail :time_goes_back(position) }
   if reading is some(value) {
     proof @sample.tells_nans(@items, value, @job.before)
@@ -186,6 +187,17 @@ internal fn Stream.push(edit self, mark: Mark, take reading: T?) -> List<Due<A>>
   }
 
   due
+}
+
+internal fn Stream.next_position(self) -> Size {
+  claim result == @items.size and result < 1 << 56
+
+  position = @answered + @waiting.size
+  if position >= 1 << 56 {
+    panic("a position has to fit in a Size, which takes years to use up")
+  }
+
+  position
 }
 
 internal fn Stream.finish(edit self) -> List<Due<A>> {
