@@ -257,10 +257,9 @@ pub fn any_distance<T>(_reading: T, _low: T, _high: T) -> Bool {
   true
 }
 
-// The claims above say that each position has the right answer, by these definitions. Feeds are
-// held to the same ones.
+// The claims above say that each position has the right answer, by these definitions.
 
-internal spec fn is_quantile<T: Exact>(
+spec fn is_quantile<T: Exact>(
   answer: T?,
   position: Int,
   items: [T?],
@@ -293,7 +292,7 @@ internal spec fn are_quantiles<T: Exact>(
     }
 }
 
-internal spec fn is_rank<T: Exact>(
+spec fn is_rank<T: Exact>(
   answer: Rank?,
   position: Int,
   items: [T?],

@@ -30,6 +30,8 @@ internal type Stream<T: Copy + Owned, A: Owned> {
   most_waiting: Size = 0,             // The most that it has held since its spare room was freed.
   entered: Size = 0,                  // How many of those the window has reached.
   sorted: Tree<T> = :empty,           // The window at the last position that was answered.
+
+  // All that it has taken, which only proofs remember.
   internal readonly items: ProofOnly<List<T?>> = proof_only([]),
   internal readonly marks: ProofOnly<List<Int>> = proof_only([]),
 }
@@ -42,6 +44,7 @@ internal type Stream<T: Copy + Owned, A: Owned> {
     some(latest) => @items.size > 0 and latest == @marks[@items.size - 1]
   }
   claim @sample.is_of(@items, @job.before)
+  // Besides that sample, it holds just the items that are waiting, and one window in its tree.
   claim are_waiting(@waiting.items(), @answered, @items, @marks)
   claim is_sorted_from(@sorted.entries(), @items, @job.before)
   claim has_all(
@@ -51,11 +54,182 @@ internal type Stream<T: Copy + Owned, A: Owned> {
     @answered + @entered,
     lowest_mark(@reach, @marks, @answered),
   )
-  // The tree has no reading from outside that window.
   claim @sorted.oldest_mark() >= lowest_mark(@reach, @marks, @answered)
   claim @entered == 0
     or (@answered > 0 and @marks[@answered + @entered - 1] - @marks[@answered - 1] <= @reach.ahead)
 
+internal fn Stream.new(reach: Reach, min_readings: Count, take job: Job<T, A>) -> Stream<T, A> {
+  Stream { reach, min_readings, job }
+}
+
+// Takes an item, and returns the positions that are now due.
+internal fn Stream.push(edit self, mark: Mark, take reading: T?) -> List<Due<A>> fails Problem {
+  spec next = old @items.size
+  spec longer = old @items + [old reading]
+  spec goes_back = next > 0 and mark < (old @marks)[next - 1]
+
+  // Each refusal names the position that the item would have had, and changes nothing.
+  claim if goes_back { fails :time_goes_back(position) and position == next }
+  claim if not goes_back and is_lower(longer, next, next, old @job.before) {
+    fails :before_itself(position) and position == next
+  }
+
+  claim if not goes_back
+      and shows_a_change(old @items, old @job.before)
+      and ties_with_all(longer, next, old @job.before) {
+    fails :unordered(position) and position == next
+  }
+
+  claim if not goes_back and is_order(longer, old @job.before) { succeeds }
+  claim if fails { identical(self, old self) }
+
+  // It hands back, in order, just the waiting positions that are due.
+  claim if succeeds {
+    @is_set_like(old self)
+      and identical(@items, old @items + [old reading])
+      and @marks == old @marks + [Int(mark)]
+      and @has_handed(result, old @answered)
+  }
+
+  claim if succeeds {
+    every position in old @answered..@items.size {
+      (position < @answered) == @reach.is_due(@marks, position)
+    }
+  }
+
+  position = @next_position()
+  if @latest_mark is some(latest) and mark < latest { fail :time_goes_back(position) }
+  if reading is some(value) {
+    proof @sample.tells_nans(@items, value, @job.before)
+    @sample.check(value, position, @job.before)
+    @sample.add(value, @items, @job.before)
+  } else {
+    proof @sample.ignores_a_gap(@items, @job.before)
+  }
+
+  proof stays_sorted(@sorted.entries(), @items, @items + [reading], @job.before)
+  @items = proof_only(@items + [reading])
+  @marks = proof_only(@marks + [Int(mark)])
+  @waiting.push_back(Item { mark, reading })
+  @most_waiting = max(@most_waiting, @waiting.size)
+  @latest_mark = mark
+
+  spec taken = self
+  var due = List<Due<A>>()
+  while @waiting.first() is some(first) and mark - first.mark >= @reach.delay {
+    invariant @has_taken_as(taken) and @has_handed(due, taken.answered)
+    invariant @answered == taken.answered or @reach.is_due(@marks, @answered - 1)
+    decreases @waiting.size
+
+    due.push(@answer_next())
+  }
+
+  // Otherwise one long gap would take up memory for good.
+  if @waiting.size < @most_waiting / 4 {
+    @waiting.shrink_to_fit()
+    @most_waiting = @waiting.size
+  }
+
+  due
+}
+
+internal fn Stream.next_position(self) -> Size {
+  claim result == @items.size and result < 1 << 56
+
+  position = @answered + @waiting.size
+  if position >= 1 << 56 {
+    panic("a position has to fit in a Size, which takes years to use up")
+  }
+
+  position
+}
+
+internal fn Stream.finish(edit self) -> List<Due<A>> {
+  claim @has_taken_as(old self) and @has_handed(result, old @answered) and @answered == @items.size
+
+  var due = List<Due<A>>()
+  while not @waiting.is_empty() {
+    invariant @has_taken_as(old self) and @has_handed(due, old @answered)
+    decreases @waiting.size
+
+    due.push(@answer_next())
+  }
+
+  due
+}
+
+// Slides the window to the first position that's waiting, and answers it.
+fn Stream.answer_next(edit self) -> Due<A> {
+  proved require @waiting.size > 0
+  claim @has_taken_as(old self)
+    and @answered == old @answered + 1
+    and result.position == old @answered
+  claim is_answer(result, @job, @reach, @min_readings, @items, @marks)
+
+  (position, own_mark) = (@answered, @waiting[0].mark)
+  var sorted = replace(edit @sorted, :empty)
+
+  // The position's own item always enters, even if the window reaches -1 ahead.
+  while @waiting.get(@entered) is some(item)
+      and (@entered == 0 or item.mark - own_mark <= @reach.ahead) {
+    invariant @entered <= @waiting.size and sorted.size() <= position + @entered
+    invariant @entered <= 1 or @marks[position + @entered - 1] - own_mark <= @reach.ahead
+    invariant is_sorted_from(sorted.entries(), @items, @job.before)
+    invariant has_all(sorted.entries(), @items, @marks, position + @entered, own_mark - @reach.back)
+    decreases @waiting.size - @entered
+
+    if item.reading is some(reading) {
+      entry = Entry { position: position + @entered, mark: item.mark, reading }
+      proof adding(
+        sorted.entries(),
+        sorted.place_for(reading, @job.before),
+        entry,
+        @items,
+        @marks,
+        own_mark - @reach.back,
+        @job.before,
+      )
+      sorted = sorted.with_newest(entry, @job.before)
+    }
+
+    @entered += 1
+  }
+
+  while own_mark - sorted.oldest_mark() > @reach.back {
+    invariant sorted.size() <= position + @entered
+    invariant is_sorted_from(sorted.entries(), @items, @job.before)
+    invariant has_all(sorted.entries(), @items, @marks, position + @entered, own_mark - @reach.back)
+    decreases sorted.size()
+
+    proof removing(
+      sorted.entries(),
+      sorted.place_of_oldest(),
+      @items,
+      @marks,
+      position + @entered,
+      own_mark - @reach.back,
+      @job.before,
+    )
+    sorted = sorted.without_oldest()
+  }
+
+  proof sorted.none_is_older()
+  proof has_just(sorted.entries(), @items, @marks, position + @entered, own_mark - @reach.back)
+
+  own = @waiting.pop_front() else panic("a position is waiting")
+  @entered -= 1
+  @answered += 1
+
+  view = View { sorted, position, item: take own.reading, min_readings: @min_readings }
+  prove @reach.frames(view, @items, @marks, @job.before)
+  answer = @job.answer(view)
+  @sorted = take view.sorted
+  Due { position, answer }
+}
+
+// The claims above use these definitions.
+
+// Whether a reading at `other` would be in the window at `position`.
 internal spec fn Reach.covers(self, marks: [Int], position: Int, other: Int) -> Bool {
   0 <= position < marks.size
     and 0 <= other < marks.size
@@ -116,167 +290,4 @@ internal spec fn Stream.is_set_like(self, other: Stream<T, A>) -> Bool {
 
 internal spec fn Stream.has_taken_as(self, other: Stream<T, A>) -> Bool {
   @is_set_like(other) and identical(@items, other.items) and @marks == other.marks
-}
-
-internal fn Stream.new(reach: Reach, min_readings: Count, take job: Job<T, A>) -> Stream<T, A> {
-  Stream { reach, min_readings, job }
-}
-
-internal fn Stream.push(edit self, mark: Mark, take reading: T?) -> List<Due<A>> fails Problem {
-  spec next = old @items.size
-  spec longer = old @items + [old reading]
-  spec goes_back = next > 0 and mark < (old @marks)[next - 1]
-
-  claim if goes_back { fails :time_goes_back(position) and position == next }
-  claim if not goes_back and is_lower(longer, next, next, old @job.before) {
-    fails :before_itself(position) and position == next
-  }
-
-  claim if not goes_back
-      and shows_a_change(old @items, old @job.before)
-      and ties_with_all(longer, next, old @job.before) {
-    fails :unordered(position) and position == next
-  }
-
-  claim if not goes_back and is_order(longer, old @job.before) { succeeds }
-  claim if fails { identical(self, old self) }
-  claim if succeeds {
-    @is_set_like(old self)
-      and identical(@items, old @items + [old reading])
-      and @marks == old @marks + [Int(mark)]
-      and @has_handed(result, old @answered)
-  }
-
-  claim if succeeds {
-    every position in old @answered..@items.size {
-      (position < @answered) == @reach.is_due(@marks, position)
-    }
-  }
-
-  position = @next_position()
-  if @latest_mark is some(latest) and mark < latest { fail :time_goes_back(position) }
-  if reading is some(value) {
-    proof @sample.tells_nans(@items, value, @job.before)
-    @sample.check(value, position, @job.before)
-    @sample.add(value, @items, @job.before)
-  } else {
-    proof @sample.ignores_a_gap(@items, @job.before)
-  }
-
-  proof stays_sorted(@sorted.entries(), @items, @items + [reading], @job.before)
-  @items = proof_only(@items + [reading])
-  @marks = proof_only(@marks + [Int(mark)])
-  @waiting.push_back(Item { mark, reading })
-  @most_waiting = max(@most_waiting, @waiting.size)
-  @latest_mark = mark
-
-  spec taken = self
-  var due = List<Due<A>>()
-  while @waiting.first() is some(next) and mark - next.mark >= @reach.delay {
-    invariant @has_taken_as(taken) and @has_handed(due, taken.answered)
-    invariant @answered == taken.answered or @reach.is_due(@marks, @answered - 1)
-    decreases @waiting.size
-
-    due.push(@answer_next())
-  }
-
-  // Otherwise one long gap would take up memory for good.
-  if @waiting.size < @most_waiting / 4 {
-    @waiting.shrink_to_fit()
-    @most_waiting = @waiting.size
-  }
-
-  due
-}
-
-internal fn Stream.next_position(self) -> Size {
-  claim result == @items.size and result < 1 << 56
-
-  position = @answered + @waiting.size
-  if position >= 1 << 56 {
-    panic("a position has to fit in a Size, which takes years to use up")
-  }
-
-  position
-}
-
-internal fn Stream.finish(edit self) -> List<Due<A>> {
-  claim @has_taken_as(old self) and @has_handed(result, old @answered) and @answered == @items.size
-
-  var due = List<Due<A>>()
-  while not @waiting.is_empty() {
-    invariant @has_taken_as(old self) and @has_handed(due, old @answered)
-    decreases @waiting.size
-
-    due.push(@answer_next())
-  }
-
-  due
-}
-
-// Slides the window to the first position that's waiting, and answers it.
-fn Stream.answer_next(edit self) -> Due<A> {
-  proved require @waiting.size > 0
-  claim @has_taken_as(old self)
-    and @answered == old @answered + 1
-    and result.position == old @answered
-  claim is_answer(result, @job, @reach, @min_readings, @items, @marks)
-
-  (position, own_mark) = (@answered, @waiting[0].mark)
-  var sorted = replace(edit @sorted, :empty)
-  while @waiting.get(@entered) is some(item)
-      and (@entered == 0 or item.mark - own_mark <= @reach.ahead) {
-    invariant @entered <= @waiting.size and sorted.size() <= position + @entered
-    invariant @entered <= 1 or @marks[position + @entered - 1] - own_mark <= @reach.ahead
-    invariant is_sorted_from(sorted.entries(), @items, @job.before)
-    invariant has_all(sorted.entries(), @items, @marks, position + @entered, own_mark - @reach.back)
-    decreases @waiting.size - @entered
-
-    if item.reading is some(reading) {
-      entry = Entry { position: position + @entered, mark: item.mark, reading }
-      proof adding(
-        sorted.entries(),
-        sorted.place_for(reading, @job.before),
-        entry,
-        @items,
-        @marks,
-        own_mark - @reach.back,
-        @job.before,
-      )
-      sorted = sorted.with_newest(entry, @job.before)
-    }
-
-    @entered += 1
-  }
-
-  while own_mark - sorted.oldest_mark() > @reach.back {
-    invariant sorted.size() <= position + @entered
-    invariant is_sorted_from(sorted.entries(), @items, @job.before)
-    invariant has_all(sorted.entries(), @items, @marks, position + @entered, own_mark - @reach.back)
-    decreases sorted.size()
-
-    proof removing(
-      sorted.entries(),
-      sorted.place_of_oldest(),
-      @items,
-      @marks,
-      position + @entered,
-      own_mark - @reach.back,
-      @job.before,
-    )
-    sorted = sorted.without_oldest()
-  }
-
-  proof sorted.none_is_older()
-  proof has_just(sorted.entries(), @items, @marks, position + @entered, own_mark - @reach.back)
-
-  own = @waiting.pop_front() else panic("a position is waiting")
-  @entered -= 1
-  @answered += 1
-
-  view = View { sorted, position, item: take own.reading, min_readings: @min_readings }
-  prove @reach.frames(view, @items, @marks, @job.before)
-  answer = @job.answer(view)
-  @sorted = take view.sorted
-  Due { position, answer }
 }
