@@ -146,7 +146,6 @@ internal fn Sample.add<T: Copy + Owned>(
 ) {
   claim if (old self).is_of(taken, before) { @is_of(taken + [some(reading)], before) }
 
-  proof one_more_reading(self, taken, reading, before)
   :steady(seen) = edit self else return
   if seen.first_where(other => before(other, reading)) is some(lower) {
     self = :changed(copy lower, reading)

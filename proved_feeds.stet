@@ -6,7 +6,6 @@ import ./jobs { View, is_far_in, is_lower_in }
 import ./places { is_order }
 import ./rolling { Due, Feed, Job, Problem, Rank, TimedFeed, Verdict }
 import ./streams { Reach, Stream, is_answer }
-import ./trees
 
 // Any kind of window. If `needing` is none, it's left with its own default.
 pub type Shape =
@@ -314,15 +313,6 @@ fn Run.agrees<A: Owned + Equal>(self, job: Job<Int, A>, window: Window, listed: 
   }
 
   claim if is_order(@items, job.before) { succeeds and result }
-
-  prove every view: View<Int> {
-    if view.min_readings == @min_readings()
-        and @reach().frames(view, @items, @marks(), job.before) {
-      view.shows(@items, window, job.before)
-    }
-  } by {
-    @frames_its_window(view, window, job.before)
-  }
 
   @follow(job).all(due => due.answer == listed[due.position])
 }

@@ -117,6 +117,7 @@ internal fn Stream.push(edit self, mark: Mark, take reading: T?) -> List<Due<A>>
   spec taken = self
   var due = List<Due<A>>()
   while @waiting.first() is some(first) and mark - first.mark >= @reach.delay {
+    // All that's been handed back so far is right, and was due.
     invariant @has_taken_as(taken) and @has_handed(due, taken.answered)
     invariant @answered == taken.answered or @reach.is_due(@marks, @answered - 1)
     decreases @waiting.size
@@ -149,6 +150,7 @@ internal fn Stream.finish(edit self) -> List<Due<A>> {
 
   var due = List<Due<A>>()
   while not @waiting.is_empty() {
+    // All that's been handed back so far is right.
     invariant @has_taken_as(old self) and @has_handed(due, old @answered)
     decreases @waiting.size
 

@@ -103,12 +103,6 @@ proof fn sorted_entries_are_placed<T>(
 
   claim are_placed(entries, items, members, before)
 
-  prove every position in positions + members {
-    positions.count_of(position) == members.count_of(position)
-  } by {
-    prove positions.count_of(position) == times_held(entries, position)
-  }
-
   prove is_permutation(positions, members)
   prove every place, entry in entries {
     sorted_place(items, members, entry.position, before) == place
@@ -117,16 +111,7 @@ proof fn sorted_entries_are_placed<T>(
       sorts_ahead(items, other, entry.position, before) == (at < place)
     }
 
-    prove positions[..place].count(other => sorts_ahead(items, other, entry.position, before))
-      == place
     prove positions[place..].count(other => sorts_ahead(items, other, entry.position, before)) == 0
-    prove sorted_place(items, positions, entry.position, before) == place
-  }
-
-  prove every member in members {
-    any entry in entries { entry.position == member }
-  } by {
-    prove times_held(entries, member) > 0
   }
 }
 
@@ -174,18 +159,12 @@ proof fn View.gives_neighbor(
     }
   }
 
-  @gives_places(items, window, before)
   members_appear_once(items, window, @position)
   prove every other in 0..items.size {
     times_held(others, other) == times_held(entries, other) - Int(other == @position)
   }
 
-  prove every other in 0..items.size {
-    neighbors.count_of(other) == if other == @position { 0 } else { members.count_of(other) }
-  }
-
   sorted_entries_are_placed(others, items, neighbors, before)
-  prove if 0 <= place < others.size { identical(@neighbor(place), some(others[place].reading)) }
 }
 
 proof fn ends_are_in_order(usual: UsualRange, size: Int) {
@@ -196,11 +175,6 @@ proof fn ends_are_in_order(usual: UsualRange, size: Int) {
   claim bottom <= top
 
   prove bottom * low.denominator <= steps * low.numerator
-  prove steps * high.numerator <= top * high.denominator
-  scaling_keeps_order(bottom * low.denominator, steps * low.numerator, high.denominator)
-  scaling_keeps_order(low.numerator * high.denominator, high.numerator * low.denominator, steps)
-  scaling_keeps_order(steps * high.numerator, top * high.denominator, low.denominator)
-  prove bottom * (low.denominator * high.denominator) <= top * (low.denominator * high.denominator)
 }
 
 // No reading is both below one neighbor and above a later one.
@@ -212,21 +186,12 @@ proof fn View.is_not_beyond_both(
   window: Window,
   before: fn(T, T) -> Bool,
 ) {
-  spec (entries, own) = (@sorted.entries(), @own_place())
-
   require is_order(items, before), @shows(items, window, before), low <= high
 
   claim if @item is some(reading)
       and @neighbor(low) is some(bottom)
       and @neighbor(high) is some(top) {
     not (before(reading, bottom) and before(top, reading))
-  }
-
-  if entries.get(low + Int(low >= own)) is some(bottom)
-      and entries.get(high + Int(high >= own)) is some(top) {
-    prove not is_lower(items, top.position, bottom.position, before)
-    prove not (is_lower(items, @position, bottom.position, before)
-      and is_lower(items, top.position, @position, before))
   }
 }
 
@@ -273,9 +238,6 @@ internal proof fn View.has_the_only_replacement(
   claim identical(answer, @cleaned(usual, before, is_far))
 
   @has_the_only_verdict(none, items, window, usual, before, is_far)
-  @has_the_only_verdict(:usual, items, window, usual, before, is_far)
-  @has_the_only_verdict(:too_low, items, window, usual, before, is_far)
-  @has_the_only_verdict(:too_high, items, window, usual, before, is_far)
   if @item is not none {
     @gives_neighbor((@sorted.size() - 2) / 2, items, window, before)
     @gives_neighbor((@sorted.size() - 1) / 2, items, window, before)
@@ -296,9 +258,4 @@ internal proof fn View.has_the_only_quantiles<T: Copy + Owned>(
   claim identical(answer, find_quantiles(self, wanted, rounding))
 
   @gives_places(items, window, before)
-  if answer is some(readings) {
-    prove every at, reading in readings {
-      identical(reading, @sorted.entries()[wanted[at].place(@sorted.size(), rounding)].reading)
-    }
-  }
 }

@@ -77,8 +77,6 @@ proof fn Run.is_due_by_marks(self, sent: Int) {
     @is_due(position, sent) == @reach().is_due(@marks()[..sent], position)
       and (@is_due(position, sent) or not @is_due(position, sent - 1))
   }
-
-  @has_its_marks()
 }
 
 // Once a position is due, no later reading can be in its window.
@@ -95,20 +93,5 @@ proof fn Run.stays_an_answer<A>(self, due: Due<A>, job: Job<Int, A>, sent: Int) 
   } by {
     @has_its_marks()
     streams.stays_sorted(view.sorted.entries(), @items[..sent], @items, job.before)
-    prove every other in sent..@items.size {
-      trees.times_held(view.sorted.entries(), other) == 0
-        and (@items[other] is none or not @reach().covers(@marks(), due.position, other))
-    }
   }
-}
-
-proof fn Run.frames_its_window(
-  self,
-  view: View<Int>,
-  window: Window,
-  before: fn(Int, Int) -> Bool,
-) {
-  require @is_measured_as(window), view.min_readings == @min_readings()
-  require @reach().frames(view, @items, @marks(), before)
-  claim view.shows(@items, window, before)
 }

@@ -56,21 +56,6 @@ proof fn adding<T>(
 
   claim is_sorted_from(longer, items, before)
   claim has_all(longer, items, marks, newest.position + 1, lowest)
-
-  prove every position in 0..items.size {
-    times_held(longer, position) == times_held(entries, position) + Int(position == newest.position)
-  }
-
-  prove times_held(entries, newest.position) == 0
-  if is_order(items, before) {
-    prove every at in 0..place {
-      sorts_ahead(items, entries[at].position, newest.position, before)
-    }
-
-    prove every at in place..entries.size {
-      sorts_ahead(items, newest.position, entries[at].position, before)
-    }
-  }
 }
 
 proof fn removing<T>(
@@ -89,22 +74,11 @@ proof fn removing<T>(
 
   claim is_sorted_from(shorter, items, before)
   claim has_all(shorter, items, marks, end, lowest)
-
-  prove every position in 0..items.size {
-    times_held(shorter, position)
-      == times_held(entries, position) - Int(position == entries[place].position)
-  }
 }
 
 internal proof fn is_order_so_far<T: Exact>(so_far: [T?], items: [T?], before: fn(T, T) -> Bool) {
   require so_far.size <= items.size, identical(so_far, items[..so_far.size])
   claim if is_order(items, before) { is_order(so_far, before) }
-
-  prove every a in 0..so_far.size {
-    every b in 0..so_far.size {
-      is_lower(so_far, a, b, before) == is_lower(items, a, b, before)
-    }
-  }
 }
 
 internal proof fn stays_sorted<T>(
@@ -116,6 +90,4 @@ internal proof fn stays_sorted<T>(
   require so_far.size <= items.size, identical(so_far, items[..so_far.size])
   require is_sorted_from(entries, so_far, before)
   claim is_sorted_from(entries, items, before)
-
-  is_order_so_far(so_far, items, before)
 }

@@ -49,9 +49,6 @@ proof fn belongs_on_one_side<T>(
         and identical(entries[own], node.entry)
     }
   }
-
-  prove every at, entry in node.left.entries() { identical(entries[at], entry) }
-  prove every at, entry in node.right.entries() { identical(entries[own + 1 + at], entry) }
 }
 
 // Where `with_newest` puts a reading.
