@@ -27,4 +27,3 @@
 - A window measured by count that needs more readings than its size never gives an answer.
 - An item that a feed could refuse for its time and for its reading is refused for its time.
 - A refused item's time doesn't count as having come, so it makes no answer due.
-- A NaN that a feed took before the readings changed is never refused afterward, though a list of the same items might be.

@@ -1,5 +1,5 @@
 # rolling
-Finds the median, any quantile or an item's own rank within every sliding window of a list, and flags or replaces readings that are outside their neighbors' usual range. It works on any type that you can compare, including one that borrows, such as Str. It never averages: every answer is one of your items, the one that stably sorting that window would give.
+Finds the median, any quantile or an item's own rank within every sliding window of a list or a live feed, and flags or replaces readings that are outside their neighbors' usual range. It works on any type that you can compare, and a list's items may even borrow, as a Str does. It never averages: every answer is one of your items, the one that stably sorting that window would give.
 
 Add it to a Stet program with `stet add PATH/TO/THIS/FOLDER local/rolling`.
 
@@ -68,12 +68,63 @@ The last two are quick checks that can't catch every faulty comparison. A NaN ti
 
 A count under 1, a fraction outside 0 to 1, a range whose ends are swapped, a negative duration and a trailing time of 0 are mistakes in the calling code, and panic.
 
+## Feeds
+A feed takes one item at a time, and hands back the answers that the list of its items would get, each as soon as no later item can change it.
+
+```stet
+import local/rolling { Due, Feed, Job, TimedFeed }
+
+fn less(a: Int, b: Int) -> Bool { a < b }
+
+test "following a live feed" {
+  var feed = Feed.centered(3, Job.medians(less))
+  expect feed.push(20) == []  // Position 0 waits for one later reading.
+  expect feed.push(950) == [Due { position: 0, answer: none }]  // It had too few readings.
+  expect feed.push(21) == [Due { position: 1, answer: 21 }]
+  expect feed.finish() == [Due { position: 2, answer: none }]
+}
+
+fn is_colder(a: F64, b: F64) -> Bool { a < b }
+
+test "feeding floats by time, with NaNs as missing" {
+  var feed = TimedFeed.trailing(10m, Job.medians(is_colder)), medians = List<F64?>()
+  for minute, value in [F64.nan(), 18.5, 18.0, F64.nan(), 85.0] {
+    item = if value.is_nan() { none } else { some(value) }
+    for due in feed.push(Moment.epoch() + minute * 1m, item) { medians.push(due.answer) }
+  }
+
+  expect medians == [none, 18.5, 18.0, 18.0, 18.5]
+}
+```
+
+`Job.medians`, `Job.quantile`, `Job.quantiles`, `Job.ranks`, `Job.flag_outliers` and `Job.replace_outliers` take what the calls above do, without the items and the window. A job keeps `before` and `is_far`, so pass named functions and not closures. To fix an argument, write something like `is_far(_, _, _, 5.0)`. A feed keeps its items, so use Text and not Str.
+
+| Feed | Its window | A position is due |
+|-|-|-|
+| `Feed.trailing(n, job)` | `Window.trailing(n)` | With its own item |
+| `Feed.centered(n, job)` | `Window.centered(n)` | Once (n − 1) / 2 later readings have come, rounded down. Missing items don't count |
+| `TimedFeed.trailing(10m, job)` | `Window.trailing_time` | With its own item |
+| `TimedFeed.centered(5m, job)` | `Window.centered_time` | Once an item comes that's more than 5 minutes later. A missing one counts, so send one when a sensor falls silent |
+
+Add `needing: k` to change how many readings it takes to give an answer.
+
+- `feed.push(item)`, or `feed.push(time, item)` for a TimedFeed, returns a `Due { position, answer }` for each position that's now due, in order. Positions count from 0, and include missing items. Each comes once, so an answer of none never means "not yet".
+- `feed.finish()` returns the positions that are left, as the end of a list would answer them. It uses the feed up, so pushing afterward doesn't compile.
+- A feed's type names its item and its answer, as in `Feed<F64, Verdict>`. For many sensors, keep a `Map<Text, Feed<F64, Verdict>>`, and finish them with `for name, feed in take feeds`. One job can be given to them all.
+
+`push` fails with `:time_goes_back` if the time is earlier than that of the last item taken, with `:before_itself` if the comparison uses `<=`, and with `:unordered` for a NaN. Each names the position that the item would have had. A refused item changes nothing, so catch the failure and go on.
+
+A NaN is only refused once some reading that the feed has taken differs from the first or from one of the four before it. **An earlier NaN gets through, and may spoil answers with no warning,** even after it has left the window. The feed still never panics or hangs. The sure way is to push each NaN as none, as the example does.
+
 ## Speed
-It sorts a few windows' worth of readings at a time, and slides a tally over them, so the work for each item grows with the logarithm of the window's length. On two million random floats (bench/main.stet), a median took about 0.1 µs with a window of 101, 0.25 µs with 10,001 and 1 µs with a million. Besides the answers, it keeps 8 bytes for each item, and scratch space in proportion to the longest window. The missing readings that a window reaches past are never sorted, but each takes a little of that space.
+A call on a list sorts a few windows' worth of readings at a time, and slides a tally over them, so the work for each item grows with the logarithm of the window's length. On two million random floats (bench/main.stet), a median took about 0.1 µs with a window of 101, 0.25 µs with 10,001 and 1 µs with a million. Besides the answers, it keeps 8 bytes for each item, and scratch space in proportion to the longest window. The missing readings that a window reaches past are never sorted, but each takes a little of that space.
+
+A feed keeps its window in a balanced tree, so its work for each item also grows with the logarithm of the window's length, on average. On the same floats, a median took about 0.4 µs with a window of 101, 1.3 µs with 10,001 and 7 µs with a million. It keeps about 72 bytes for each Int or float in its window, and the items whose positions are still waiting. In a centered window by count, that includes all of a gap until enough readings follow it.
 
 ## What's proved
 The proofs are for Int items, which the code can only compare and copy, like any others. They take std's sort on trust, and assume that your `before` and `is_far` return, and that memory doesn't run out.
 
+### Lists
 With any list, any window and any comparison that's a consistent order:
 - Each median, quantile and rank is the one that stably sorting its window would give, and `:floor`, `:ceiling` and `:half_even` round as described above.
 - A window holds just the readings that the table above says, however many are missing.
@@ -91,13 +142,28 @@ With any comparison at all, even a faulty one:
 
 For floats, it's proved that `medians` with `<` never refuses their order unless there's a NaN, and that after `nan_as_missing` it never panics or answers NaN.
 
-`stet add` still reports 2 calls of `panic` and 36 unproved guards. Those checks stay in the code, since a proof here can't cover your own types and functions. To prove that none of them fails in your program, write `claim never panics` in your function that calls the package, or `must not panic` at the top of your program.
+### Feeds
+With any job, any window and any comparison that's a consistent order:
+- Each answer that a feed hands back is the one that the call on a list gives at that position, for all the items that the feed ever takes.
+- Each position is handed back once, in order, and just when the table above says that it's due. Finishing hands back all the rest.
+- An item whose time is in order is never refused.
+
+With any comparison at all, even a faulty one:
+- A refused item leaves the feed exactly as it was.
+- An item whose time goes back is refused, and so is a reading that's before itself, or that ties with all the others once they've changed as described above. Each gets its own `Problem`, with the position that it would have had.
+- A feed holds only the readings of the last window that it answered, the items that are still waiting, and at most five more readings for spotting a NaN.
+- Every `push` and `finish` ends, and none panics, short of 2^56 items or running out of stack. A feed only recurses down its tree, where neither side of a node outweighs the other more than three times, so it goes under 50 calls deep for a million readings.
+
+### In your program
+`stet add` still reports 10 calls of `panic`, 51 unproved guards and 3 loops that may not end. Those checks stay in the code, since a proof here can't cover your own types and functions. To prove that none of them fails in your calls on lists, write `claim never panics` in your function that calls the package, or `must not panic` at the top of your program. A program that uses a feed can't say either, since the prover doesn't bound the tree's depth, and an endless feed could run out of positions.
 
 ## What's only tested
 - That the work for each item grows slowly with the window. With windows of up to 20,000 readings, and with gaps, bursts and a steady signal, each call makes under 27 comparisons for each item, and does at most twice the work that it does with a window of 10 (test/work.sh). With that window, a gap of 20,000 adds at most a tenth to the comparisons.
-- Which `Problem` a refusal gives, and the position that it names.
+- That a feed's work grows slowly too. For each job, on random, rising, falling and steady readings, a window of 10,000 takes at most 2.5 times the work of a window of 100 (test/feed_costs.sh).
+- The bytes that a feed uses. They don't grow with how long it has run, or with a million missing items in a trailing window, and the room that a gap took while it waited is given back (test/feed_costs.sh).
+- Which `Problem` a list's refusal gives, and the position that it names.
 - That the mistakes in calling code do panic (test/mistakes.sh).
-- That your program can prove that its calls never panic. Both ways are tried on every call, with floats, Ints, texts and records (test/importer.sh and slow/importers.sh).
-- Other types of item. Each call is compared, on records, with a model that sorts every window afresh. That covers every rounding, both kinds of fraction, `is_far`, and how many readings each window needs by default.
+- That your program can prove that its calls on lists never panic. Both ways are tried on every call, with floats, Ints, texts and records (test/importer.sh and slow/importers.sh).
+- Other types of item. Each call is compared, on records, with a model that sorts every window afresh. That covers every rounding, both kinds of fraction, `is_far`, and how many readings each window needs by default. Feeds are compared with those calls on the same records, which covers a job's default rounding and `is_far`, and are tried on floats and texts.
 
 Nothing checks the times and the memory that are given under Speed.

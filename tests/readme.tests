@@ -1,6 +1,6 @@
-// The example in README.md.
+// The examples in README.md.
 
-import rolling { Quantile, UsualRange, Window }
+import rolling { Due, Feed, Job, Quantile, TimedFeed, UsualRange, Window }
 
 fn less(a: Int, b: Int) -> Bool { a < b }
 
@@ -15,4 +15,24 @@ test "smoothing and cleaning" {
   usual = UsualRange.between(Quantile.percent(25), Quantile.percent(75))
   expect rolling.replace_outliers(readings, window, usual, less, is_far)
     == [20, 21, 22, none, 22, 24, 23]
+}
+
+test "following a live feed" {
+  var feed = Feed.centered(3, Job.medians(less))
+  expect feed.push(20) == []  // Position 0 waits for one later reading.
+  expect feed.push(950) == [Due { position: 0, answer: none }]  // It had too few readings.
+  expect feed.push(21) == [Due { position: 1, answer: 21 }]
+  expect feed.finish() == [Due { position: 2, answer: none }]
+}
+
+fn is_colder(a: F64, b: F64) -> Bool { a < b }
+
+test "feeding floats by time, with NaNs as missing" {
+  var feed = TimedFeed.trailing(10m, Job.medians(is_colder)), medians = List<F64?>()
+  for minute, value in [F64.nan(), 18.5, 18.0, F64.nan(), 85.0] {
+    item = if value.is_nan() { none } else { some(value) }
+    for due in feed.push(Moment.epoch() + minute * 1m, item) { medians.push(due.answer) }
+  }
+
+  expect medians == [none, 18.5, 18.0, 18.0, 18.5]
 }
