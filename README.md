@@ -152,7 +152,7 @@ With any comparison at all, even a faulty one:
 - A refused item leaves the feed exactly as it was.
 - An item whose time goes back is refused, and so is a reading that's before itself, or that ties with all the others once they've changed as described above. Each gets its own `Problem`, with the position that it would have had.
 - A feed holds only the readings of the last window that it answered, the items that are still waiting, and at most five more readings for spotting a NaN.
-- Every `push` and `finish` ends, and none panics, short of 2^56 items or running out of stack. A feed only recurses down its tree, where neither side of a node outweighs the other more than three times, so it goes under 50 calls deep for a million readings.
+- Every `push` and `finish` ends, and none panics, short of 2^56 items or running out of stack. A feed only recurses down its tree, where neither side of a node outweighs the other more than three times, so a million readings are under 50 levels deep.
 
 ### In your program
 `stet add` still reports 10 calls of `panic`, 51 unproved guards and 3 loops that may not end. Those checks stay in the code, since a proof here can't cover your own types and functions. To prove that none of them fails in your calls on lists, write `claim never panics` in your function that calls the package, or `must not panic` at the top of your program. A program that uses a feed can't say either, since the prover doesn't bound the tree's depth, and an endless feed could run out of positions.
