@@ -1,5 +1,8 @@
 # Notes
 
+## Open questions about the spec
+- **May a feed that fills gaps hand back a missing item late?** Until now, a trailing window's position was due with its own item. But with a limit of 1, the last item of 10, 12, 11, - becomes 11 if a reading follows or the feed is finished, and stays missing if another missing item follows. Answering at once would either fill the start of a real outage or differ from the list, against rules 13 and 9. So here a missing item that might be filled waits until its gap has ended or is longer than the limit. A centered window by time can have to wait too. Nothing else is later than it was, and with a limit of 0 nothing is.
+
 ## Rules that must always hold
 1. Every answer is one of my items: the very one that stably sorting that window would put there.
 2. A window holds the readings that I asked for and no others, and a missing reading never counts toward its size.
@@ -13,13 +16,15 @@
 10. A refused item changes nothing: the feed goes on as if I'd never sent it.
 11. A feed's memory depends on its longest window and on the positions still waiting, never on how long it has run.
 12. A feed never panics or hangs, whatever the comparison.
+13. A missing item is only ever filled with its own window's median, and only in a gap that's no longer than my limit.
+14. Filling never changes what cleaning does with a real reading.
 
 ## Other rules
 - A window measured by count reaches past gaps: the last 5 are the last five real readings, however old.
 - A reading's neighbors are the other readings in its window, and never itself.
 - An outlier is replaced by its neighbors' median, and of two in the middle, by the one on its own side.
 - Refusing a NaN is a quick check that some NaNs get through. Treating NaNs as missing is the sure way, and README.md has to warn of that.
-- A position whose own reading is missing still gets its window's median and quantiles. It has no rank and no verdict, and `replace_outliers` leaves it missing.
+- A position whose own reading is missing still gets its window's median and quantiles. It has no rank and no verdict, and `replace_outliers` leaves it missing unless it fills it.
 - At such a position, a centered window measured by count takes one more reading from before it, so that it keeps its size.
 - Near an end of the list, a centered window is cut short, and doesn't take more from its other side.
 - A reading that ties with an end of its usual range is usual.
@@ -27,3 +32,7 @@
 - A window measured by count that needs more readings than its size never gives an answer.
 - An item that a feed could refuse for its time and for its reading is refused for its time.
 - A refused item's time doesn't count as having come, so it makes no answer due.
+- A filled item is never a reading of any window, and doesn't count toward the three that filling takes.
+- Each item of a short gap is filled or not by its own window, so part of a gap may stay missing.
+- A missing item whose window has too few readings to fill it doesn't wait for its gap to end, unless it's behind one that does.
+- A refused item neither ends a gap nor adds to its length.
