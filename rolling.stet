@@ -11,13 +11,14 @@ pub module
 import ./comparisons { is_plainly_faulty }
 import ./feeds
 import ./fractions
+import ./gaps
 import ./jobs
 import ./outliers
 import ./places { is_order, is_placed, is_reading_at }
 import ./problems
 import ./sorted_window { SortedWindow }
 import ./streams
-import ./windows
+import ./windows { Span }
 
 pub type Count = windows.Count
 pub type Window = windows.Window
@@ -25,6 +26,7 @@ pub type Percent = fractions.Percent
 pub type Quantile = fractions.Quantile
 pub type UsualRange = outliers.UsualRange
 pub type Verdict = outliers.Verdict
+pub type GapLength = gaps.GapLength
 pub type Problem = problems.Problem
 pub type Job<T, A> = jobs.Job<T, A>
 pub type Feed<T, A> = feeds.Feed<T, A>
@@ -214,12 +216,16 @@ pub fn flag_outliers<T>(
 // median of the other readings in its window. If two are in the middle, it's the higher for a
 // reading that's too high, and the lower for one that's too low. Windows only ever hold the
 // original readings.
+//
+// In a gap of at most `longest_gap` missing items, each becomes the median of its own window, if
+// that has as many readings as a verdict takes. A longer gap stays missing, all of it.
 pub fn replace_outliers<T: Copy>(
   items: [T?],
   window: Window,
   usual: UsualRange,
   before: fn(T, T) -> Bool,
   is_far: fn(T, T, T) -> Bool = any_distance,
+  longest_gap: GapLength = 0,
 ) -> List<T?> fails Problem {
   from items
   claim if window.fits(items.size) and is_order(items, before) { succeeds }
@@ -232,12 +238,20 @@ pub fn replace_outliers<T: Copy>(
   }
 
   var sorted = SortedWindow.new(items, window, before), cleaned = List<T?>()
+  var gap = Span { start: 0, end: 0 }
   for position, item in items {
     invariant sorted.can_go_to(position, items)  // For users' proofs, so don't prune it.
     invariant cleaned.size == position
 
     sorted.slide_to(position, before)
-    if sorted.size() >= window.min_readings
+    if item is none {
+      if position >= gap.end { gap = gaps.gap_from(items, position) }
+      if gaps.can_fill(gap, longest_gap, sorted.size(), window.min_readings) {
+        cleaned.push(sorted.reading_at(items, (sorted.size() - 1) / 2))
+      } else {
+        cleaned.push(none)
+      }
+    } else if sorted.size() >= window.min_readings
         and outliers.judge(position, sorted, usual, before, is_far) is some(verdict)
         and verdict is not :usual {
       proof outliers.leaving_one_out(sorted, position, before)

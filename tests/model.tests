@@ -228,3 +228,36 @@ test "replacements agree with the model" (seed: u64, first: Fraction, second: Fr
   expect rolling.replace_outliers(case.items, case.window(), usual, is_lower, is_far_by_position)
     == List.filled_by(case.items.size, at => case.cleaned(at, low, high, is_far_by_position))
 }
+
+// Most gaps in a case are a few items long, and some are dozens.
+pub type Limit = Int where 0 <= it <= 12
+
+// What the missing item at `position` becomes.
+fn Case.filled(self, position: Int, longest_gap: Int) -> Reading? {
+  var (first, last) = (position, position)
+  while first > 0 and @items[first - 1] is none { first -= 1 }
+  while last + 1 < @items.size and @items[last + 1] is none { last += 1 }
+
+  sorted = try @sorted_window(position)
+  if last - first + 1 > longest_gap or sorted.size < 3 { return none }
+  median(sorted)
+}
+
+test "filling agrees with the model" (seed: u64, first: Fraction, second: Fraction, limit: Limit) {
+  case = draw_case(seed)
+  (low, high) = in_order(first, second)
+  usual = UsualRange.between(low.quantile(), high.quantile())
+  expected = List.filled_by(case.items.size, at => match case.items[at] {
+    none => case.filled(at, limit)
+    some(_) => case.cleaned(at, low, high, is_far_by_position)
+  })
+
+  expect rolling.replace_outliers(
+    case.items,
+    case.window(),
+    usual,
+    is_lower,
+    is_far_by_position,
+    limit,
+  ) == expected
+}
