@@ -1,4 +1,7 @@
 // Feeds, which take one item at a time, and hand back each position once its answer can't change.
+//
+// Each feed below says when a position is due. If its job fills gaps, a missing item that might be
+// filled also waits until its gap has ended or is too long.
 
 import ./jobs { Job }
 import ./problems { Problem }

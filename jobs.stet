@@ -3,6 +3,7 @@
 part proofs/jobs
 
 import ./fractions { Quantile }
+import ./gaps { GapLength }
 import ./outliers { UsualRange, Verdict, neighbor_place }
 import ./places { is_lower, is_order, is_placed, sorted_place, sorts_ahead }
 import ./rolling { Rank, any_distance }
@@ -16,10 +17,17 @@ import ./windows { Count, Window }
 pub type Job<T: Copy + Owned, A> {
   internal readonly before: fn(T, T) -> Bool,
   internal readonly answer: fn(View<T>) -> A?,
+  internal readonly longest_gap: GapLength = 0,  // The longest that it fills.
 }
 
 // The window around the position that's being answered.
-internal data View<T> { sorted: Tree<T>, position: Size, item: T?, min_readings: Count }
+internal data View<T> {
+  sorted: Tree<T>,
+  position: Size,
+  item: T?,
+  min_readings: Count,
+  is_to_be_filled: Bool,
+}
 
 // Whether it has what `window` holds at its position in a list of these items.
 internal spec fn View.shows(self, items: [T?], window: Window, before: fn(T, T) -> Bool) -> Bool {
@@ -72,12 +80,16 @@ pub fn Job.flag_outliers<T: Copy + Owned>(
 }
 
 // Each item, or the median of the other readings in its window if it would be flagged.
+//
+// It also fills each gap of at most `longest_gap` missing items. One that might be filled isn't due
+// until its gap has ended or is too long, whatever the window.
 pub fn Job.replace_outliers<T: Copy + Owned>(
   usual: UsualRange,
   take before: fn(T, T) -> Bool,
   take is_far: fn(T, T, T) -> Bool = any_distance,
+  longest_gap: GapLength = 0,
 ) -> Job<T, T> {
-  Job { before, answer: find_cleaned(_, usual, before, is_far) }
+  Job { before, answer: find_cleaned(_, usual, before, is_far), longest_gap }
 }
 
 fn find_quantile<T: Copy + Owned>(view: View<T>, wanted: Quantile, rounding: Round) -> T? {
@@ -122,6 +134,8 @@ fn find_cleaned<T: Copy + Owned>(
   is_far: fn(T, T, T) -> Bool,
 ) -> T? {
   claim if view.is_searchable(before) { identical(result, view.cleaned(usual, before, is_far)) }
+
+  if view.is_to_be_filled { return find_quantile(view, Quantile.percent(50), :floor) }
 
   verdict = find_verdict(view, usual, before, is_far) else return view.item
   if verdict is :usual { return view.item }

@@ -3,18 +3,20 @@
 part proofs/streams
 
 import ./comparisons { Sample, shows_a_change, ties_with_all }
+import ./gaps
 import ./jobs { Job, View }
 import ./places { is_lower, is_order, sorts_ahead }
 import ./problems { Problem }
 import ./trees { Entry, Mark, Tree, is_sorted_from, times_held }
-import ./windows { Count, never_falls }
+import ./windows { Count, Span, never_falls }
 
 // A position that a feed hands back. Its answer is what the same call on a list has there, so none
 // never means "not yet".
 pub data Due<A> { position: Size, answer: A? }
 
 // A window reaches `back` below its position's mark and `ahead` above it, as a Ruler's does. The
-// position is due once an item has come whose mark is at least `delay` above its own.
+// position is due once an item has come whose mark is at least `delay` above its own, unless it
+// has to wait for the end of its gap.
 internal data Reach { back: Int, ahead: Int, delay: Int } where back >= 0
 
 data Item<T> { mark: Mark, reading: T? }
@@ -29,7 +31,10 @@ internal type Stream<T: Copy + Owned, A: Owned> {
   waiting: Deque<Item<T>> = Deque(),  // The items from position `answered` on.
   most_waiting: Size = 0,             // The most that it has held since its spare room was freed.
   entered: Size = 0,                  // How many of those the window has reached.
-  sorted: Tree<T> = :empty,           // The window at the last position that was answered.
+  sorted: Tree<T> = :empty,           // The window at the last position that it slid to.
+
+  // The missing items that follow the last reading that was answered, as far as it has looked.
+  gap: Span = Span { start: 0, end: 0 },
 
   // All that it has taken, which only proofs remember.
   internal readonly items: ProofOnly<List<T?>> = proof_only([]),
@@ -122,6 +127,10 @@ internal fn Stream.push(edit self, mark: Mark, take reading: T?) -> List<Due<A>>
     invariant @answered == taken.answered or @reach.is_due(@marks, @answered - 1)
     decreases @waiting.size
 
+    @slide()
+
+    // If no reading has ended its gap yet, that may still turn out to be too long.
+    if @fills_next() and @gap.end == @answered + @waiting.size { break }
     due.push(@answer_next())
   }
 
@@ -154,19 +163,18 @@ internal fn Stream.finish(edit self) -> List<Due<A>> {
     invariant @has_taken_as(old self) and @has_handed(due, old @answered)
     decreases @waiting.size
 
+    @slide()
     due.push(@answer_next())
   }
 
   due
 }
 
-// Slides the window to the first position that's waiting, and answers it.
-fn Stream.answer_next(edit self) -> Due<A> {
+// Slides the window to the first position that's waiting, and measures its gap. Doing that again
+// only takes in the items that have come since.
+fn Stream.slide(edit self) {
   proved require @waiting.size > 0
-  claim @has_taken_as(old self)
-    and @answered == old @answered + 1
-    and result.position == old @answered
-  claim is_answer(result, @job, @reach, @min_readings, @items, @marks)
+  claim @has_taken_as(old self) and @answered == old @answered
 
   (position, own_mark) = (@answered, @waiting[0].mark)
   var sorted = replace(edit @sorted, :empty)
@@ -217,12 +225,39 @@ fn Stream.answer_next(edit self) -> Due<A> {
 
   proof sorted.none_is_older()
   proof has_just(sorted.entries(), @items, @marks, position + @entered, own_mark - @reach.back)
+  @sorted = sorted
 
+  while @waiting.get(@gap.end - position) is some(item) and item.reading is none { @gap.end += 1 }
+}
+
+// Whether the position that it has slid to would be filled, if no more items came.
+fn Stream.fills_next(self) -> Bool {
+  @answered < @gap.end and gaps.can_fill(@gap, @job.longest_gap, @sorted.size(), @min_readings)
+}
+
+// Answers the position that it has slid to.
+fn Stream.answer_next(edit self) -> Due<A> {
+  proved require @waiting.size > 0
+  claim @has_taken_as(old self)
+    and @answered == old @answered + 1
+    and result.position == old @answered
+  claim is_answer(result, @job, @reach, @min_readings, @items, @marks)
+
+  (position, is_to_be_filled) = (@answered, @fills_next())
   own = @waiting.pop_front() else panic("a position is waiting")
   @entered -= 1
   @answered += 1
+  if own.reading is not none { @gap = Span { start: @answered, end: @answered } }
 
-  view = View { sorted, position, item: take own.reading, min_readings: @min_readings }
+  sorted = replace(edit @sorted, :empty)
+  view = View {
+    sorted,
+    position,
+    item: take own.reading,
+    min_readings: @min_readings,
+    is_to_be_filled,
+  }
+
   prove @reach.frames(view, @items, @marks, @job.before)
   answer = @job.answer(view)
   @sorted = take view.sorted

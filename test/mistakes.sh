@@ -30,6 +30,7 @@ check "Feed.trailing(3, $job, needing: n)" 1 0
 check "TimedFeed.trailing(n * 1us, $job)" 1 0
 check "TimedFeed.centered(n * 1us, $job)" 0 -1
 check "replace_outliers([some(1)], Window.trailing(3), $usual, sorted.lt<Int>, longest_gap: n)" 0 -1
+check "Job.replace_outliers($usual, sorted.lt<Int>, longest_gap: n)" 0 -1
 check 'Quantile.percent(n)' 0 -1
 check 'Quantile.percent(n)' 100 101
 check 'Quantile.ratio(n, 3)' 0 -1

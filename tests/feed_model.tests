@@ -3,7 +3,7 @@
 
 import random
 import rolling { Due, Feed, Job, Problem, Quantile, TimedFeed, UsualRange }
-import ./model { Case, Fraction, Reading, draw_case, in_order, is_far_by_position, is_lower }
+import ./model { Case, Fraction, Limit, Reading, draw_case, in_order, is_far_by_position, is_lower }
 
 // Whether `position` is due once the items up to and including `latest` have come.
 fn is_due(case: Case, position: Int, latest: Int) -> Bool {
@@ -123,6 +123,43 @@ test "a feed's verdicts and replacements are the list's, each when it's due" (
   )
 }
 
+const middle_half = UsualRange.between(Quantile.percent(25), Quantile.percent(75))
+
+fn cleaned(case: Case, limit: Limit) -> List<Reading?> {
+  rolling.replace_outliers(case.items, case.window(), middle_half, is_lower, longest_gap: limit)
+}
+
+// The case up to and including `latest`, and then `extra` missing items.
+fn cut_short(case: Case, latest: Int, extra: Int) -> Case {
+  items = case.items[..=latest] + List<Reading?>.filled(extra, none)
+  times = case.times[..=latest] + List.filled(extra, case.times[latest])
+  Case { ..case, items, times }
+}
+
+// This knows nothing of gaps. It holds a position back just if more missing items could change it.
+test "a feed fills what a list does, as soon as no later item can change that" (
+  seed: u64,
+  limit: Limit,
+) {
+  case = draw_case(seed)
+  answers = cleaned(case, limit)
+  all_due = List.filled_by(answers.size, position => Due { position, answer: answers[position] })
+  var feed = AnyFeed.new(case, Job.replace_outliers(middle_half, is_lower, longest_gap: limit))
+  var next = 0
+  for latest, item in case.items {
+    if_finished = cleaned(cut_short(case, latest, 0), limit)
+    if_silent = cleaned(cut_short(case, latest, limit), limit)
+    first = next
+    while next <= latest and is_due(case, next, latest) and if_finished[next] == if_silent[next] {
+      next += 1
+    }
+
+    expect feed.push(case.times[latest], item) == all_due[first..next]
+  }
+
+  expect feed.finish() == all_due[next..]
+}
+
 fn is_less(a: F64, b: F64) -> Bool { a < b }
 
 // Whether some reading differs from the first or from one of the four before it.
@@ -166,8 +203,7 @@ fn is_before_by_chance(a: Reading, b: Reading, seed: u64) -> Bool {
 test "whatever the comparison, each position is handed back once, when it's due" (seed: u64) {
   case = draw_case(seed)
   before = is_before_by_chance(_, _, seed)
-  usual = UsualRange.between(Quantile.percent(25), Quantile.percent(75))
-  for job in [Job.medians(before), Job.replace_outliers(usual, before)] {
+  for job in [Job.medians(before), Job.replace_outliers(middle_half, before)] {
     var feed = AnyFeed.new(case, job), handed = List<List<Due<Reading>>>()
     var taken = Case { ..case, items: [], times: [] }
     for at, item in case.items {

@@ -93,6 +93,55 @@ test "a verdict takes three readings, and a replacement never affects a later wi
     == ["0: 950", "1: 20", "2: 20", "3: 20", "4: 20", "5: 50", "6: 50"]
 }
 
+fn filling(longest_gap: Int) -> Job<Int, Int> {
+  Job.replace_outliers(middle_half, less, is_far, longest_gap)
+}
+
+test "a centered feed by count fills a gap, and is no later for it" {
+  items: List<Int?> = [20, 22, 21, none, 23]
+  var feed = Feed.centered(3, filling(1))
+  expect items.map(item => show(feed.push(item))) == ["", "0: 20", "1: 22", "", "2: 21, 3: 22"]
+  expect show(feed.finish()) == "4: 23"
+}
+
+test "a trailing feed holds a gap back until it ends or is too long" {
+  items: List<Int?> = [10, 12, 11, none, none, 13, none, none, none, none, 14, none]
+  var feed = Feed.trailing(3, filling(2))
+  expect items.map(item => show(feed.push(item))).join(" | ")
+    == "0: 10 | 1: 12 | 2: 11 |  |  | 3: 11, 4: 11, 5: 13 |  |  | 6: -, 7: -, 8: - | 9: - | 10: 14 | "
+  expect show(feed.finish()) == "11: 13"
+}
+
+test "a missing item with too few readings to be filled doesn't wait" {
+  items: List<Int?> = [950, none, 20, none, 21, none]
+  var feed = Feed.trailing(3, filling(1), needing: 1)
+  expect items.map(item => show(feed.push(item)))
+    == ["0: 950", "1: -", "2: 20", "3: -", "4: 21", ""]
+  expect show(feed.finish()) == "5: 21"
+}
+
+test "a centered feed by time waits for a gap's end, even once the window is complete" {
+  items: List<(Int, Int?)> = [(0, none), (1, 13), (2, 11), (3, 12), (6, none), (30, none)]
+  var feed = TimedFeed.centered(5m, filling(2))
+  expect items.map(((at, item)) => show(feed.push(minute(at), item)))
+    == ["", "", "", "", "0: 12", "1: 13, 2: 11, 3: 12"]
+  if each(true, false) {
+    expect show(feed.finish()) == "4: 12, 5: -"
+  } else {
+    expect show(feed.push(minute(31), none)) == "4: -"
+  }
+}
+
+test "a refused item neither ends a gap nor adds to it" {
+  var feed = TimedFeed.trailing(10m, filling(1))
+  for at, reading in [10, 12, 11] { _ = feed.push(minute(at), reading) }
+  expect feed.push(minute(3), none).is_empty()
+  expect feed.push(minute(2), each(some(13), none)) fails :time_goes_back(4)
+
+  (next, handed) = each((some(13), "3: 11, 4: 13"), (none, "3: -, 4: -"))
+  expect show(feed.push(minute(4), next)) == handed
+}
+
 data Tagged { number: Int, tag: Char }
 
 fn has_lower_number(a: Tagged, b: Tagged) -> Bool { a.number < b.number }
