@@ -55,3 +55,12 @@ measure 'outlast_gaps(1)' 5000
 first=$bytes
 measure 'outlast_gaps(20)' 100_000
 at_most "$bytes" $((first + 20 * 1000)) bytes
+
+# An outage stops waiting once it's longer than the limit, and takes no more memory from then on.
+takes_no_more 'count_filled(2000, 1000)' 0 'count_filled(200_000, 1000)' 0
+
+# A gap that waits isn't measured afresh for each item, so ten times as long is ten times the work.
+measure 'count_filled(10_000, 10_000)' 10_000
+short=$work
+measure 'count_filled(100_000, 100_000)' 100_000
+at_most "$work" $((short * 11)) 'units of work'

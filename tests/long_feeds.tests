@@ -88,3 +88,20 @@ fn outlast_gaps(sensors: Int) -> Int {
 }
 
 test "the positions of a gap are all due with the next reading" { expect outlast_gaps(2) == 10_000 }
+
+// Cleans ten readings, `gap` missing items and one more reading, and counts the items it fills.
+fn count_filled(gap: Int, longest_gap: Int) -> Int {
+  usual = UsualRange.between(Quantile.percent(25), Quantile.percent(75))
+  var feed = Feed.trailing(10, Job.replace_outliers(usual, less, longest_gap: longest_gap))
+  var answers = 0
+  for position in 0..gap + 11 {
+    item = if 10 <= position < 10 + gap { none } else { some(7) }
+    answers += feed.push(item).count(due => due.answer == 7)
+  }
+
+  answers - 11
+}
+
+test "a long gap is filled whole or not at all" {
+  expect count_filled(5000, 5000) == 5000 and count_filled(5000, 4999) == 0
+}

@@ -1,6 +1,6 @@
 // Lists and windows that are far longer than the model's, and what they cost in comparisons.
 
-import rolling { Window }
+import rolling { Quantile, UsualRange, Window }
 import ./calls { Call }
 
 const size = 20_000
@@ -74,4 +74,22 @@ test "a long gap doesn't make the readings after it cost more" {
   (call, window) = (each(Call.all), Window.trailing(10))
   without_gap = count_comparisons_on(readings, call, window)
   expect count_comparisons_on(with_gap, call, window) <= without_gap + without_gap / 10
+}
+
+// Cleans ten readings and then `gap` missing items, and counts the items it fills.
+fn count_filled(gap: Int, longest_gap: Int) -> Int {
+  items = List<Int?>.filled(10, 7) + List<Int?>.filled(gap, none)
+  usual = UsualRange.between(Quantile.percent(25), Quantile.percent(75))
+  cleaned = rolling.replace_outliers(
+    items,
+    Window.trailing(10),
+    usual,
+    (a, b) => a < b,
+    longest_gap: longest_gap,
+  )
+  cleaned[10..].count(item => item == 7)
+}
+
+test "a long gap is filled whole or not at all" {
+  expect count_filled(size, size) == size and count_filled(size, size - 1) == 0
 }
