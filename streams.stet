@@ -33,7 +33,7 @@ internal type Stream<T: Copy + Owned, A: Owned> {
   entered: Size = 0,                  // How many of those the window has reached.
   sorted: Tree<T> = :empty,           // The window at the last position that it slid to.
 
-  // The missing items that follow the last reading that was answered, as far as it has looked.
+  // The last gap that it slid into, as far as that had come.
   gap: Span = Span { start: 0, end: 0 },
 
   // All that it has taken, which only proofs remember.
@@ -172,7 +172,7 @@ internal fn Stream.finish(edit self) -> List<Due<A>> {
 
 // Slides the window to the first position that's waiting, and measures its gap. Doing that again
 // only takes in the items that have come since.
-fn Stream.slide(edit self) {
+inline fn Stream.slide(edit self) {
   proved require @waiting.size > 0
   claim @has_taken_as(old self) and @answered == old @answered
 
@@ -227,6 +227,8 @@ fn Stream.slide(edit self) {
   proof has_just(sorted.entries(), @items, @marks, position + @entered, own_mark - @reach.back)
   @sorted = sorted
 
+  if @waiting[0].reading is not none { return }
+  if @gap.end < position { @gap = Span { start: position, end: position } }
   while @waiting.get(@gap.end - position) is some(item) and item.reading is none { @gap.end += 1 }
 }
 
@@ -247,7 +249,6 @@ fn Stream.answer_next(edit self) -> Due<A> {
   own = @waiting.pop_front() else panic("a position is waiting")
   @entered -= 1
   @answered += 1
-  if own.reading is not none { @gap = Span { start: @answered, end: @answered } }
 
   sorted = replace(edit @sorted, :empty)
   view = View {
