@@ -233,7 +233,11 @@ pub fn replace_outliers<T: Copy>(
   claim if succeeds { result.size == items.size and window.fits(items.size) }
   claim if succeeds {
     every position, answer in result {
-      is_cleaned(answer, position, items, window, usual, before, is_far)
+      if items[position] is none {
+        is_filled(answer, position, items, window, before, longest_gap)
+      } else {
+        is_cleaned(answer, position, items, window, usual, before, is_far)
+      }
     }
   }
 
@@ -242,10 +246,13 @@ pub fn replace_outliers<T: Copy>(
   for position, item in items {
     invariant sorted.can_go_to(position, items)  // For users' proofs, so don't prune it.
     invariant cleaned.size == position
+    invariant gap.start <= position and (position >= gap.end or gaps.is_gap(gap, items))
+    invariant position < gap.end or not gaps.are_missing(items, position - 1, position + 1)
 
     sorted.slide_to(position, before)
     if item is none {
       if position >= gap.end { gap = gaps.gap_from(items, position) }
+      proof gaps.length_decides(gap, items, position, longest_gap)
       if gaps.can_fill(gap, longest_gap, sorted.size(), window.min_readings) {
         cleaned.push(sorted.reading_at(items, (sorted.size() - 1) / 2))
       } else {
@@ -357,4 +364,20 @@ internal spec fn is_cleaned<T>(
     or (is_kept and is_verdict(:usual, position, items, window, usual, before, is_far))
     or (is_lower_median and is_verdict(:too_low, position, items, window, usual, before, is_far))
     or (is_upper_median and is_verdict(:too_high, position, items, window, usual, before, is_far))
+}
+
+// Whether `answer` is what the missing item at `position` should become.
+internal spec fn is_filled<T>(
+  answer: T?,
+  position: Int,
+  items: [T?],
+  window: Window,
+  before: fn(T, T) -> Bool,
+  longest_gap: Int,
+) -> Bool {
+  members = window.members(items, position)
+  can_fill = gaps.is_in_short_gap(items, position, longest_gap)
+    and members.size >= max(window.min_readings, 3)
+  reading = answer else return not can_fill
+  can_fill and is_reading_at(reading, (members.size - 1) / 2, items, members, before)
 }
