@@ -3,7 +3,7 @@
 part proofs/jobs
 
 import ./fractions { Quantile }
-import ./gaps { GapLength }
+import ./gaps { GapLength, is_in_short_gap }
 import ./outliers { UsualRange, Verdict, neighbor_place }
 import ./places { is_lower, is_order, is_placed, sorted_place, sorts_ahead }
 import ./rolling { Rank, any_distance }
@@ -38,6 +38,12 @@ internal spec fn View.shows(self, items: [T?], window: Window, before: fn(T, T) 
     and every other in 0..items.size {
       times_held(@sorted.entries(), other) == Int(window.holds(items, @position, other))
     }
+}
+
+// Whether it's to be filled just if it should be, in a list of these items.
+internal spec fn View.knows_its_gap(self, items: [T?], longest_gap: Int) -> Bool {
+  @is_to_be_filled
+    == (is_in_short_gap(items, @position, longest_gap) and @sorted.size() >= max(@min_readings, 3))
 }
 
 fn View.has_enough(self) -> Bool { @sorted.size() >= @min_readings }

@@ -3,9 +3,10 @@
 
 part proofs/proved, proved_feeds, proofs/proved_feeds
 
+import ./gaps
 import ./outliers { neighbors_of }
 import ./places { is_reading_at }
-import ./rolling { Count, Quantile, UsualRange, Window }
+import ./rolling { Count, GapLength, Quantile, UsualRange, Window }
 import ./windows { count_readings }
 
 // However many readings are missing, a trailing window has the latest `size` that aren't.

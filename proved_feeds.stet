@@ -34,6 +34,14 @@ spec fn Run.is_due(self, position: Int, sent: Int) -> Bool {
   }
 }
 
+// Whether the missing item at `position` would be filled if the first `sent` items were all, but no
+// reading among them has ended its gap.
+spec fn Run.is_undecided(self, position: Int, sent: Int, longest_gap: Int) -> Bool {
+  0 <= sent <= @items.size
+    and @reach()
+      .is_undecided(@items[..sent], @marks()[..sent], position, @min_readings(), longest_gap)
+}
+
 // All that the feed hands back.
 fn Run.follow<A: Owned>(self, job: Job<Int, A>) -> List<Due<A>> fails Problem {
   // A sound comparison is never refused.
@@ -44,8 +52,19 @@ fn Run.follow<A: Owned>(self, job: Job<Int, A>) -> List<Due<A>> fails Problem {
     result.size <= @items.size
       and (every position, due in result { due.position == position })
       and every position in 0..@items.size {
-        (position < result.size) == (@sent is none or @is_due(position, @sent else 0))
+        (position < result.size)
+          == (@sent is none
+            or (@is_due(position, @sent else 0) and every earlier in 0..=position {
+              not @is_undecided(earlier, @sent else 0, job.longest_gap)
+            }))
       }
+  }
+
+  // Filling never holds back a real reading, and a job that doesn't fill holds back nothing.
+  claim every position, item in @items {
+    if succeeds and (item is not none or job.longest_gap == 0) {
+      (position < result.size) == (@sent is none or @is_due(position, @sent else 0))
+    }
   }
 
   claim if succeeds {
@@ -58,13 +77,18 @@ fn Run.follow<A: Owned>(self, job: Job<Int, A>) -> List<Due<A>> fails Problem {
   proof @has_its_marks()
   for sent in 0..(@sent else @items.size) {
     invariant @has_fed(feed, job, sent) and handed.size == feed.stream().answered
-    invariant every position in 0..sent { (position < handed.size) == @is_due(position, sent) }
+    invariant every position in 0..handed.size { @is_settled(position, sent, job.longest_gap) }
+    invariant not @is_settled(handed.size, sent, job.longest_gap)
     invariant every position, due in handed {
       due.position == position and is_answer(due, job, @reach(), @min_readings(), @items, @marks())
     }
 
     proof streams.is_order_so_far(@items[..sent] + [@items[sent]], @items, job.before)
     proof @is_due_by_marks(sent + 1)
+    prove every position in 0..handed.size { @is_settled(position, sent + 1, job.longest_gap) } by {
+      @stays_settled(position, sent, job.longest_gap)
+    }
+
     due = @push(edit feed, job, sent)
     prove every one in due {
       is_answer(one, job, @reach(), @min_readings(), @items, @marks())
@@ -101,12 +125,14 @@ fn Run.push<A: Owned>(self, edit feed: AnyFeed<A>, job: Job<Int, A>, sent: Size)
   claim if succeeds {
     @has_fed(feed, job, sent + 1)
       and feed.stream().has_handed(result, (old feed).stream().answered)
-      and every position in (old feed).stream().answered..sent + 1 {
-        (position < feed.stream().answered) == @reach().is_due(@marks()[..sent + 1], position)
-      }
+      and (every position in (old feed).stream().answered..feed.stream().answered {
+        @is_settled(position, sent + 1, job.longest_gap)
+      })
+      and not @is_settled(feed.stream().answered, sent + 1, job.longest_gap)
   }
 
   proof @has_its_marks()
+  proof @is_due_by_marks(sent + 1)
   match edit feed {
     :by_count(counted) => counted.push(@items[sent])
     :by_time(timed) => timed.push(@times[sent], @items[sent])
@@ -239,20 +265,26 @@ pub fn Run.has_the_replacements_of_a_list(
   usual: UsualRange,
   lower: Set<(Int, Int)>,
   far: Set<(Int, Int, Int)>,
+  longest_gap: GapLength,
 ) -> Bool fails Problem {
   claim if is_order(@items, (a, b) => is_lower_in(a, b, lower)) { succeeds and result }
 
-  (job, window) =
-    (Job.replace_outliers(usual, is_lower_in(_, _, lower), is_far_in(_, _, _, far)), @window())
+  (job, window) = (
+    Job.replace_outliers(usual, is_lower_in(_, _, lower), is_far_in(_, _, _, far), longest_gap),
+    @window(),
+  )
   listed = list_replacements(
     @items,
     window,
     usual,
     job.before,
     (x, low, high) => is_far_in(x, low, high, far),
+    longest_gap,
   )
   prove every view: View<Int> {
-    if is_order(@items, job.before) and view.shows(@items, window, job.before) {
+    if is_order(@items, job.before)
+        and view.shows(@items, window, job.before)
+        and view.knows_its_gap(@items, longest_gap) {
       job.answer(view) == listed[view.position]
     }
   } by {
@@ -288,18 +320,34 @@ fn list_replacements(
   usual: UsualRange,
   before: fn(Int, Int) -> Bool,
   is_far: fn(Int, Int, Int) -> Bool,
+  longest_gap: GapLength,
 ) -> List<Int?> fails Problem {
   claim if window.fits(items.size) and is_order(items, before) { succeeds }
   claim if succeeds { result.size == items.size }
   claim every view: View<Int> {
-    if succeeds and is_order(items, before) and view.shows(items, window, before) {
+    if succeeds
+        and is_order(items, before)
+        and view.shows(items, window, before)
+        and view.knows_its_gap(items, longest_gap) {
       result[view.position] == view.cleaned(usual, before, is_far)
     }
   } by {
-    view.has_the_only_replacement(result[view.position], items, window, usual, before, is_far)
+    if view.item is none {
+      view.has_the_only_filling(
+        result[view.position],
+        items,
+        window,
+        usual,
+        before,
+        is_far,
+        longest_gap,
+      )
+    } else {
+      view.has_the_only_replacement(result[view.position], items, window, usual, before, is_far)
+    }
   }
 
-  rolling.replace_outliers(items, window, usual, before, is_far)
+  rolling.replace_outliers(items, window, usual, before, is_far, longest_gap)
 }
 
 // Whether each answer that the feed hands back is the one in `listed`.
@@ -307,7 +355,9 @@ fn Run.agrees<A: Owned + Equal>(self, job: Job<Int, A>, window: Window, listed: 
     fails Problem {
   proved require @is_measured_as(window) and listed.size == @items.size
   proved require every view: View<Int> {
-    if is_order(@items, job.before) and view.shows(@items, window, job.before) {
+    if is_order(@items, job.before)
+        and view.shows(@items, window, job.before)
+        and view.knows_its_gap(@items, job.longest_gap) {
       job.answer(view) == listed[view.position]
     }
   }
@@ -329,6 +379,7 @@ pub fn Run.with_any_comparison(
   usual: UsualRange,
   lower: Set<(Int, Int)>,
   far: Set<(Int, Int, Int)>,
+  longest_gap: GapLength,
 ) {
   claim never panics except ["deep recursion", Stream.next_position]
   claim terminates
@@ -340,7 +391,7 @@ pub fn Run.with_any_comparison(
     :quantiles => @offer_all(Job.quantiles(several, before, rounding), times)
     :ranks => @offer_all(Job.ranks(before), times)
     :flag_outliers => @offer_all(Job.flag_outliers(usual, before, is_far), times)
-    :replace_outliers => @offer_all(Job.replace_outliers(usual, before, is_far), times)
+    :replace_outliers => @offer_all(Job.replace_outliers(usual, before, is_far, longest_gap), times)
   }
 }
 

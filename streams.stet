@@ -3,7 +3,7 @@
 part proofs/streams
 
 import ./comparisons { Sample, shows_a_change, ties_with_all }
-import ./gaps
+import ./gaps { are_missing, is_gap, is_in_short_gap, is_missing }
 import ./jobs { Job, View }
 import ./places { is_lower, is_order, sorts_ahead }
 import ./problems { Problem }
@@ -57,11 +57,12 @@ internal type Stream<T: Copy + Owned, A: Owned> {
     @items,
     @marks,
     @answered + @entered,
-    lowest_mark(@reach, @marks, @answered),
+    lowest_mark(@reach, @marks, @answered + min(@entered, 1)),
   )
   claim @sorted.oldest_mark() >= lowest_mark(@reach, @marks, @answered)
-  claim @entered == 0
-    or (@answered > 0 and @marks[@answered + @entered - 1] - @marks[@answered - 1] <= @reach.ahead)
+  claim @entered <= 1 or @marks[@answered + @entered - 1] - @marks[@answered] <= @reach.ahead
+  claim are_missing(@items, @gap.start, @gap.end) and not is_missing(@items, @gap.start - 1)
+  claim @gap.start <= @answered and (@answered <= @gap.end or not is_missing(@items, @answered - 1))
 
 internal fn Stream.new(reach: Reach, min_readings: Count, take job: Job<T, A>) -> Stream<T, A> {
   Stream { reach, min_readings, job }
@@ -97,9 +98,8 @@ internal fn Stream.push(edit self, mark: Mark, take reading: T?) -> List<Due<A>>
   }
 
   claim if succeeds {
-    every position in old @answered..@items.size {
-      (position < @answered) == @reach.is_due(@marks, position)
-    }
+    (every position in old @answered..@answered { @is_settled(position) })
+      and not @is_settled(@answered)
   }
 
   position = @next_position()
@@ -124,7 +124,7 @@ internal fn Stream.push(edit self, mark: Mark, take reading: T?) -> List<Due<A>>
   while @waiting.first() is some(first) and mark - first.mark >= @reach.delay {
     // All that's been handed back so far is right, and was due.
     invariant @has_taken_as(taken) and @has_handed(due, taken.answered)
-    invariant @answered == taken.answered or @reach.is_due(@marks, @answered - 1)
+    invariant every done in taken.answered..@answered { taken.is_settled(done) }
     decreases @waiting.size
 
     @slide()
@@ -174,7 +174,7 @@ internal fn Stream.finish(edit self) -> List<Due<A>> {
 // only takes in the items that have come since.
 inline fn Stream.slide(edit self) {
   proved require @waiting.size > 0
-  claim @has_taken_as(old self) and @answered == old @answered
+  claim @has_taken_as(old self) and @answered == old @answered and @has_slid()
 
   (position, own_mark) = (@answered, @waiting[0].mark)
   var sorted = replace(edit @sorted, :empty)
@@ -229,17 +229,30 @@ inline fn Stream.slide(edit self) {
 
   if @waiting[0].reading is not none { return }
   if @gap.end < position { @gap = Span { start: position, end: position } }
-  while @waiting.get(@gap.end - position) is some(item) and item.reading is none { @gap.end += 1 }
+  while @waiting.get(@gap.end - position) is some(item) and item.reading is none {
+    invariant position <= @gap.end and are_missing(@items, @gap.start, @gap.end)
+    decreases position + @waiting.size - @gap.end
+
+    @gap.end += 1
+  }
 }
 
 // Whether the position that it has slid to would be filled, if no more items came.
 fn Stream.fills_next(self) -> Bool {
+  proved require @has_slid()
+  claim result
+    == (is_in_short_gap(@items, @answered, @job.longest_gap)
+      and @sorted.size() >= max(@min_readings, 3))
+  claim (result and @gap.end == @items.size)
+    == @reach.is_undecided(@items, @marks, @answered, @min_readings, @job.longest_gap)
+
+  proof @reach.counts_entries(@sorted.entries(), @items, @marks, @answered, @job.before)
   @answered < @gap.end and gaps.can_fill(@gap, @job.longest_gap, @sorted.size(), @min_readings)
 }
 
 // Answers the position that it has slid to.
 fn Stream.answer_next(edit self) -> Due<A> {
-  proved require @waiting.size > 0
+  proved require @has_slid()
   claim @has_taken_as(old self)
     and @answered == old @answered + 1
     and result.position == old @answered
@@ -282,6 +295,52 @@ internal spec fn Reach.is_due(self, marks: [Int], position: Int) -> Bool {
   0 <= position < marks.size and marks[marks.size - 1] - marks[position] >= @delay
 }
 
+internal spec fn Reach.count_held<T: Exact>(self, items: [T?], marks: [Int], position: Int) -> Int {
+  range_list(0, items.size)
+    .count(other => items.get(other) is some(some(_)) and @covers(marks, position, other))
+}
+
+// Whether `position` would be filled if these items were all, but no reading has ended its gap.
+internal spec fn Reach.is_undecided<T: Exact>(
+  self,
+  items: [T?],
+  marks: [Int],
+  position: Int,
+  min_readings: Int,
+  longest_gap: Int,
+) -> Bool {
+  is_in_short_gap(items, position, longest_gap)
+    and are_missing(items, position, items.size)
+    and @count_held(items, marks, position) >= max(min_readings, 3)
+}
+
+// Whether no later item can change the answer at `position`.
+internal spec fn Stream.is_settled(self, position: Int) -> Bool {
+  @reach.is_due(@marks, position)
+    and not @reach.is_undecided(@items, @marks, position, @min_readings, @job.longest_gap)
+}
+
+// Whether the entries are the readings of the window at `position`.
+spec fn Reach.is_held_by<T>(
+  self,
+  entries: [Entry<T>],
+  items: [T?],
+  marks: [Int],
+  position: Int,
+) -> Bool {
+  every other, item in items {
+    times_held(entries, other) == Int(item is not none and @covers(marks, position, other))
+  }
+}
+
+// Whether it has the window and the gap of the first position that's waiting.
+spec fn Stream.has_slid(self) -> Bool {
+  @entered > 0
+    and @reach.is_held_by(@sorted.entries(), @items, @marks, @answered)
+    and @sorted.oldest_mark() >= lowest_mark(@reach, @marks, @answered + 1)
+    and (not is_missing(@items, @answered) or (is_gap(@gap, @items) and @answered < @gap.end))
+}
+
 // Whether `view` is the window at its position in these items.
 internal spec fn Reach.frames<T>(
   self,
@@ -292,10 +351,7 @@ internal spec fn Reach.frames<T>(
 ) -> Bool {
   identical(items.get(view.position), some(view.item))
     and is_sorted_from(view.sorted.entries(), items, before)
-    and every other, item in items {
-      times_held(view.sorted.entries(), other)
-        == Int(item is not none and @covers(marks, view.position, other))
-    }
+    and @is_held_by(view.sorted.entries(), items, marks, view.position)
 }
 
 // Whether `due` has the job's answer for the window at its position in these items.
@@ -311,6 +367,7 @@ internal spec fn is_answer<T: Copy + Owned, A>(
     view.position == due.position
       and view.min_readings == min_readings
       and reach.frames(view, items, marks, job.before)
+      and view.knows_its_gap(items, job.longest_gap)
       and identical(job.answer(view), due.answer)
   }
 }

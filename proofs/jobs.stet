@@ -65,6 +65,11 @@ internal spec fn View.cleaned(
   before: fn(T, T) -> Bool,
   is_far: fn(T, T, T) -> Bool,
 ) -> T? {
+  if @is_to_be_filled {
+    if @sorted.size() < @min_readings { return none }
+    return (try @sorted.entries().get((@sorted.size() - 1) / 2)).reading
+  }
+
   match @verdict(usual, before, is_far) {
     some(:too_low) => @neighbor((@sorted.size() - 2) / 2)
     some(:too_high) => @neighbor((@sorted.size() - 1) / 2)
@@ -235,6 +240,7 @@ internal proof fn View.has_the_only_replacement(
 ) {
   require is_order(items, before), @shows(items, window, before)
   require rolling.is_cleaned(answer, @position, items, window, usual, before, is_far)
+  require not @is_to_be_filled
   claim identical(answer, @cleaned(usual, before, is_far))
 
   @has_the_only_verdict(none, items, window, usual, before, is_far)
@@ -242,6 +248,24 @@ internal proof fn View.has_the_only_replacement(
     @gives_neighbor((@sorted.size() - 2) / 2, items, window, before)
     @gives_neighbor((@sorted.size() - 1) / 2, items, window, before)
   }
+}
+
+internal proof fn View.has_the_only_filling(
+  self,
+  answer: T?,
+  items: [T?],
+  window: Window,
+  usual: UsualRange,
+  before: fn(T, T) -> Bool,
+  is_far: fn(T, T, T) -> Bool,
+  longest_gap: Int,
+) {
+  require is_order(items, before), @shows(items, window, before), @item is none
+  require @knows_its_gap(items, longest_gap)
+  require rolling.is_filled(answer, @position, items, window, before, longest_gap)
+  claim identical(answer, @cleaned(usual, before, is_far))
+
+  @gives_places(items, window, before)
 }
 
 internal proof fn View.has_the_only_quantiles<T: Copy + Owned>(

@@ -79,19 +79,51 @@ proof fn Run.is_due_by_marks(self, sent: Int) {
   }
 }
 
+spec fn Run.is_settled(self, position: Int, sent: Int, longest_gap: Int) -> Bool {
+  @is_due(position, sent) and not @is_undecided(position, sent, longest_gap)
+}
+
+proof fn Run.stays_settled(self, position: Int, sent: Int, longest_gap: Int) {
+  spec (so_far, longer) = (@items[..sent], @items[..sent + 1])
+
+  require 1 <= sent < @items.size, @is_settled(position, sent, longest_gap)
+
+  claim @is_settled(position, sent + 1, longest_gap)
+
+  @has_its_marks()
+  @is_due_by_marks(sent)
+  @is_due_by_marks(sent + 1)
+  gaps.more_items_only_lengthen(so_far, longer, position, longest_gap)
+  range_list_join(0, sent, sent + 1)
+  prove @reach().count_held(longer, @marks()[..sent + 1], position)
+    == @reach().count_held(so_far, @marks()[..sent], position)
+}
+
 // Once a position is due, no later reading can be in its window.
 proof fn Run.stays_an_answer<A>(self, due: Due<A>, job: Job<Int, A>, sent: Int) {
   require 0 <= sent <= @items.size, @reach().is_due(@marks()[..sent], due.position)
+  require not @is_undecided(due.position, sent, job.longest_gap)
   require is_answer(due, job, @reach(), @min_readings(), @items[..sent], @marks()[..sent])
   claim is_answer(due, job, @reach(), @min_readings(), @items, @marks())
 
   prove every view: View<Int> {
     if view.position == due.position
-        and @reach().frames(view, @items[..sent], @marks()[..sent], job.before) {
+        and view.min_readings == @min_readings()
+        and @reach().frames(view, @items[..sent], @marks()[..sent], job.before)
+        and view.knows_its_gap(@items[..sent], job.longest_gap) {
       @reach().frames(view, @items, @marks(), job.before)
+        and view.knows_its_gap(@items, job.longest_gap)
     }
   } by {
     @has_its_marks()
     streams.stays_sorted(view.sorted.entries(), @items[..sent], @items, job.before)
+    @reach().counts_entries(
+      view.sorted.entries(),
+      @items[..sent],
+      @marks()[..sent],
+      view.position,
+      job.before,
+    )
+    gaps.more_items_only_lengthen(@items[..sent], @items, view.position, job.longest_gap)
   }
 }

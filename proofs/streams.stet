@@ -91,3 +91,22 @@ internal proof fn stays_sorted<T>(
   require is_sorted_from(entries, so_far, before)
   claim is_sorted_from(entries, items, before)
 }
+
+internal proof fn Reach.counts_entries<T>(
+  self,
+  entries: [Entry<T>],
+  items: [T?],
+  marks: [Int],
+  position: Int,
+  before: fn(T, T) -> Bool,
+) {
+  spec members = range_list(0, items.size)
+    .filter(other => items.get(other) is some(some(_)) and @covers(marks, position, other))
+
+  require is_sorted_from(entries, items, before), @is_held_by(entries, items, marks, position)
+
+  claim entries.size == @count_held(items, marks, position)
+
+  prove every other in 0..items.size { members.count_of(other) == times_held(entries, other) }
+  prove is_permutation(entries.map(entry => Int(entry.position)), members)
+}
