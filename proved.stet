@@ -1,13 +1,13 @@
 // Rules that a user relies on, stated without the definitions that the package's own claims use for
 // them. This file is only here for its proofs, and users can't import it.
 
-part proofs/proved, proved_feeds, proofs/proved_feeds
+part proofs/proved, proved_feeds, proofs/proved_feeds, proved_gaps, proofs/proved_gaps
 
 import ./gaps
 import ./outliers { neighbors_of }
 import ./places { is_reading_at }
 import ./rolling { Count, GapLength, Quantile, UsualRange, Window }
-import ./windows { count_readings }
+import ./windows { Span, count_readings }
 
 // However many readings are missing, a trailing window has the latest `size` that aren't.
 pub proof fn trailing_has_the_latest(items: [Int?], size: Count, position: Size) {
@@ -123,7 +123,8 @@ pub proof fn median_is_in_the_middle(items: [Int?], window: Window, position: Si
   }
 }
 
-// Cleaning a list never fills a gap or makes one, and a steady signal comes through untouched.
+// Unless it's given a limit, cleaning a list never fills a gap or makes one, and a steady signal
+// comes through untouched.
 pub fn cleaning_is_harmless(items: [Int?], window: Window, usual: UsualRange) -> List<Int?>
     fails rolling.Problem {
   claim if succeeds {
@@ -140,13 +141,14 @@ pub fn cleaning_is_harmless(items: [Int?], window: Window, usual: UsualRange) ->
   rolling.replace_outliers(items, window, usual, (a, b) => a < b)
 }
 
-// At most half of the window is on either side of a replacement. The table `far` can stand for any
-// `is_far`.
+// At most half of the window is on either side of a replacement or a filled item. The table `far`
+// can stand for any `is_far`.
 pub proof fn replacement_is_in_the_middle(
   items: [Int?],
   window: Window,
   usual: UsualRange,
   far: Set<(Int, Int, Int)>,
+  longest_gap: GapLength,
   position: Size,
 ) {
   spec members = window.members(items, position)
@@ -163,6 +165,7 @@ pub proof fn replacement_is_in_the_middle(
     usual,
     (a, b) => a < b,
     (x, low, high) => far.has((x, low, high)),
+    longest_gap,
   ) returns cleaned
       and cleaned[position] != items[position]
       and cleaned[position] is some(replacement) {
@@ -175,15 +178,25 @@ pub proof fn replacement_is_in_the_middle(
   if members.has(position) and members.size > 1 and items[position] is some(own) {
     medians_of_neighbors(own, position, items, members, usual)
   }
+
+  prove every median: Int {
+    if is_at(median, (members.size - 1) / 2, items, members) {
+      is_in_the_middle(median, items, members)
+    }
+  } by {
+    splits_at(median, (members.size - 1) / 2, items, members)
+  }
 }
 
-// Whatever the window, a lone wild reading is never copied over another. The one at `wild` is lone
-// if it's above all the other readings in the window at `position`, or below them all.
+// Whatever the window, a lone wild reading is never copied over another or into a gap. The one at
+// `wild` is lone if it's above all the other readings in the window at `position`, or below them
+// all.
 pub proof fn wild_reading_never_spreads(
   items: [Int?],
   window: Window,
   usual: UsualRange,
   far: Set<(Int, Int, Int)>,
+  longest_gap: GapLength,
   position: Size,
   wild: Size,
 ) {
@@ -202,6 +215,7 @@ pub proof fn wild_reading_never_spreads(
     usual,
     (a, b) => a < b,
     (x, low, high) => far.has((x, low, high)),
+    longest_gap,
   ) returns cleaned
       and cleaned[position] != items[position]
       and items[wild] is some(value)
@@ -210,7 +224,7 @@ pub proof fn wild_reading_never_spreads(
     cleaned[position] != items[wild]
   }
 
-  replacement_is_in_the_middle(items, window, usual, far, position)
+  replacement_is_in_the_middle(items, window, usual, far, longest_gap, position)
   if items[wild] is some(value) { lone_is_not_in_the_middle(value, wild, items, members) }
 }
 
@@ -282,6 +296,7 @@ pub fn call_with_any_comparison(
   usual: UsualRange,
   lower: Set<(Int, Int)>,
   far: Set<(Int, Int, Int)>,
+  longest_gap: GapLength,
 ) fails rolling.Problem {
   claim never panics
   claim terminates
@@ -305,6 +320,7 @@ pub fn call_with_any_comparison(
       usual,
       (a, b) => lower.has((a, b)),
       (x, low, high) => far.has((x, low, high)),
+      longest_gap,
     )
   }
 }

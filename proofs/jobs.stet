@@ -172,7 +172,7 @@ proof fn View.gives_neighbor(
   sorted_entries_are_placed(others, items, neighbors, before)
 }
 
-proof fn ends_are_in_order(usual: UsualRange, size: Int) {
+internal proof fn ends_are_in_order(usual: UsualRange, size: Int) {
   spec (low, high) = (usual.low, usual.high)
   spec (bottom, top) = (low.place(size, :floor), high.place(size, :ceiling))
   spec steps = max(size - 1, 0)

@@ -217,3 +217,38 @@ test "whatever the comparison, each position is handed back once, when it's due"
     expect answers.size == taken.items.size and handed == schedule(taken, answers)
   }
 }
+
+// The answers for the real readings that a feed takes, each with the push that handed it back.
+fn fed_readings(case: Case, job: Job<Reading, Reading>) -> List<(Int, Due<Reading>)> {
+  var feed = AnyFeed.new(case, job), taken = List<Reading?>(), handed = List<(Int, Due<Reading>)>()
+  for at, item in case.items {
+    now_due = feed.push(case.times[at], item) catch :unordered(_) { continue }
+    for due in now_due { handed.push((at, due)) }
+    taken.push(item)
+  }
+
+  for due in feed.finish() { handed.push((case.items.size, due)) }
+  handed.filter(((_, due)) => taken[due.position] is not none)
+}
+
+test "whatever the comparison, filling neither changes a real reading nor holds it back" (
+  seed: u64,
+  limit: Limit,
+) {
+  (case, before) = (draw_case(seed), is_before_by_chance(_, _, seed))
+  expect fed_readings(case, Job.replace_outliers(middle_half, before, longest_gap: limit))
+    == fed_readings(case, Job.replace_outliers(middle_half, before))
+
+  unfilled = rolling.replace_outliers(
+    case.items,
+    case.window(),
+    middle_half,
+    before,
+  ) catch :unordered(_) {
+    return
+  }
+
+  filled =
+    rolling.replace_outliers(case.items, case.window(), middle_half, before, longest_gap: limit)
+  for at, item in case.items { expect item is none or filled[at] == unfilled[at] }
+}
