@@ -18,9 +18,6 @@ fn outage_stays_empty(
     every position in outage.start..outage.end { result[position] is none }
   } by {
     prove gaps.are_missing(items, outage.start, outage.end)
-    prove every position in outage.start..outage.end {
-      not gaps.is_in_short_gap(items, position, longest_gap)
-    }
   }
 
   claim if succeeds {
@@ -50,8 +47,6 @@ fn short_gap_gets_its_medians(
       cleaned[position]
         == if window.members(items, position).size >= 3 { medians[position] } else { none }
     }
-  } by {
-    gaps.length_decides(gap, items, position, longest_gap)
   }
 
   (

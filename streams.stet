@@ -272,7 +272,6 @@ fn Stream.answer_next(edit self) -> Due<A> {
     is_to_be_filled,
   }
 
-  prove @reach.frames(view, @items, @marks, @job.before)
   answer = @job.answer(view)
   @sorted = take view.sorted
   Due { position, answer }

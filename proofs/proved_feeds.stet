@@ -91,10 +91,8 @@ proof fn Run.stays_settled(self, position: Int, sent: Int, longest_gap: Int) {
   claim @is_settled(position, sent + 1, longest_gap)
 
   @has_its_marks()
-  @is_due_by_marks(sent)
   @is_due_by_marks(sent + 1)
   gaps.more_items_only_lengthen(so_far, longer, position, longest_gap)
-  range_list_join(0, sent, sent + 1)
   prove @reach().count_held(longer, @marks()[..sent + 1], position)
     == @reach().count_held(so_far, @marks()[..sent], position)
 }

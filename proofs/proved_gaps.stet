@@ -10,12 +10,6 @@ proof fn places_follow_the_order<T>(items: [T?], members: [Int], before: fn(T, T
           < places.sorted_place(items, members, b, before)
       }
     }
-  } by {
-    prove every other in members {
-      if places.sorts_ahead(items, other, a, before) { places.sorts_ahead(items, other, b, before) }
-    }
-
-    prove not places.sorts_ahead(items, a, a, before)
   }
 }
 
@@ -116,39 +110,8 @@ proof fn has_one_answer<T>(
   is_not_beyond_both(position, low, high, items, neighbors, before)
   one_reading_is_at(low, items, neighbors, before)
   one_reading_is_at(high, items, neighbors, before)
-  prove every verdict: Verdict {
-    if outliers.is_fair(
-      verdict,
-      position,
-      items,
-      window.members(items, position),
-      usual,
-      before,
-      is_far,
-    ) {
-      items.get(position) is some(some(reading))
-        and reading_at(low, items, neighbors, before) is some(bottom)
-        and reading_at(high, items, neighbors, before) is some(top)
-        and match verdict {
-          :too_low => before(reading, bottom) and is_far(reading, bottom, top)
-          :too_high => before(top, reading) and is_far(reading, bottom, top)
-          :usual => not (before(reading, bottom) or before(top, reading))
-            or not is_far(reading, bottom, top)
-        }
-    }
-  }
-
   one_reading_is_at((neighbors.size - 1) / 2, items, neighbors, before)
   one_reading_is_at(neighbors.size / 2, items, neighbors, before)
-  prove if answer is some(reading)
-      and is_reading_at(reading, neighbors.size / 2, items, neighbors, before) {
-    identical(answer, reading_at(neighbors.size / 2, items, neighbors, before))
-  }
-
-  prove if answer is some(reading)
-      and is_reading_at(reading, (neighbors.size - 1) / 2, items, neighbors, before) {
-    identical(answer, reading_at((neighbors.size - 1) / 2, items, neighbors, before))
-  }
 }
 
 spec fn median_of<T>(position: Int, items: [T?], window: Window, before: fn(T, T) -> Bool) -> T? {
