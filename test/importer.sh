@@ -29,17 +29,18 @@ pub fn less(a: F64, b: F64) -> Bool { a < b }
 pub fn is_far(value: F64, low: F64, high: F64) -> Bool { value < low - 2.0 or value > high + 2.0 }
 END
 
-# Each call gets a function of its own, so that no proof leans on another.
+# Each call gets a function of its own, so that no proof leans on another. $3 ends its name.
 add_call() {
+  name=count_$1${3:-}
   cat >>src/main.stet <<END
 
-fn count_$1(items: [$item?], window: Window) -> Int {
+fn $name(items: [$item?], window: Window) -> Int {
   claim never panics
 
   rolling.$1(items, window, $2).size
 }
 END
-  calls="${calls:-}  _ = count_$1([], Window.trailing(3))
+  calls="${calls:-}  _ = $name([], Window.trailing(3))
 "
 }
 
@@ -49,6 +50,7 @@ add_call quantiles "[Quantile.percent(95)], $before"
 add_call ranks "$before"
 add_call flag_outliers "$usual, $before$is_far"
 add_call replace_outliers "$usual, $before$is_far"
+add_call replace_outliers "$usual, $before$is_far, longest_gap: 2" _filling
 printf '\nfn main() {\n%s}\n' "$calls" >>src/main.stet
 stet prove
 
