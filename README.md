@@ -1,5 +1,5 @@
 # rolling
-Finds the median, any quantile or an item's own rank within every sliding window of a list or a live feed, and flags or replaces readings that are outside their neighbors' usual range. It works on any type that you can compare, and a list's items may even borrow, as a Str does. It never averages: every answer is one of your items, the one that stably sorting that window would give.
+Finds the median, any quantile or an item's own rank within every sliding window of a list or a live feed, and flags or replaces readings that are outside their neighbors' usual range. Cleaning can also fill short gaps. It works on any type that you can compare, and a list's items may even borrow, as a Str does. It never averages: every answer is one of your items, the one that stably sorting that window would give.
 
 Add it to a Stet program with `stet add PATH/TO/THIS/FOLDER local/rolling`.
 
@@ -33,7 +33,7 @@ Each returns a list with one entry for each position. The entry is none if that 
 | `quantiles(items, window, [wanted, …], before, rounding = :floor)` | A list of those, found in one pass |
 | `ranks(items, window, before)` | A `Rank { place, size }`: the reading's own place in its sorted window, counting from 0. Of readings that tie, the earlier is lower |
 | `flag_outliers(items, window, usual, before, is_far = any_distance)` | `:too_low`, `:usual` or `:too_high` |
-| `replace_outliers(items, window, usual, before, is_far = any_distance)` | The item, or its neighbors' median if it would be flagged |
+| `replace_outliers(items, window, usual, before, is_far = any_distance, longest_gap = 0)` | The item, or its neighbors' median if it would be flagged. It can also [fill short gaps](#filling-short-gaps) |
 
 For a list with no gaps, pass `values.map(value => some(value))`. For floats, always pass `rolling.nan_as_missing(values)`.
 
@@ -66,7 +66,7 @@ Two readings can't show which of them is wild, so a reading is only judged when 
 
 The last two are quick checks that can't catch every faulty comparison. A NaN ties with everything, so it only shows beside two numbers that differ. It gets through if all the numbers are equal, or if the first reading is a NaN and there are at least four NaNs in a row wherever the numbers change. **The answers may then be wrong, with no warning:** in a column that has a number in every fifth row and NaN in the others, a median may be a NaN or a wild reading, and no outlier is flagged. Only `nan_as_missing` deals with every NaN.
 
-A count under 1, a fraction outside 0 to 1, a range whose ends are swapped, a negative duration and a trailing time of 0 are mistakes in the calling code, and panic.
+A count under 1, a negative `longest_gap`, a fraction outside 0 to 1, a range whose ends are swapped, a negative duration and a trailing time of 0 are mistakes in the calling code, and panic.
 
 ## Feeds
 A feed takes one item at a time, and hands back the answers that the list of its items would get, each as soon as no later item can change it.
@@ -106,7 +106,7 @@ test "feeding floats by time, with NaNs as missing" {
 | `TimedFeed.trailing(10m, job)` | `Window.trailing_time` | With its own item |
 | `TimedFeed.centered(5m, job)` | `Window.centered_time` | Once an item comes that's more than 5 minutes later. A missing one counts, so send one when a sensor falls silent |
 
-Add `needing: k` to change how many readings it takes to give an answer.
+Add `needing: k` to change how many readings it takes to give an answer. A feed that [fills gaps](#filling-short-gaps) may hold a missing item back for longer than this table says.
 
 - `feed.push(item)`, or `feed.push(time, item)` for a TimedFeed, returns a `Due { position, answer }` for each position that's now due, in order. Positions count from 0, and include missing items. Each comes once, so an answer of none never means "not yet".
 - `feed.finish()` returns the positions that are left, as the end of a list would answer them. It uses the feed up, so pushing afterward doesn't compile.
@@ -116,10 +116,39 @@ Add `needing: k` to change how many readings it takes to give an answer.
 
 A NaN is only refused once some reading that the feed has taken differs from the first or from one of the four before it. **An earlier NaN gets through, and may spoil answers with no warning,** even after it has left the window. The feed still never panics or hangs. The sure way is to push each NaN as none, as the example does.
 
+## Filling short gaps
+Give cleaning a `longest_gap`, on a list or a feed, and it fills each gap that's no longer than that. A longer gap stays missing, all of it.
+
+```stet
+import local/rolling { Due, Feed, Job, Quantile, UsualRange, Window }
+
+fn less(a: Int, b: Int) -> Bool { a < b }
+
+fn is_far(reading: Int, low: Int, high: Int) -> Bool { reading < low - 5 or reading > high + 5 }
+
+test "filling short gaps" {
+  readings: List<Int?> = [10, 12, 11, none, none, 13, none, none, none, 14]
+  usual = UsualRange.between(Quantile.percent(25), Quantile.percent(75))
+  expect rolling.replace_outliers(readings, Window.trailing(3), usual, less, is_far, longest_gap: 2)
+    == [10, 12, 11, 11, 11, 13, none, none, none, 14]
+
+  var feed = Feed.trailing(3, Job.replace_outliers(usual, less, is_far, longest_gap: 2))
+  for reading in [10, 12, 11] { _ = feed.push(reading) }
+  expect feed.push(none) == []  // This may yet be the start of an outage.
+  expect feed.push(13) == [Due { position: 3, answer: 11 }, Due { position: 4, answer: 13 }]
+}
+```
+
+A gap is a whole run of missing items in a row, even at the start or the end. Its length is the number of those items, even if the window is measured by time. So a missing item that you send because a sensor has fallen silent counts too, and may be filled.
+
+Each item of a short gap becomes what `medians` gives at its position. That takes as many readings as a verdict does: as many as the window needs, and at least three. With fewer, the item stays missing.
+
+A feed can't tell a short gap from the start of an outage. So **a missing item that might be filled waits, even in a trailing window,** until a reading ends its gap, the gap grows longer than `longest_gap`, or you finish the feed. The missing items behind it wait too, so that positions stay in order. Every other position is due just as it is without filling.
+
 ## Speed
 A call on a list sorts a few windows' worth of readings at a time, and slides a tally over them, so the work for each item grows with the logarithm of the window's length. On two million random floats (bench/main.stet), a median took about 0.1 µs with a window of 101, 0.25 µs with 10,001 and 1 µs with a million. Besides the answers, it keeps 8 bytes for each item, and scratch space in proportion to the longest window. The missing readings that a window reaches past are never sorted, but each takes a little of that space.
 
-A feed keeps its window in a balanced tree, so its work for each item also grows with the logarithm of the window's length, on average. On the same floats, a median took about 0.4 µs with a window of 101, 1.3 µs with 10,001 and 7 µs with a million. It keeps about 72 bytes for each Int or float in its window, and the items whose positions are still waiting. In a centered window by count, that includes all of a gap until enough readings follow it.
+A feed keeps its window in a balanced tree, so its work for each item also grows with the logarithm of the window's length, on average. On the same floats, a median took about 0.4 µs with a window of 101, 1.3 µs with 10,001 and 7 µs with a million. It keeps about 72 bytes for each Int or float in its window, and the items whose positions are still waiting. In a centered window by count, that includes all of a gap until enough readings follow it. Filling holds back at most `longest_gap` more items.
 
 ## What's proved
 The proofs are for Int items, which the code can only compare and copy, like any others. They take std's sort on trust, and assume that your `before` and `is_far` return, and that memory doesn't run out.
@@ -130,12 +159,15 @@ With any list, any window and any comparison that's a consistent order:
 - A window holds just the readings that the table above says, however many are missing.
 - A window gives a median or a quantile exactly when it has enough readings.
 - A reading has a verdict exactly when its window has as many readings as it needs, and at least three. It's flagged exactly when it's also outside its neighbors' usual range, and `is_far` agrees. Just those readings are replaced, each by the median of its original neighbors.
+- A missing item is filled exactly when its gap is no longer than `longest_gap`, and its window has as many readings as it needs, and at least three. It gets the very item that `medians` gives there.
+- Each real reading is cleaned just as it is with no filling.
 - Sound input is never refused, and times that are out of order, or too few or too many, always are.
-- With `<` on Ints, at most half of a window is on either side of its median, and cleaning never fills a gap, makes one or changes a steady signal.
-- With `<` on Ints, and a usual range that includes the median, at most half of a window is on either side of a replacement. Whatever the window, a lone wild reading, which is above all the others there or below them all, is never copied over another.
+- With `<` on Ints, at most half of a window is on either side of its median, and cleaning with no `longest_gap` never fills a gap, makes one or changes a steady signal.
+- With `<` on Ints, and a usual range that includes the median, at most half of a window is on either side of a replacement or a filled item. Whatever the window, a lone wild reading, which is above all the others there or below them all, is never copied over another or into a gap.
 
 With any comparison at all, even a faulty one:
 - Every call finishes, with its answers or a `Problem`, and never panics. Making a window, a quantile or a range only panics on the mistakes that are listed above.
+- Cleaning never fills any part of a gap that's longer than `longest_gap`, and never makes a reading go missing.
 - Every call refuses a comparison that puts one of the readings before itself, as `<=` does.
 - Every call refuses a reading that ties with all the others, as a NaN does, provided that some reading differs from the first or from one of the four before it. Other NaNs get through.
 - Moving the window one position sorts at most one batch of the list, which has at most four times as many readings as the window, plus 32. At least half of a batch's positions, or else half of its readings, are in no earlier batch, unless it's the one that ends the list. The rest of a call's work is only tested.
@@ -145,7 +177,8 @@ For floats, it's proved that `medians` with `<` never refuses their order unless
 ### Feeds
 With any job, any window and any comparison that's a consistent order:
 - Each answer that a feed hands back is the one that the call on a list gives at that position, for all the items that the feed ever takes.
-- Each position is handed back once, in order, and just when the table above says that it's due. Finishing hands back all the rest.
+- Each position is handed back once, in order, and just when the table above says that it's due, unless it's waiting for its gap to end. Finishing hands back all the rest.
+- A missing item waits for that exactly when no reading has followed it, and it or an earlier item of its gap would be filled if the feed were finished. Filling never holds back a real reading, and with a limit of 0 it holds back nothing.
 - An item whose time is in order is never refused.
 
 With any comparison at all, even a faulty one:
@@ -155,15 +188,17 @@ With any comparison at all, even a faulty one:
 - Every `push` and `finish` ends, and none panics, short of 2^56 items or running out of stack. A feed only recurses down its tree, where neither side of a node outweighs the other more than three times, so a million readings are under 50 levels deep.
 
 ### In your program
-`stet add` still reports 10 calls of `panic`, 51 unproved guards and 3 loops that may not end. Those checks stay in the code, since a proof here can't cover your own types and functions. To prove that none of them fails in your calls on lists, write `claim never panics` in your function that calls the package, or `must not panic` at the top of your program. A program that uses a feed can't say either, since the prover doesn't bound the tree's depth, and an endless feed could run out of positions.
+`stet add` still reports 11 calls of `panic`, 52 unproved guards and 3 loops that may not end. Those checks stay in the code, since a proof here can't cover your own types and functions. To prove that none of them fails in your calls on lists, write `claim never panics` in your function that calls the package, or `must not panic` at the top of your program. A program that uses a feed can't say either, since the prover doesn't bound the tree's depth, and an endless feed could run out of positions.
 
 ## What's only tested
 - That the work for each item grows slowly with the window. With windows of up to 20,000 readings, and with gaps, bursts and a steady signal, each call makes under 27 comparisons for each item, and does at most twice the work that it does with a window of 10 (test/work.sh). With that window, a gap of 20,000 adds at most a tenth to the comparisons.
 - That a feed's work grows slowly too. For each job, on random, rising, falling and steady readings, a window of 10,000 takes at most 2.5 times the work of a window of 100 (test/feed_costs.sh).
 - The bytes that a feed uses. They don't grow with how long it has run, or with a million missing items in a trailing window, and the room that a gap took while it waited is given back (test/feed_costs.sh).
+- That a gap which is ten times as long takes about ten times the work to fill, and that an outage takes no more of a trailing feed's memory once it's longer than the limit (test/work.sh and test/feed_costs.sh).
+- That a feed never holds back a missing item whose answer could be given at once, and that filling leaves real readings alone even with a faulty comparison.
 - Which `Problem` a list's refusal gives, and the position that it names.
 - That the mistakes in calling code do panic (test/mistakes.sh).
 - That your program can prove that its calls on lists never panic. Both ways are tried on every call, with floats, Ints, texts and records (test/importer.sh and slow/importers.sh).
-- Other types of item. Each call is compared, on records, with a model that sorts every window afresh. That covers every rounding, both kinds of fraction, `is_far`, and how many readings each window needs by default. Feeds are compared with those calls on the same records, which covers a job's default rounding and `is_far`, and are tried on floats and texts.
+- Other types of item. Each call is compared, on records, with a model that sorts every window afresh. That covers every rounding, both kinds of fraction, `is_far`, filling, and how many readings each window needs by default. Feeds are compared with those calls on the same records, which covers a job's default rounding and `is_far`, and are tried on floats and texts.
 
 Nothing checks the times and the memory that are given under Speed.

@@ -6,7 +6,7 @@ spec fn are_waiting<T>(waiting: [Item<T>], start: Int, items: [T?], marks: [Int]
   }
 }
 
-// The lowest mark that the window reaches at the last position that was answered.
+// The lowest mark that the window reaches at the last of the first `answered` positions.
 spec fn lowest_mark(reach: Reach, marks: [Int], answered: Int) -> Int {
   if 0 < answered <= marks.size { marks[answered - 1] - reach.back } else { -(1 << 64) }
 }

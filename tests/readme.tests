@@ -36,3 +36,15 @@ test "feeding floats by time, with NaNs as missing" {
 
   expect medians == [none, 18.5, 18.0, 18.0, 18.5]
 }
+
+test "filling short gaps" {
+  readings: List<Int?> = [10, 12, 11, none, none, 13, none, none, none, 14]
+  usual = UsualRange.between(Quantile.percent(25), Quantile.percent(75))
+  expect rolling.replace_outliers(readings, Window.trailing(3), usual, less, is_far, longest_gap: 2)
+    == [10, 12, 11, 11, 11, 13, none, none, none, 14]
+
+  var feed = Feed.trailing(3, Job.replace_outliers(usual, less, is_far, longest_gap: 2))
+  for reading in [10, 12, 11] { _ = feed.push(reading) }
+  expect feed.push(none) == []  // This may yet be the start of an outage.
+  expect feed.push(13) == [Due { position: 3, answer: 11 }, Due { position: 4, answer: 13 }]
+}
