@@ -195,7 +195,7 @@ With any comparison at all, even a faulty one:
 - That a feed's work grows slowly too. For each job, on random, rising, falling and steady readings, a window of 10,000 takes at most 2.5 times the work of a window of 100 (test/feed_costs.sh).
 - The bytes that a feed uses. They don't grow with how long it has run, or with a million missing items in a trailing window, and the room that a gap took while it waited is given back (test/feed_costs.sh).
 - That a gap which is ten times as long takes about ten times the work to fill, and that an outage takes no more of a trailing feed's memory once it's longer than the limit (test/work.sh and test/feed_costs.sh).
-- That a feed never holds back a missing item whose answer could be given at once, and that filling leaves real readings alone even with a faulty comparison.
+- That a gap only waits while a later item could change its first answer, and that filling leaves real readings alone even with a faulty comparison.
 - Which `Problem` a list's refusal gives, and the position that it names.
 - That the mistakes in calling code do panic (test/mistakes.sh).
 - That your program can prove that its calls on lists never panic. Both ways are tried on every call, with floats, Ints, texts and records (test/importer.sh and slow/importers.sh).

@@ -171,7 +171,7 @@ internal fn Stream.finish(edit self) -> List<Due<A>> {
 }
 
 // Slides the window to the first position that's waiting, and measures its gap. Doing that again
-// only takes in the items that have come since.
+// only takes in the items that have come since. It's inline to save a call for each item.
 inline fn Stream.slide(edit self) {
   proved require @waiting.size > 0
   claim @has_taken_as(old self) and @answered == old @answered and @has_slid()
