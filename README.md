@@ -151,7 +151,7 @@ A call on a list sorts a few windows' worth of readings at a time, and slides a 
 A feed keeps its window in a balanced tree, so its work for each item also grows with the logarithm of the window's length, on average. On the same floats, a median took about 0.4 µs with a window of 101, 1.3 µs with 10,001 and 7 µs with a million. It keeps about 72 bytes for each Int or float in its window, and the items whose positions are still waiting. In a centered window by count, that includes all of a gap until enough readings follow it. Filling holds back at most `longest_gap` more items.
 
 ## What's proved
-The proofs are for Int items, which the code can only compare and copy, like any others. They take std's sort on trust, and assume that your `before` and `is_far` return, and that memory doesn't run out.
+The proofs are for Int items, which the code can only compare and copy, like any others. They take std's sort on trust, and assume that memory doesn't run out. They also assume that your `before` and `is_far` return, and always give the same answer for the same readings.
 
 ### Lists
 With any list, any window and any comparison that's a consistent order:
@@ -162,29 +162,33 @@ With any list, any window and any comparison that's a consistent order:
 - A missing item is filled exactly when its gap is no longer than `longest_gap`, and its window has as many readings as it needs, and at least three. It gets the very item that `medians` gives there.
 - Each real reading is cleaned just as it is with no filling.
 - Sound input is never refused, and times that are out of order, or too few or too many, always are.
-- With `<` on Ints, at most half of a window is on either side of its median, and cleaning with no `longest_gap` never fills a gap, makes one or changes a steady signal.
-- With `<` on Ints, and a usual range that includes the median, at most half of a window is on either side of a replacement or a filled item. Whatever the window, a lone wild reading, which is above all the others there or below them all, is never copied over another or into a gap.
+
+With `<` on Ints:
+- At most half of a window is below its median, and at most half is above. That's also true of a replacement or a filled item, if your usual range includes the median.
+- If your usual range includes the median, a lone wild reading is never copied over another or into a gap. Lone means above all the other readings in the window, or below them all, so two that are equally wild may be copied.
+- Cleaning with no `longest_gap` never fills a gap or makes one, and changes nothing if all the readings are equal.
 
 With any comparison at all, even a faulty one:
 - Every call finishes, with its answers or a `Problem`, and never panics. Making a window, a quantile or a range only panics on the mistakes that are listed above.
 - Cleaning never fills any part of a gap that's longer than `longest_gap`, and never makes a reading go missing.
 - Every call refuses a comparison that puts one of the readings before itself, as `<=` does.
 - Every call refuses a reading that ties with all the others, as a NaN does, provided that some reading differs from the first or from one of the four before it. Other NaNs get through.
-- Moving the window one position sorts at most one batch of the list, which has at most four times as many readings as the window, plus 32. At least half of a batch's positions, or else half of its readings, are in no earlier batch, unless it's the one that ends the list. The rest of a call's work is only tested.
+- A call doesn't sort each window afresh. It sorts a stretch of the list at a time, with at most four windows' worth of readings, plus 32. Each stretch but the last is at least half new, in positions or in readings. The rest of a call's work is only tested.
 
 For floats, it's proved that `medians` with `<` never refuses their order unless there's a NaN, and that after `nan_as_missing` it never panics or answers NaN.
 
 ### Feeds
 With any job, any window and any comparison that's a consistent order:
-- Each answer that a feed hands back is the one that the call on a list gives at that position, for all the items that the feed ever takes.
+- A feed gives the same answers as the call on a list would, if the list held all the items that the feed ever takes.
 - Each position is handed back once, in order, and just when the table above says that it's due, unless it's waiting for its gap to end. Finishing hands back all the rest.
-- A missing item waits for that exactly when no reading has followed it, and it or an earlier item of its gap would be filled if the feed were finished. Filling never holds back a real reading, and with a limit of 0 it holds back nothing.
+- A missing item waits for its gap to end exactly when no reading has followed it yet, and finishing the feed now would fill it or an earlier item of that gap.
+- Filling never holds back a real reading, and with a `longest_gap` of 0 it holds back nothing. It's only tested that 0 is a feed's default, and that the other five jobs never wait for a gap to end.
 - An item whose time is in order is never refused.
 
 With any comparison at all, even a faulty one:
 - A refused item leaves the feed exactly as it was.
-- An item whose time goes back is refused, and so is a reading that's before itself, or that ties with all the others once they've changed as described above. Each gets its own `Problem`, with the position that it would have had.
-- A feed holds only the readings of the last window that it answered, the items that are still waiting, and at most five more readings for spotting a NaN.
+- The checks behind `push` refuse a time that goes back, a comparison with `<=`, and a NaN once the readings have changed as described under Feeds. Each gets its own `Problem`, with the position that the item would have had. It's only tested that `push` hands a faulty item to those checks unchanged.
+- A feed holds only the readings of the last window that it answered, the items that are still waiting, and a fixed few readings for spotting a NaN.
 - Every `push` and `finish` ends, and none panics, short of 2^56 items or running out of stack. A feed only recurses down its tree, where neither side of a node outweighs the other more than three times, so a million readings are under 50 levels deep.
 
 ### In your program
