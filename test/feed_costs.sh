@@ -50,6 +50,10 @@ takes_no_more 'keeps_its_median(100_001, 1_000_000, 0, 949_999)' true \
   'keeps_its_median(100_001, 1_000_000, 1_000_000, 949_999)' true
 at_most "$work" 10000000000 'units of work'
 
+# The owner's largest case with NaNs.
+takes_no_more 'recovers_from_nans(50_000, 200_000)' true 'recovers_from_nans(50_000, 1_000_000)' true
+at_most "$work" 10000000000 'units of work'
+
 # A feed doesn't hold on to the room that a gap's positions took while they waited.
 measure 'outlast_gaps(1)' 5000
 first=$bytes

@@ -76,6 +76,24 @@ fn run_by_time(items: Int) -> Int {
 
 test "a long feed by time is only ever its reach behind" { expect run_by_time(1000) == 949 }
 
+// Gives a trailing window of 2 * half + 1 a 5 and a NaN in turn, `half` of each, and then the whole
+// numbers in 0..readings. Returns whether each window that holds only those got its median.
+fn recovers_from_nans(half: Count, readings: Int) -> Bool {
+  var feed = Feed.trailing(2 * half + 1, Job.medians(is_less))
+  for position in 0..2 * half {
+    _ = feed.push(if position % 2 == 0 { 5.0 } else { F64.nan() })
+  }
+
+  for number in 0..readings {
+    median = feed.push(F64(number))[0].answer
+    if number >= 2 * half and median != F64(number - half) { return false }
+  }
+
+  true
+}
+
+test "a long window is right once its NaNs have left" { expect recovers_from_nans(500, 10_000) }
+
 // Keeps a feed for each sensor. In turn, each has a long gap, whose positions all have to wait.
 fn outlast_gaps(sensors: Int) -> Int {
   var feeds = List.filled_by(sensors, _ => Feed.centered(3, Job.medians(less))), handed = 0

@@ -1,0 +1,73 @@
+// A NaN that gets through may spoil the windows that hold it, but no others.
+
+import rolling { Due, Feed, Job, Quantile, Rank, TimedFeed, UsualRange }
+
+const nan = F64.nan()
+
+fn is_less(a: F64, b: F64) -> Bool { a < b }
+
+fn is_far(reading: F64, low: F64, high: F64) -> Bool { reading < low - 5.0 or reading > high + 5.0 }
+
+const middle_half = UsualRange.between(Quantile.percent(25), Quantile.percent(75))
+
+fn minute(count: Int) -> Moment { Moment.epoch() + count * 1m }
+
+// The answer at each position, once the feed has been given these items and finished.
+fn answers<A: Copy + Owned>(take feed: Feed<F64, A>, items: [F64?]) -> List<A?> {
+  var handed = List<Due<A>>()
+  for item in items { handed.append(feed.push(item)) }
+  (handed + feed.finish()).map(due => due.answer)
+}
+
+const waking: List<F64?> = [950.0, nan, 20.0, 21.0, 19.0, 22.0]
+
+test "a trailing feed's medians are right once a NaN has left, and the next NaN is refused" {
+  var feed = Feed.trailing(3, Job.medians(is_less))
+  medians = waking.map(item => copy feed.push(item)[0].answer)
+  expect medians[..2] == [none, none] and medians[4..] == [20.0, 21.0]
+  expect feed.push(nan) fails :unordered(6)
+  expect feed.push(23.0) == [Due { position: 6, answer: 22.0 }]
+}
+
+test "a centered feed by time is right once a NaN has left" {
+  var feed = TimedFeed.centered(1m, Job.medians(is_less)), handed = List<Due<F64>>()
+  for at, item in waking { handed.append(feed.push(minute(at), item)) }
+  expect (handed + feed.finish())[3..].map(due => due.answer) == [20.0, 21.0, 19.0]
+}
+
+test "a feed fills a gap and replaces a wild reading once a NaN has left" {
+  job = Job.replace_outliers(middle_half, is_less, is_far, longest_gap: 1)
+  expect answers(Feed.trailing(3, job), [950.0, nan, 20.0, 21.0, 19.0, none, 22.0])[4..]
+    == [19.0, 20.0, 22.0]
+  expect answers(Feed.centered(5, job), [21.0, nan, 19.0, 20.0, 950.0, 19.0, 19.0])[4] == 19.0
+}
+
+test "a feed's ranks are right once a NaN has left" {
+  expect answers(Feed.trailing(3, Job.ranks(is_less)), [21.0, nan, 23.0, none, 19.0, 18.0])[5]
+    == Rank { place: 0, size: 3 }
+}
+
+data Tagged { number: F64, tag: Char }
+
+fn has_lower_number(a: Tagged, b: Tagged) -> Bool { a.number < b.number }
+
+test "a feed's records that tie keep their order once the NaNs have left" {
+  var feed = TimedFeed.trailing(4m, Job.medians(has_lower_number))
+  for (at, number, tag) in [
+    (0, 23.0, 'a'),
+    (1, nan, 'b'),
+    (2, nan, 'c'),
+    (4, 20.0, 'd'),
+    (4, 18.0, 'e'),
+  ] {
+    _ = feed.push(minute(at), Tagged { number, tag })
+  }
+
+  last = Tagged { number: 18.0, tag: 'f' }
+  expect feed.push(minute(6), last) == [Due { position: 5, answer: last }]
+}
+
+test "a feed is right after NaNs that hid a change" {
+  items: List<F64?> = [nan, 950.0, nan, nan, nan, nan, 18.0, 21.0, 22.0, 19.0, 24.0, 23.0, 20.0]
+  expect answers(Feed.trailing(6, Job.medians(is_less)), items)[11..] == [21.0, 21.0]
+}
