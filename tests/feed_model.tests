@@ -16,7 +16,7 @@ fn is_due(case: Case, position: Int, latest: Int) -> Bool {
 }
 
 // What should be handed back for each item, and then for finishing.
-fn schedule<A: Copy>(case: Case, answers: [A?]) -> List<List<Due<A>>> {
+pub fn schedule<A: Copy>(case: Case, answers: [A?]) -> List<List<Due<A>>> {
   var handed = List.filled(answers.size + 1, List<Due<A>>())
   for position, answer in answers {
     var latest = position
@@ -28,9 +28,9 @@ fn schedule<A: Copy>(case: Case, answers: [A?]) -> List<List<Due<A>>> {
 }
 
 // A feed of either kind, so that a test can try each shape of window.
-type AnyFeed<T: Copy + Owned, A: Owned> = by_count(Feed<T, A>) | by_time(TimedFeed<T, A>)
+pub type AnyFeed<T: Copy + Owned, A: Owned> = by_count(Feed<T, A>) | by_time(TimedFeed<T, A>)
 
-fn AnyFeed.new(case: Case, job: Job<T, A>) -> AnyFeed<T, A> {
+pub fn AnyFeed.new(case: Case, job: Job<T, A>) -> AnyFeed<T, A> {
   match (case.shape, case.needing) {
     (:trailing(size), needing) => :by_count(Feed.trailing(size, job, needing))
     (:centered(size), needing) => :by_count(Feed.centered(size, job, needing))
@@ -41,14 +41,14 @@ fn AnyFeed.new(case: Case, job: Job<T, A>) -> AnyFeed<T, A> {
   }
 }
 
-fn AnyFeed.push(edit self, time: Moment, item: T?) -> List<Due<A>> {
+pub fn AnyFeed.push(edit self, time: Moment, item: T?) -> List<Due<A>> {
   match edit self {
     :by_count(feed) => feed.push(item)
     :by_time(feed) => feed.push(time, item)
   }
 }
 
-fn AnyFeed.finish(take self) -> List<Due<A>> {
+pub fn AnyFeed.finish(take self) -> List<Due<A>> {
   match take self {
     :by_count(feed) => feed.finish()
     :by_time(feed) => feed.finish()

@@ -65,7 +65,7 @@ fn Case.min_readings(self) -> Count {
 }
 
 // The stably sorted window at a position, or none if it has too few readings.
-fn Case.sorted_window(self, position: Int) -> List<Reading>? {
+pub fn Case.sorted_window(self, position: Int) -> List<Reading>? {
   so_far = @items[..position + 1].filter_map(item => item)
   later = @items[position + 1..].filter_map(item => item)
   now = @times[position]
@@ -100,7 +100,7 @@ pub fn Fraction.quantile(self) -> Quantile {
 }
 
 // Measures how far each place is from the fraction, so it shares no division with the package.
-fn pick(sorted: [Reading], fraction: Fraction, rounding: Round) -> Reading {
+pub fn pick(sorted: [Reading], fraction: Fraction, rounding: Round) -> Reading {
   (numerator, denominator) = fraction.terms()
   offsets = List.filled_by(sorted.size, at => at * denominator - (sorted.size - 1) * numerator)
   lower = offsets.find_last_where(offset => offset <= 0) else panic("the first isn't above it")
@@ -118,7 +118,7 @@ fn pick(sorted: [Reading], fraction: Fraction, rounding: Round) -> Reading {
   sorted[place]
 }
 
-fn median(sorted: [Reading]) -> Reading { sorted[(sorted.size - 1) / 2] }
+pub fn median(sorted: [Reading]) -> Reading { sorted[(sorted.size - 1) / 2] }
 
 test "medians agree with the model" (seed: u64) {
   case = draw_case(seed)
@@ -148,7 +148,7 @@ test "quantiles agree with the model, however they're rounded" (
     == rolling.quantiles(case.items, case.window(), wanted, is_lower, :floor)
 }
 
-fn Case.rank(self, position: Int) -> Rank? {
+pub fn Case.rank(self, position: Int) -> Rank? {
   sorted = try @sorted_window(position)
   Rank { place: try sorted.find(try @items[position]), size: sorted.size }
 }
@@ -177,7 +177,7 @@ pub fn is_far_by_position(reading: Reading, low: Reading, high: Reading) -> Bool
   (reading.position + 2 * low.position + 3 * high.position) % 5 < 3
 }
 
-fn Case.verdict(
+pub fn Case.verdict(
   self,
   position: Int,
   low: Fraction,
@@ -194,7 +194,7 @@ fn Case.verdict(
   if reading.level < bottom.level { :too_low } else { :too_high }
 }
 
-fn Case.cleaned(
+pub fn Case.cleaned(
   self,
   position: Int,
   low: Fraction,
@@ -233,7 +233,7 @@ test "replacements agree with the model" (seed: u64, first: Fraction, second: Fr
 pub type Limit = Int where 0 <= it <= 12
 
 // What the missing item at `position` becomes.
-fn Case.filled(self, position: Int, longest_gap: Int) -> Reading? {
+pub fn Case.filled(self, position: Int, longest_gap: Int) -> Reading? {
   var (first, last) = (position, position)
   while first > 0 and @items[first - 1] is none { first -= 1 }
   while last + 1 < @items.size and @items[last + 1] is none { last += 1 }
