@@ -18,12 +18,14 @@
 12. A feed never panics or hangs, whatever the comparison.
 13. A missing item is only ever filled with its own window's median, and only in a gap that's no longer than my limit.
 14. Filling never changes what cleaning does with a real reading.
+15. In a list or a feed, a NaN never spoils a window that doesn't hold it, however many got through before or after.
 
 ## Other rules
 - A window measured by count reaches past gaps: the last 5 are the last five real readings, however old.
 - A reading's neighbors are the other readings in its window, and never itself.
 - An outlier is replaced by its neighbors' median, and of two in the middle, by the one on its own side.
 - Refusing a NaN is a quick check that some NaNs get through. Treating NaNs as missing is the sure way, and README.md has to warn of that.
+- A NaN that gets through takes a position and counts as a reading. The windows that hold it may be wrong.
 - A position whose own reading is missing still gets its window's median and quantiles. It has no rank and no verdict, and `replace_outliers` leaves it missing unless it fills it.
 - At such a position, a centered window measured by count takes one more reading from before it, so that it keeps its size.
 - Near an end of the list, a centered window is cut short, and doesn't take more from its other side.

@@ -114,7 +114,7 @@ Add `needing: k` to change how many readings it takes to give an answer. A feed 
 
 `push` fails with `:time_goes_back` if the time is earlier than that of the last item taken, with `:before_itself` if the comparison uses `<=`, and with `:unordered` for a NaN. Each names the position that the item would have had. A refused item changes nothing, so catch the failure and go on.
 
-A NaN is only refused once some reading that the feed has taken differs from the first or from one of the four before it. **An earlier NaN gets through, and may spoil answers with no warning,** even after it has left the window. The feed still never panics or hangs. The sure way is to push each NaN as none, as the example does.
+A NaN is only refused once some reading that the feed has taken differs from the first or from one of the four before it. An earlier NaN gets through, takes a position and counts as a reading. **The windows that hold it may be wrong, with no warning,** but every window that holds no NaN gets the answer that stably sorting it gives. The sure way is to push each NaN as none, as the example does.
 
 ## Filling short gaps
 Give cleaning a `longest_gap`, on a list or a feed, and it fills each gap that's no longer than that. A longer gap stays missing, all of it.

@@ -1,11 +1,15 @@
 // Catches the two usual ways in which a comparison isn't an order: `<=` in place of `<`, and a NaN
 // among floats. Either would silently give wrong answers, and a NaN could spoil windows that it
 // isn't even in. To catch every faulty comparison, we'd have to try every three readings.
+//
+// A NaN only gets through while the readings are steady, which means that none has been seen to
+// differ from another. So steady readings are never sorted by their own values.
 
 part proofs/comparisons
 
 import ./places { is_lower, is_order }
 import ./problems { Problem }
+import ./trees { Entry }
 import ./windows { count_readings }
 
 // A NaN ties with everything, so it only stands out beside two readings that differ. To be sure of
@@ -119,12 +123,17 @@ internal inline fn is_before<T>(items: [T?], a: Size, b: Size, before: fn(T, T) 
 internal type Sample<T> =
   // The first reading, and then up to `look_back` of the latest.
   | steady(List<T>)
-  | changed(low: T, high: T)
+  | changed(Change<T>)
+
+// The reading at `position` was the first to differ, and `level` is the steady one that it differed
+// from. `low` and `high` are those two in order, so neither is a NaN.
+data Change<T> { position: Size, level: T, low: T, high: T }
 
 // Whether it's what's remembered of these items.
 internal spec fn Sample.is_of(self, items: [T?], before: fn(T, T) -> Bool) -> Bool {
   match self {
-    :changed(low, high) => before(low, high) and is_among(low, items) and is_among(high, items)
+    :changed(Change { low, high, .. }) =>
+      before(low, high) and is_among(low, items) and is_among(high, items)
     :steady(seen) => not shows_a_change(items, before)
       and has_first_and_latest(seen, items)
       and every reading in seen { is_among(reading, items) }
@@ -133,7 +142,9 @@ internal spec fn Sample.is_of(self, items: [T?], before: fn(T, T) -> Bool) -> Bo
 
 internal fn Sample.check(self, reading: T, position: Size, before: fn(T, T) -> Bool) fails Problem {
   if before(reading, reading) { fail :before_itself(position) }
-  if self is :changed(low, high) and not before(low, reading) and not before(reading, high) {
+  if self is :changed(Change { low, high, .. })
+      and not before(low, reading)
+      and not before(reading, high) {
     fail :unordered(position)
   }
 }
@@ -141,6 +152,7 @@ internal fn Sample.check(self, reading: T, position: Size, before: fn(T, T) -> B
 internal fn Sample.add<T: Copy + Owned>(
   edit self,
   reading: T,
+  position: Size,
   taken: ProofOnly<List<T?>>,
   before: fn(T, T) -> Bool,
 ) {
@@ -148,11 +160,25 @@ internal fn Sample.add<T: Copy + Owned>(
 
   :steady(seen) = edit self else return
   if seen.first_where(other => before(other, reading)) is some(lower) {
-    self = :changed(copy lower, reading)
+    self = :changed(Change { position, level: copy lower, low: copy lower, high: reading })
   } else if seen.first_where(other => before(reading, other)) is some(higher) {
-    self = :changed(reading, copy higher)
+    self = :changed(Change { position, level: copy higher, low: reading, high: copy higher })
   } else {
     if seen.size > look_back { seen.remove(1) }
     seen.push(reading)
   }
+}
+
+// Whether a feed puts `later` below `earlier` in its window. A steady reading may be a NaN, which
+// would send later ones to the wrong places, so each counts as being at the level. That's true of
+// those in a window with no NaN, since each ties with the next, and the last with the level.
+internal inline fn Sample.puts_below(
+  self,
+  later: Entry<T>,
+  earlier: Entry<T>,
+  before: fn(T, T) -> Bool,
+) -> Bool {
+  :changed(change) = self else return false
+  if earlier.position >= change.position { return before(later.reading, earlier.reading) }
+  later.position >= change.position and before(later.reading, change.level)
 }

@@ -107,7 +107,7 @@ internal fn Stream.push(edit self, mark: Mark, take reading: T?) -> List<Due<A>>
   if reading is some(value) {
     proof @sample.tells_nans(@items, value, @job.before)
     @sample.check(value, position, @job.before)
-    @sample.add(value, @items, @job.before)
+    @sample.add(value, position, @items, @job.before)
   } else {
     proof @sample.ignores_a_gap(@items, @job.before)
   }
@@ -192,14 +192,14 @@ inline fn Stream.slide(edit self) {
       entry = Entry { position: position + @entered, mark: item.mark, reading }
       proof adding(
         sorted.entries(),
-        sorted.place_for(reading, @job.before),
+        sorted.place_for(entry, (a, b) => @sample.puts_below(a, b, @job.before)),
         entry,
         @items,
         @marks,
         own_mark - @reach.back,
         @job.before,
       )
-      sorted = sorted.with_newest(entry, @job.before)
+      sorted = sorted.with_newest(entry, (a, b) => @sample.puts_below(a, b, @job.before))
     }
 
     @entered += 1

@@ -119,9 +119,9 @@ internal fn Tree.place_of(self, position: Size, reading: T, before: fn(T, T) -> 
 internal fn Tree.with_newest(
   take self,
   take newest: Entry<T>,
-  before: fn(T, T) -> Bool,
+  before: fn(Entry<T>, Entry<T>) -> Bool,
 ) -> Tree<T> {
-  spec place = (old self).place_for((old newest).reading, before)
+  spec place = (old self).place_for(old newest, before)
 
   require @size() < 1 << 56
   claim result.size() == (old self).size() + 1
@@ -132,7 +132,7 @@ internal fn Tree.with_newest(
 
   :node(node) = take self else return join(:empty, newest, :empty)
   Node { left, entry, right, .. } = take node
-  if before(newest.reading, entry.reading) {
+  if before(newest, entry) {
     balance(left.with_newest(newest, before), entry, right)
   } else {
     balance(left, entry, right.with_newest(newest, before))

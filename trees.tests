@@ -21,8 +21,8 @@ test "a tree agrees with a sorted list, and stays balanced" (seed: u64, signal: 
       :steady => 7
     }
 
-    tree =
-      tree.with_newest(Entry { position, mark: position, reading: (level, position) }, is_lower)
+    entry = Entry { position, mark: position, reading: (level, position) }
+    tree = tree.with_newest(entry, (a, b) => is_lower(a.reading, b.reading))
     window.push((level, position))
     for _ in 0..if rng.below(20) == 0 { rng.below(window.size + 1) } else { 0 } {
       expect tree.oldest_mark() == window.remove(0).1

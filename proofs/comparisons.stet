@@ -23,8 +23,9 @@ internal proof fn Sample.ignores_a_gap(self, items: [T?], before: fn(T, T) -> Bo
 // Its two readings that differ catch a NaN, and no reading that has a place in an order.
 internal proof fn Sample.tells_nans(self, items: [T?], reading: T, before: fn(T, T) -> Bool) {
   spec longer = items + [some(reading)]
-  spec is_caught =
-    self is :changed(low, high) and not before(low, reading) and not before(reading, high)
+  spec is_caught = self is :changed(Change { low, high, .. })
+    and not before(low, reading)
+    and not before(reading, high)
 
   require @is_of(items, before)
 

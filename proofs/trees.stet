@@ -51,15 +51,19 @@ proof fn belongs_on_one_side<T>(
   }
 }
 
-// Where `with_newest` puts a reading.
-internal spec fn Tree.place_for(self, reading: T, before: fn(T, T) -> Bool) -> Int {
+// Where `with_newest` puts an entry.
+internal spec fn Tree.place_for(
+  self,
+  newest: Entry<T>,
+  before: fn(Entry<T>, Entry<T>) -> Bool,
+) -> Int {
   claim 0 <= result <= @size()
-  claim result == 0 or not before(reading, @entries()[result - 1].reading)
-  claim result == @size() or before(reading, @entries()[result].reading)
+  claim result == 0 or not before(newest, @entries()[result - 1])
+  claim result == @size() or before(newest, @entries()[result])
 
   :node(node) = self else return 0
-  if before(reading, node.entry.reading) { return node.left.place_for(reading, before) }
-  node.left.size() + 1 + node.right.place_for(reading, before)
+  if before(newest, node.entry) { return node.left.place_for(newest, before) }
+  node.left.size() + 1 + node.right.place_for(newest, before)
 }
 
 // The place of the entry that `without_oldest` removes.
