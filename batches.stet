@@ -44,18 +44,28 @@ internal fn Batch.empty() -> Batch {
   Batch { span: Span { start: 0, end: 0 }, positions: [], slots: [] }
 }
 
-internal fn Batch.sort<T>(items: [T?], span: Span, before: fn(T, T) -> Bool) -> Batch {
+internal fn Batch.sort<T>(
+  items: [T?],
+  span: Span,
+  is_steady: Bool,
+  before: fn(T, T) -> Bool,
+) -> Batch {
   require span.start <= span.end <= items.size
   claim result.span == span and result.covers(items) and result.is_sorted(items, before)
 
-  positions = sorted_positions(items, span, before)
+  positions = sorted_positions(items, span, is_steady, before)
   var slots = List<Size?>.filled(span.end - span.start, none)
   for slot, position in positions { slots[position - span.start] = slot }
 
   Batch { span, positions, slots }
 }
 
-fn sorted_positions<T>(items: [T?], span: Span, before: fn(T, T) -> Bool) -> List<Size> {
+fn sorted_positions<T>(
+  items: [T?],
+  span: Span,
+  is_steady: Bool,
+  before: fn(T, T) -> Bool,
+) -> List<Size> {
   require span.start <= span.end <= items.size
   claim every position in result {
     span.start <= position < span.end and items[position] is not none
@@ -81,7 +91,12 @@ fn sorted_positions<T>(items: [T?], span: Span, before: fn(T, T) -> Bool) -> Lis
     if items[position] is not none { positions.push(position) }
   }
 
-  positions.sort_with((a, b) => is_before(items, a, b, before))
+  // Steady readings are in order already, as far as any window with no NaN can tell. There may be
+  // NaNs among them, and then a sort would be free to put them in any order.
+  if not is_steady {
+    positions.sort_with((a, b) => is_before(items, a, b, before))
+  }
+
   positions
 }
 

@@ -45,7 +45,8 @@ pub spec fn differ<T: Exact>(items: [T?], a: Int, b: Int, before: fn(T, T) -> Bo
   is_lower(items, a, b, before) or is_lower(items, b, a, before)
 }
 
-internal fn check_comparison<T>(items: [T?], before: fn(T, T) -> Bool) fails Problem {
+// Returns whether the readings are steady.
+internal fn check_comparison<T>(items: [T?], before: fn(T, T) -> Bool) -> Bool fails Problem {
   claim if is_order(items, before) { succeeds }
   claim if succeeds { not is_plainly_faulty(items, before) }
 
@@ -62,6 +63,8 @@ internal fn check_comparison<T>(items: [T?], before: fn(T, T) -> Bool) fails Pro
       fail :unordered(position)
     }
   }
+
+  unequal is none
 }
 
 // The positions of two readings, of which the first is lower. Comparing each with the first reading

@@ -19,6 +19,7 @@ const shortest_batch = 32
 internal type SortedWindow<T> {
   pub readonly items: [T?],
   pub readonly window: ProofOnly<Window>,
+  is_steady: Bool,
   ruler: Ruler,
   next_position: Size,
   span: Span,
@@ -86,11 +87,12 @@ internal fn SortedWindow.new(
   claim if succeeds { not is_plainly_faulty(items, before) }
 
   ruler = window.lay_along(items)
-  check_comparison(items, before)
+  is_steady = check_comparison(items, before)
   span = Span { start: 0, end: 0 }
   SortedWindow {
     items,
     window: proof_only(window),
+    is_steady,
     ruler,
     next_position: 0,
     span,
@@ -126,7 +128,7 @@ internal fn SortedWindow.slide_to(edit self, position: Size, before: fn(T, T) ->
 
   next = @ruler.span_at(position, @span)
   if next.end > @batch.span.end {
-    @batch = Batch.sort(@items, plan_batch(@items, next), before)
+    @batch = Batch.sort(@items, plan_batch(@items, next), @is_steady, before)
     @tally = Tally.new(@batch.positions.size)
     @span = Span { start: next.start, end: next.start }
   }
