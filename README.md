@@ -62,9 +62,11 @@ Two readings can't show which of them is wild, so a reading is only judged when 
 | `:time_goes_back(position)` | A window's times aren't in order |
 | `:sizes_differ(items, times)` | There isn't exactly one time for each item |
 | `:before_itself(position)` | The comparison uses `<=` in place of `<` |
-| `:unordered(position)` | A reading, such as a NaN, has no place in the order |
+| `:unordered(position)` | A reading has no place in the order, as happens with a NaN or a comparison that has a tolerance |
 
 The last two are quick checks that can't catch every faulty comparison. A NaN ties with everything, so it only shows beside two numbers that differ. It gets through if all the numbers are equal, or if the first reading is a NaN and there are at least four NaNs in a row wherever the numbers change. **The answers may then be wrong, with no warning:** in a column that has a number in every fifth row and NaN in the others, a median may be a NaN or a wild reading, and no outlier is flagged. Only `nan_as_missing` deals with every NaN.
+
+**A comparison with a tolerance, such as `a + 1 < b`, isn't a consistent order:** 0 ties with 1 and 1 with 2, yet 0 is lower than 2. It often goes unnoticed, and any answer may then be off by far more than the tolerance. Compare with a plain `<`, and put the tolerance in `is_far`.
 
 A count under 1, a negative `longest_gap`, a fraction outside 0 to 1, a range whose ends are swapped, a negative duration and a trailing time of 0 are mistakes in the calling code, and panic.
 

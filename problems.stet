@@ -14,8 +14,7 @@ pub Problem is Shown {
         "each item needs one time, but the lists' sizes are {items} and {times}"
       :before_itself(position) =>
         "the item at position {position} comes before itself, so compare with < and not <="
-      :unordered(position) =>
-        "the item at position {position} has no place in the order, as happens with a NaN"
+      :unordered(position) => "the item at position {position} has no place in the order, as happens with a NaN or a comparison that has a tolerance"
     }
   }
 }

@@ -106,10 +106,21 @@ test "each problem says what to look at" {
   expect "{Problem.before_itself(0)}"
     == "the item at position 0 comes before itself, so compare with < and not <="
   expect "{Problem.unordered(7)}"
-    == "the item at position 7 has no place in the order, as happens with a NaN"
+    == "the item at position 7 has no place in the order, as happens with a NaN or a comparison that has a tolerance"
 }
 
-// NOTES.md asks the owner about the NaNs that get through in a list like this.
+test "a comparison with a tolerance isn't blamed on a NaN alone" {
+  readings: List<Int?> = [0, 2, 1, 3]
+  expect rolling.medians(readings, Window.trailing(3), (a, b) => a + 1 < b) fails problem
+    and "{problem}"
+      == "the item at position 2 has no place in the order, as happens with a NaN or a comparison that has a tolerance"
+}
+
+test "a tolerance that goes unnoticed isn't refused" {
+  readings = List<Int?>.filled_by(2000, at => at * 37 % 101)
+  expect rolling.medians(readings, Window.trailing(101), (a, b) => a + 1 < b) succeeds
+}
+
 test "a slow sensor's column, with NaN where it has no reading, works after nan_as_missing" {
   numbers = [20.0, 21.0, 950.0, 22.0]
   column = List.filled_by(20, row => if row % 5 == 1 { numbers[row / 5] } else { nan })
