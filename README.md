@@ -50,7 +50,9 @@ For a list with no gaps, pass `values.map(value => some(value))`. For floats, al
 ## Quantiles and outliers
 A quantile is an exact fraction, `Quantile.percent(95)` or `Quantile.ratio(1, 3)`. Among n sorted readings it's at place fraction × (n − 1), counting from 0. If that's between two readings, `rounding` picks one: `:floor` the lower, `:ceiling` the higher and `:half_even` the nearer, or from halfway the one whose place is even.
 
-A reading's neighbors are the other readings in its window, and `UsualRange.between(low, high)` runs between two of their quantiles, each rounded outward. Some ordinary readings are always outside such a range: in a long window, about half are outside 25% to 75%. So either use a wide range, or pass `is_far(reading, low, high)`, which gets the range's ends and says whether a reading outside them is far enough to count. Windows always hold the original readings, never the replacements.
+A reading's neighbors are the other readings in its window, and `UsualRange.between(low, high)` runs between two of their quantiles, each rounded outward. Some ordinary readings are always outside such a range: in a long window, about half are outside 25% to 75%. So pass `is_far(reading, low, high)`, which gets the range's ends and says whether a reading outside them is far enough to count. Windows always hold the original readings, never the replacements.
+
+**A wide range is no substitute for `is_far`.** On a steady rise or fall, a trailing window has all of a reading's neighbors on one side of it, so the reading is outside even 0% to 100%. Without `is_far`, every reading that's judged is then flagged, and cleaning replaces it with one from half a window ago: with a window of 101, the last of 0 to 999 becomes 949. Use a centered window instead: with an odd n and a range that includes the median, `Window.centered(n)` keeps all of a steady rise or fall. Near an end of the list even that is one-sided, so leave it needing all n readings. If the window has to trail, give `is_far` a margin that's more than the trend moves in one window.
 
 If two neighbors are in the middle, a reading that's too high is replaced by the higher, and one that's too low by the lower.
 

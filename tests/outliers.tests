@@ -54,3 +54,27 @@ test "a wild reading isn't copied over its neighbor" {
   expect rolling.replace_outliers(readings, Window.centered(3), lowest_to_highest, less)
     == [22, 22, 22, 21, 21, 21]
 }
+
+fn trend(step: Int) -> List<Int?> { List<Int?>.filled_by(1000, at => at * step) }
+
+test "with no is_far, a trailing window replaces all of a steady rise or fall" {
+  step = each(1, -1)
+  readings = trend(step)
+  cleaned = rolling.replace_outliers(readings, Window.trailing(101), lowest_to_highest, less)
+  expect cleaned == readings[..100] + readings[50..950]
+  expect cleaned[999] == 949 * step
+}
+
+test "a steady rise or fall is kept by a centered window, or by a margin that covers it" {
+  readings = trend(each(1, -1))
+  only_the_median = UsualRange.between(Quantile.percent(50), Quantile.percent(50))
+  usual = each(lowest_to_highest, middle_half, only_the_median)
+  expect rolling.replace_outliers(readings, Window.centered(each(3, 101)), usual, less) == readings
+  expect rolling.replace_outliers(
+    readings,
+    Window.trailing(101),
+    usual,
+    less,
+    (reading, low, high) => reading < low - 101 or reading > high + 101,
+  ) == readings
+}
