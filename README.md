@@ -118,6 +118,25 @@ Add `needing: k` to change how many readings it takes to give an answer. A feed 
 
 `push` fails with `:time_goes_back` if the time is earlier than that of the last item taken, with `:before_itself` if the comparison uses `<=`, and with `:unordered` for a NaN. Each names the position that the item would have had. A refused item changes nothing, so catch the failure and go on.
 
+A feed can't tell a bad clock from a long silence, so it takes any time that doesn't go back. **After one time that's far in the future, it refuses every good reading until that time comes,** and the only way out is a new feed. So check each time against your own clock first:
+
+```stet
+import local/rolling { Job, TimedFeed }
+
+fn less(a: Int, b: Int) -> Bool { a < b }
+
+test "checking each time against my own clock first" {
+  var feed = TimedFeed.trailing(10m, Job.medians(less)), medians = List<Int?>()
+  now = Clock.now()
+  for (time, reading) in [(now - 2m, 20), (now + 365 * 24h, 21), (now - 1m, 22), (now, 24)] {
+    if time > Clock.now() + 5s { continue }  // The sensor's clock may be a little ahead of mine.
+    for due in feed.push(time, reading) { medians.push(due.answer) }
+  }
+
+  expect medians == [20, 20, 22]
+}
+```
+
 A NaN is only refused once some reading that the feed has taken differs from the first or from one of the four before it. An earlier NaN gets through, takes a position and counts as a reading. **The windows that hold it may be wrong, with no warning,** but every window that holds no NaN gets the answer that stably sorting it gives. The sure way is to push each NaN as none, as the example does.
 
 ## Filling short gaps

@@ -60,6 +60,13 @@ test "an item whose time goes back is refused, and takes no position" {
   expect show(feed.push(minute(10), 8)) == "3: 8"
 }
 
+test "a time that's far in the future is taken, and the good ones after it are refused" {
+  var feed = TimedFeed.trailing(10m, Job.medians(less))
+  expect show(feed.push(minute(0), 5)) == "0: 5"
+  expect show(feed.push(minute(365 * 24 * 60), 9)) == "1: 9"
+  for at in 2..=1001 { expect feed.push(minute(at), 7) fails :time_goes_back(2) }
+}
+
 test "the longest windows work, from the earliest time to the latest" {
   forever = Duration.from_seconds(Int.max_value())
   (earliest, latest) = (Moment.epoch() - forever, Moment.epoch() + forever)

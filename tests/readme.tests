@@ -37,6 +37,17 @@ test "feeding floats by time, with NaNs as missing" {
   expect medians == [none, 18.5, 18.0, 18.0, 18.5]
 }
 
+test "checking each time against my own clock first" {
+  var feed = TimedFeed.trailing(10m, Job.medians(less)), medians = List<Int?>()
+  now = Clock.now()
+  for (time, reading) in [(now - 2m, 20), (now + 365 * 24h, 21), (now - 1m, 22), (now, 24)] {
+    if time > Clock.now() + 5s { continue }  // The sensor's clock may be a little ahead of mine.
+    for due in feed.push(time, reading) { medians.push(due.answer) }
+  }
+
+  expect medians == [20, 20, 22]
+}
+
 test "filling short gaps" {
   readings: List<Int?> = [10, 12, 11, none, none, 13, none, none, none, 14]
   usual = UsualRange.between(Quantile.percent(25), Quantile.percent(75))
