@@ -11,14 +11,14 @@
 5. A replacement never affects another window. If my usual range includes the median, cleaning never copies a lone wild reading over another, whatever the window.
 6. A long window doesn't cost me a sort at each position.
 7. A call always finishes, with its answers or a refusal, and never panics.
-8. A comparison with `<=` is refused. So is a NaN, if some reading differs from the first or from one of the four before it. A feed goes by the readings that it has already taken.
+8. A comparison with `<=` is refused. So is a NaN, meaning a reading that ties with every other, if some reading differs from the first or from one of the four before it. A feed goes by the readings that it has already taken.
 9. With a sound comparison, a feed hands back exactly the answers that the list of the items it took would get, each once, in order, and just when it's due.
 10. A refused item changes nothing: the feed goes on as if I'd never sent it.
 11. A feed's memory depends on its longest window and on the positions still waiting, never on how long it has run.
 12. A feed never panics or hangs, whatever the comparison.
 13. A missing item is only ever filled with its own window's median, and only in a gap that's no longer than my limit.
 14. Filling never changes what cleaning does with a real reading.
-15. In a list or a feed, a NaN never spoils a window that doesn't hold it, however many got through before or after.
+15. In a list or a feed, a NaN never spoils a window that doesn't hold it, however many got through before or after. As in rule 8, that's a reading that ties with every other.
 
 ## Other rules
 - A window measured by count reaches past gaps: the last 5 are the last five real readings, however old.
@@ -26,6 +26,8 @@
 - An outlier is replaced by its neighbors' median, and of two in the middle, by the one on its own side.
 - Refusing a NaN is a quick check that some NaNs get through. Treating NaNs as missing is the sure way, and README.md has to warn of that.
 - A NaN that gets through takes a position and counts as a reading. The windows that hold it may be wrong.
+- A comparison with a tolerance isn't an order, and nor is one that meets a NaN in a record's second key. Either may go unrefused, and then any answer may be wrong.
+- A feed by time takes any time that doesn't go back, however far ahead it is.
 - A position whose own reading is missing still gets its window's median and quantiles. It has no rank and no verdict, and `replace_outliers` leaves it missing unless it fills it.
 - At such a position, a centered window measured by count takes one more reading from before it, so that it keeps its size.
 - Near an end of the list, a centered window is cut short, and doesn't take more from its other side.

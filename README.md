@@ -66,7 +66,9 @@ Two readings can't show which of them is wild, so a reading is only judged when 
 | `:before_itself(position)` | The comparison uses `<=` in place of `<` |
 | `:unordered(position)` | A reading has no place in the order, as happens with a NaN or a comparison that has a tolerance |
 
-The last two are quick checks that can't catch every faulty comparison. A NaN ties with everything, so it only shows beside two numbers that differ. It gets through if all the numbers are equal, or if the first reading is a NaN and there are at least four NaNs in a row wherever the numbers change. **The answers may then be wrong, with no warning:** in a column that has a number in every fifth row and NaN in the others, a median may be a NaN or a wild reading, and no outlier is flagged. Only `nan_as_missing` deals with every NaN.
+The last two are quick checks that can't catch every faulty comparison. A NaN ties with everything, so it only shows beside two numbers that differ. It gets through if all the numbers are equal, or if the first reading is a NaN and there are at least four NaNs in a row wherever the numbers change. **The windows that hold it may then be wrong, with no warning:** in a column that has a number in every fifth row and NaN in the others, a median may be a NaN or a wild reading, and no outlier is flagged. A window that holds no NaN is never spoiled, however many got through before or after it. Only `nan_as_missing` deals with every NaN.
+
+Everything here about NaNs is for a reading that ties with every other. **A record with a NaN in its second key isn't one,** since its first key still sets it apart from some. It may not be refused, and may spoil even the windows that don't hold it. So make such a record missing, as in `if record.value.is_nan() { none } else { some(record) }`, on a list or a feed.
 
 **A comparison with a tolerance, such as `a + 1 < b`, isn't a consistent order:** 0 ties with 1 and 1 with 2, yet 0 is lower than 2. It often goes unnoticed, and any answer may then be off by far more than the tolerance. Compare with a plain `<`, and put the tolerance in `is_far`.
 

@@ -1,6 +1,6 @@
 // A NaN that gets through may spoil the windows that hold it, but no others.
 
-import rolling { Due, Feed, Job, Quantile, Rank, TimedFeed, UsualRange }
+import rolling { Due, Feed, Job, Quantile, Rank, TimedFeed, UsualRange, Window }
 
 const nan = F64.nan()
 
@@ -70,4 +70,29 @@ test "a feed's records that tie keep their order once the NaNs have left" {
 test "a feed is right after NaNs that hid a change" {
   items: List<F64?> = [nan, 950.0, nan, nan, nan, nan, 18.0, 21.0, 22.0, 19.0, 24.0, 23.0, 20.0]
   expect answers(Feed.trailing(6, Job.medians(is_less)), items)[11..] == [21.0, 21.0]
+}
+
+fn is_lower_by_both(a: (Int, F64), b: (Int, F64)) -> Bool {
+  a.0 < b.0 or (a.0 == b.0 and a.1 < b.1)
+}
+
+test "a NaN in a second key isn't refused, but its record can be made missing" {
+  records: List<(Int, F64)> = [
+    (0, 1.0),
+    (1, 950.0),
+    (1, nan),
+    (1, 20.0),
+    (1, 21.0),
+    (1, 19.0),
+    (1, 22.0),
+  ]
+  window = Window.trailing(3)
+  expect rolling.medians(records.map(record => some(record)), window, is_lower_by_both) succeeds
+
+  var feed = Feed.trailing(3, Job.medians(is_lower_by_both))
+  for record in records { expect feed.push(record) succeeds }
+
+  items = records.map(record => if record.1.is_nan() { none } else { some(record) })
+  expect rolling.medians(items, window, is_lower_by_both).map(median => median?.1)
+    == [none, none, none, 20.0, 21.0, 20.0, 21.0]
 }
