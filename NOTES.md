@@ -1,7 +1,7 @@
 # Notes
 
 ## Open questions about the spec
-- **May a feed that fills gaps hand back a missing item late?** Until now, a trailing window's position was due with its own item. But with a limit of 1, the last item of 10, 12, 11, - becomes 11 if a reading follows or the feed is finished, and stays missing if another missing item follows. Answering at once would either fill the start of a real outage or differ from the list, against rules 13 and 9. So here a missing item that might be filled waits until its gap has ended or is longer than the limit. A centered window by time can have to wait too. Nothing else is later than it was, and with a limit of 0 nothing is.
+None.
 
 ## Rules that must always hold
 1. Every answer is one of my items: the very one that stably sorting that window would put there.
@@ -38,5 +38,6 @@
 - A refused item's time doesn't count as having come, so it makes no answer due.
 - A filled item is never a reading of any window, and doesn't count toward the three that filling takes.
 - Each item of a short gap is filled or not by its own window, so part of a gap may stay missing.
+- In a feed, a missing item that might be filled waits until its gap has ended or passed the limit, even in a trailing window.
 - A missing item whose window has too few readings to fill it doesn't wait for its gap to end, unless it's behind one that does.
 - A refused item neither ends a gap nor adds to its length.
