@@ -31,11 +31,18 @@ internal spec fn Batch.covers<T: Exact>(self, items: [T?]) -> Bool {
   }
 }
 
-// Whether its slots are in stably sorted order, given a comparison that can sort.
-internal spec fn Batch.is_sorted<T: Exact>(self, items: [T?], before: fn(T, T) -> Bool) -> Bool {
-  not is_order(items, before) or every later in 0..@positions.size {
+// Whether the positions are in stably sorted order, given a comparison that can sort. Those of
+// steady readings are just in order.
+internal spec fn are_sorted<T: Exact>(
+  positions: [Size],
+  items: [T?],
+  is_steady: Bool,
+  before: fn(T, T) -> Bool,
+) -> Bool {
+  if is_steady { return positions.strictly_sorted((a, b) => a < b) }
+  not is_order(items, before) or every later in 0..positions.size {
     every earlier in 0..later {
-      sorts_ahead(items, @positions[earlier], @positions[later], before)
+      sorts_ahead(items, positions[earlier], positions[later], before)
     }
   }
 }
@@ -51,7 +58,9 @@ internal fn Batch.sort<T>(
   before: fn(T, T) -> Bool,
 ) -> Batch {
   require span.start <= span.end <= items.size
-  claim result.span == span and result.covers(items) and result.is_sorted(items, before)
+  claim result.span == span
+    and result.covers(items)
+    and are_sorted(result.positions, items, is_steady, before)
 
   positions = sorted_positions(items, span, is_steady, before)
   var slots = List<Size?>.filled(span.end - span.start, none)
@@ -73,11 +82,7 @@ fn sorted_positions<T>(
 
   claim every position in span.start..span.end { items[position] is none or result.has(position) }
   claim result.all_distinct(position => position)
-  claim if is_order(items, before) {
-    every later in 0..result.size {
-      every earlier in 0..later { sorts_ahead(items, result[earlier], result[later], before) }
-    }
-  }
+  claim are_sorted(result, items, is_steady, before)
 
   var positions = List<Size>()
   for position in span.start..span.end {

@@ -7,9 +7,9 @@
 
 part proofs/comparisons
 
-import ./places { is_lower, is_order }
+import ./places { differ, has_a_place, is_lower, is_order, is_order_but_for_nans, ties_with_all }
 import ./problems { Problem }
-import ./trees { Entry }
+import ./trees { Entry, are_from, is_sorted_from }
 import ./windows { count_readings }
 
 // A NaN ties with everything, so it only stands out beside two readings that differ. To be sure of
@@ -25,12 +25,6 @@ pub spec fn is_plainly_faulty<T: Exact>(items: [T?], before: fn(T, T) -> Bool) -
   }
 }
 
-// Whether there's a reading at `position` that, like a NaN, is neither below nor above any other.
-pub spec fn ties_with_all<T: Exact>(items: [T?], position: Int, before: fn(T, T) -> Bool) -> Bool {
-  items.get(position) is some(some(_))
-    and every other in 0..items.size { not differ(items, position, other, before) }
-}
-
 // Whether some reading differs from the first, or from one of the four before it.
 pub spec fn shows_a_change<T: Exact>(items: [T?], before: fn(T, T) -> Bool) -> Bool {
   any later in 0..items.size {
@@ -41,14 +35,26 @@ pub spec fn shows_a_change<T: Exact>(items: [T?], before: fn(T, T) -> Bool) -> B
   }
 }
 
-pub spec fn differ<T: Exact>(items: [T?], a: Int, b: Int, before: fn(T, T) -> Bool) -> Bool {
-  is_lower(items, a, b, before) or is_lower(items, b, a, before)
+// Whether any NaNs got through only because the readings are steady.
+internal spec fn is_checked<T: Exact>(
+  items: [T?],
+  is_steady: Bool,
+  before: fn(T, T) -> Bool,
+) -> Bool {
+  opaque
+
+  if is_steady {
+    is_steady_until(items, items.size, before)
+  } else {
+    is_order(items, before) or not is_order_but_for_nans(items, before)
+  }
 }
 
 // Returns whether the readings are steady.
 internal fn check_comparison<T>(items: [T?], before: fn(T, T) -> Bool) -> Bool fails Problem {
   claim if is_order(items, before) { succeeds }
   claim if succeeds { not is_plainly_faulty(items, before) }
+  claim if succeeds { is_checked(items, result, before) }
 
   unequal = find_unequal_pair(items, before)
   for position, item in items {
@@ -135,11 +141,11 @@ data Change<T> { position: Size, level: T, low: T, high: T }
 // Whether it's what's remembered of these items.
 internal spec fn Sample.is_of(self, items: [T?], before: fn(T, T) -> Bool) -> Bool {
   match self {
-    :changed(Change { low, high, .. }) =>
-      before(low, high) and is_among(low, items) and is_among(high, items)
+    :changed(change) => change.is_first_in(items, before)
     :steady(seen) => not shows_a_change(items, before)
       and has_first_and_latest(seen, items)
       and every reading in seen { is_among(reading, items) }
+      and all_tie(seen, before)
   }
 }
 
@@ -159,7 +165,13 @@ internal fn Sample.add<T: Copy + Owned>(
   taken: ProofOnly<List<T?>>,
   before: fn(T, T) -> Bool,
 ) {
-  claim if (old self).is_of(taken, before) { @is_of(taken + [some(reading)], before) }
+  claim if (old self).is_of(taken, before)
+      and position == taken.size
+      and not (old self).refuses(reading, before) {
+    @is_of(taken + [some(reading)], before)
+  }
+
+  claim @follows(old self, position)
 
   :steady(seen) = edit self else return
   if seen.first_where(other => before(other, reading)) is some(lower) {

@@ -15,6 +15,54 @@ pub spec fn is_order<T: Exact>(items: [T?], before: fn(T, T) -> Bool) -> Bool {
   }
 }
 
+// Whether it would be an order without the NaNs, which are the readings that tie with every other.
+pub spec fn is_order_but_for_nans<T: Exact>(items: [T?], before: fn(T, T) -> Bool) -> Bool {
+  every a in 0..items.size {
+    (has_a_place(items, a, before) or ties_with_all(items, a, before))
+      and every b in 0..items.size {
+        not (is_lower(items, a, b, before) and is_lower(items, b, a, before))
+      }
+  }
+}
+
+// Whether any reading at `position` is, unlike a NaN, above the lower or below the higher of every
+// two that differ.
+pub spec fn has_a_place<T: Exact>(items: [T?], position: Int, before: fn(T, T) -> Bool) -> Bool {
+  items.get(position) is not some(some(_)) or every a in 0..items.size {
+    every b in 0..items.size {
+      if is_lower(items, a, b, before) {
+        is_lower(items, a, position, before) or is_lower(items, position, b, before)
+      }
+    }
+  }
+}
+
+// Whether the readings at `members` have to be sorted rightly. NaNs elsewhere are no excuse.
+pub spec fn can_sort<T: Exact>(items: [T?], members: [Int], before: fn(T, T) -> Bool) -> Bool {
+  is_order(items, before) or is_clear_of_nans(items, members, before)
+}
+
+pub spec fn is_clear_of_nans<T: Exact>(
+  items: [T?],
+  members: [Int],
+  before: fn(T, T) -> Bool,
+) -> Bool {
+  opaque
+
+  is_order_but_for_nans(items, before)
+    and every member in members { has_a_place(items, member, before) }
+}
+
+// Whether there's a reading at `position` that, like a NaN, is neither below nor above any other.
+pub spec fn ties_with_all<T: Exact>(items: [T?], position: Int, before: fn(T, T) -> Bool) -> Bool {
+  items.get(position) is some(some(_))
+    and every other in 0..items.size { not differ(items, position, other, before) }
+}
+
+pub spec fn differ<T: Exact>(items: [T?], a: Int, b: Int, before: fn(T, T) -> Bool) -> Bool {
+  is_lower(items, a, b, before) or is_lower(items, b, a, before)
+}
+
 // Whether the reading at position `a` is strictly lower than the one at `b`.
 pub spec fn is_lower<T: Exact>(items: [T?], a: Int, b: Int, before: fn(T, T) -> Bool) -> Bool {
   items.get(a) is some(some(x)) and items.get(b) is some(some(y)) and before(x, y)
@@ -36,7 +84,7 @@ pub spec fn sorted_place<T: Exact>(
 }
 
 // Whether a stable sort of the readings at `members` puts the one at `position` at `place`. It asks
-// nothing of a comparison that can't sort.
+// nothing of a comparison that can't sort them.
 pub spec fn is_placed<T: Exact>(
   position: Int,
   place: Int,
@@ -44,7 +92,7 @@ pub spec fn is_placed<T: Exact>(
   members: [Int],
   before: fn(T, T) -> Bool,
 ) -> Bool {
-  not is_order(items, before) or sorted_place(items, members, position, before) == place
+  not can_sort(items, members, before) or sorted_place(items, members, position, before) == place
 }
 
 // Whether `answer` is one of the readings at `members`, and the one that belongs at `place`.
@@ -59,4 +107,31 @@ pub spec fn is_reading_at<T: Exact>(
     identical(items.get(position), some(some(answer)))
       and is_placed(position, place, items, members, before)
   }
+}
+
+// What holds of a list's NaNs holds of those in its first part.
+internal proof fn nans_so_far<T: Exact>(so_far: [T?], items: [T?], before: fn(T, T) -> Bool) {
+  require so_far.size <= items.size, identical(so_far, items[..so_far.size])
+  claim if is_order_but_for_nans(items, before) { is_order_but_for_nans(so_far, before) }
+  claim every at in 0..items.size {
+    if has_a_place(items, at, before) { has_a_place(so_far, at, before) }
+  }
+
+  prove every a in 0..so_far.size {
+    every b in 0..so_far.size {
+      is_lower(so_far, a, b, before) == is_lower(items, a, b, before)
+    }
+  }
+}
+
+internal proof fn can_sort_so_far<T: Exact>(
+  so_far: [T?],
+  items: [T?],
+  members: [Int],
+  before: fn(T, T) -> Bool,
+) {
+  require so_far.size <= items.size, identical(so_far, items[..so_far.size])
+  claim if can_sort(items, members, before) { can_sort(so_far, members, before) }
+
+  nans_so_far(so_far, items, before)
 }

@@ -232,6 +232,7 @@ pub fn Run.has_the_ranks_of_a_list(self, lower: Set<(Int, Int)>) -> Bool fails P
     }
   } by {
     view.gives_places(@items, window, job.before)
+    view.has_the_only_rank(listed[view.position], @items, window, job.before)
   }
 
   @agrees(job, window, listed)

@@ -313,7 +313,7 @@ internal spec fn are_quantiles<T: Exact>(
     }
 }
 
-spec fn is_rank<T: Exact>(
+internal spec fn is_rank<T: Exact>(
   answer: Rank?,
   position: Int,
   items: [T?],

@@ -6,9 +6,9 @@
 
 part proofs/sorted_window
 
-import ./batches { Batch }
-import ./comparisons { check_comparison, is_plainly_faulty }
-import ./places { is_order, sorted_place, sorts_ahead }
+import ./batches { Batch, are_sorted }
+import ./comparisons { check_comparison, is_checked, is_plainly_faulty }
+import ./places { can_sort, is_order, sorted_place, sorts_ahead }
 import ./tally { Tally }
 import ./windows { Ruler, Span, Window, count_readings }
 
@@ -56,7 +56,13 @@ internal spec fn SortedWindow.is_ready_for(
   window: Window,
   before: fn(T, T) -> Bool,
 ) -> Bool {
-  @can_go_to(position, items) and identical(@window, window) and @batch.is_sorted(items, before)
+  @can_go_to(position, items) and identical(@window, window) and @is_sorted(before)
+}
+
+// Whether its batch was sorted by this comparison.
+internal spec fn SortedWindow.is_sorted(self, before: fn(T, T) -> Bool) -> Bool {
+  is_checked(@items, @is_steady, before)
+    and are_sorted(@batch.positions, @items, @is_steady, before)
 }
 
 // Whether `position` is between the two ends of what it holds.
@@ -67,9 +73,9 @@ internal spec fn SortedWindow.spans(self, position: Int) -> Bool {
 // Whether it holds the window at `position`, and gives each reading its place in a stable sort.
 internal spec fn SortedWindow.is_at(self, position: Int, before: fn(T, T) -> Bool) -> Bool {
   @spans(position)
-    and @batch.is_sorted(@items, before)
+    and @is_sorted(before)
     and @members() == @window.members(@items, position)
-    and (not is_order(@items, before) or every member in @members() {
+    and (not can_sort(@items, @members(), before) or every member in @members() {
       @place(member) == sorted_place(@items, @members(), member, before)
     })
 }
@@ -137,7 +143,7 @@ internal fn SortedWindow.slide_to(edit self, position: Size, before: fn(T, T) ->
   @span = next
   @next_position += 1
   proof span_has_the_members(self, position)
-  proof slots_give_places(self, before)
+  proof @slots_give_places(@members(), -1, before)
 }
 
 // The stretch to sort, starting with the window `first`. It's a few windows long, in positions or

@@ -2,12 +2,12 @@
 
 part proofs/streams
 
-import ./comparisons { Sample, shows_a_change, ties_with_all }
+import ./comparisons { Sample, shows_a_change }
 import ./gaps { are_missing, is_gap, is_in_short_gap, is_missing }
 import ./jobs { Job, View }
-import ./places { is_lower, is_order, sorts_ahead }
+import ./places { is_lower, is_order, sorts_ahead, ties_with_all }
 import ./problems { Problem }
-import ./trees { Entry, Mark, Tree, is_sorted_from, times_held }
+import ./trees { Entry, Mark, Tree, are_from, is_sorted_from, times_held }
 import ./windows { Count, Span, never_falls }
 
 // A position that a feed hands back. Its answer is what the same call on a list has there, so none
@@ -51,7 +51,7 @@ internal type Stream<T: Copy + Owned, A: Owned> {
   claim @sample.is_of(@items, @job.before)
   // Besides that sample, it holds just the items that are waiting, and one window in its tree.
   claim are_waiting(@waiting.items(), @answered, @items, @marks)
-  claim is_sorted_from(@sorted.entries(), @items, @job.before)
+  claim @sample.has_sorted(@sorted.entries(), @items, @job.before)
   claim has_all(
     @sorted.entries(),
     @items,
@@ -102,6 +102,7 @@ internal fn Stream.push(edit self, mark: Mark, take reading: T?) -> List<Due<A>>
       and not @is_settled(@answered)
   }
 
+  spec earlier = @sample
   position = @next_position()
   if @latest_mark is some(latest) and mark < latest { fail :time_goes_back(position) }
   if reading is some(value) {
@@ -112,7 +113,7 @@ internal fn Stream.push(edit self, mark: Mark, take reading: T?) -> List<Due<A>>
     proof @sample.ignores_a_gap(@items, @job.before)
   }
 
-  proof stays_sorted(@sorted.entries(), @items, @items + [reading], @job.before)
+  proof @sample.keeps_sorted(earlier, @sorted.entries(), @items, reading, @job.before)
   @items = proof_only(@items + [reading])
   @marks = proof_only(@marks + [Int(mark)])
   @waiting.push_back(Item { mark, reading })
@@ -184,22 +185,24 @@ inline fn Stream.slide(edit self) {
       and (@entered == 0 or item.mark - own_mark <= @reach.ahead) {
     invariant @entered <= @waiting.size and sorted.size() <= position + @entered
     invariant @entered <= 1 or @marks[position + @entered - 1] - own_mark <= @reach.ahead
-    invariant is_sorted_from(sorted.entries(), @items, @job.before)
+    invariant @sample.has_sorted(sorted.entries(), @items, @job.before)
     invariant has_all(sorted.entries(), @items, @marks, position + @entered, own_mark - @reach.back)
     decreases @waiting.size - @entered
 
     if item.reading is some(reading) {
       entry = Entry { position: position + @entered, mark: item.mark, reading }
+      spec (shorter, newest) = (sorted.entries(), entry)
+      sorted = sorted.with_newest(entry, (a, b) => @sample.puts_below(a, b, @job.before))
       proof adding(
+        shorter,
         sorted.entries(),
-        sorted.place_for(entry, (a, b) => @sample.puts_below(a, b, @job.before)),
-        entry,
+        newest,
         @items,
         @marks,
         own_mark - @reach.back,
+        @sample,
         @job.before,
       )
-      sorted = sorted.with_newest(entry, (a, b) => @sample.puts_below(a, b, @job.before))
     }
 
     @entered += 1
@@ -207,7 +210,7 @@ inline fn Stream.slide(edit self) {
 
   while own_mark - sorted.oldest_mark() > @reach.back {
     invariant sorted.size() <= position + @entered
-    invariant is_sorted_from(sorted.entries(), @items, @job.before)
+    invariant @sample.has_sorted(sorted.entries(), @items, @job.before)
     invariant has_all(sorted.entries(), @items, @marks, position + @entered, own_mark - @reach.back)
     decreases sorted.size()
 
@@ -218,8 +221,8 @@ inline fn Stream.slide(edit self) {
       @marks,
       position + @entered,
       own_mark - @reach.back,
-      @job.before,
     )
+    proof @sample.sorts_the_rest(sorted.entries(), sorted.place_of_oldest(), @items, @job.before)
     sorted = sorted.without_oldest()
   }
 
@@ -246,7 +249,7 @@ fn Stream.fills_next(self) -> Bool {
   claim (result and @gap.end == @items.size)
     == @reach.is_undecided(@items, @marks, @answered, @min_readings, @job.longest_gap)
 
-  proof @reach.counts_entries(@sorted.entries(), @items, @marks, @answered, @job.before)
+  proof @reach.counts_entries(@sorted.entries(), @items, @marks, @answered)
   @answered < @gap.end and gaps.can_fill(@gap, @job.longest_gap, @sorted.size(), @min_readings)
 }
 
@@ -258,6 +261,7 @@ fn Stream.answer_next(edit self) -> Due<A> {
     and result.position == old @answered
   claim is_answer(result, @job, @reach, @min_readings, @items, @marks)
 
+  proof @has_a_sorted_window()
   (position, is_to_be_filled) = (@answered, @fills_next())
   own = @waiting.pop_front() else panic("a position is waiting")
   @entered -= 1

@@ -6,7 +6,7 @@
 
 part proofs/trees
 
-import ./places { is_order, sorts_ahead }
+import ./places { can_sort, sorts_ahead }
 
 // Says how far along a feed an item is: its time in microseconds, or the number of readings up to
 // and including it. A feed's marks never go down.
@@ -37,14 +37,22 @@ internal spec fn is_sorted_from<T>(
   items: [T?],
   before: fn(T, T) -> Bool,
 ) -> Bool {
-  (every entry in entries {
-    identical(items.get(entry.position), some(some(entry.reading)))
-  })
-    and (not is_order(items, before) or every later in 0..entries.size {
+  are_from(entries, items)
+    and (not can_sort(items, positions_of(entries), before) or every later in 0..entries.size {
       every earlier in 0..later {
         sorts_ahead(items, entries[earlier].position, entries[later].position, before)
       }
     })
+}
+
+internal spec fn are_from<T>(entries: [Entry<T>], items: [T?]) -> Bool {
+  every entry in entries {
+    identical(items.get(entry.position), some(some(entry.reading)))
+  }
+}
+
+internal spec fn positions_of<T>(entries: [Entry<T>]) -> [Int] {
+  entries.map(entry => Int(entry.position))
 }
 
 internal spec fn times_held<T>(entries: [Entry<T>], position: Int) -> Int {
@@ -121,14 +129,20 @@ internal fn Tree.with_newest(
   take newest: Entry<T>,
   before: fn(Entry<T>, Entry<T>) -> Bool,
 ) -> Tree<T> {
-  spec place = (old self).place_for(old newest, before)
-
   require @size() < 1 << 56
   claim result.size() == (old self).size() + 1
-  claim identical(
+  claim is_added_at(
+    (old self).place_for(old newest, before),
+    old newest,
+    (old self).entries(),
     result.entries(),
-    (old self).entries()[..place] + [old newest] + (old self).entries()[place..],
+    before,
   )
+
+  // A caller's proof can't name that place, since it can't pass the same closure twice.
+  claim any place in 0..=(old self).size() {
+    is_added_at(place, old newest, (old self).entries(), result.entries(), before)
+  }
 
   :node(node) = take self else return join(:empty, newest, :empty)
   Node { left, entry, right, .. } = take node

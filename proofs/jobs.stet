@@ -202,6 +202,20 @@ proof fn View.is_not_beyond_both(
 
 // What a call on a list claims of an answer leaves only the one that the view gives.
 
+internal proof fn View.has_the_only_rank(
+  self,
+  answer: Rank?,
+  items: [T?],
+  window: Window,
+  before: fn(T, T) -> Bool,
+) {
+  require is_order(items, before), @shows(items, window, before)
+  require rolling.is_rank(answer, @position, items, window, before)
+  claim answer == @rank()
+
+  @gives_places(items, window, before)
+}
+
 internal proof fn View.has_the_only_verdict(
   self,
   answer: Verdict?,

@@ -24,14 +24,21 @@ internal proof fn leaving_one_out<T>(
   }
 
   sorted.appears_once(position)
+  leaves_one_fewer(members, position)
+  prove sorted.has_just(neighbors, position)
+  sorted.slots_give_places(neighbors, position, before)
   prove every member in neighbors {
     if sorted.is_at(position, before) {
       is_placed(member, place_without(sorted, position, member), sorted.items, neighbors, before)
     }
   } by {
-    sorted.places_follow_the_sort(position, member, before)
-    count_without(members, position, other => sorts_ahead(sorted.items, other, member, before))
+    sorted.places_follow_the_slots(position, member)
+    count_without(members, position, other => sorted.is_under(other, member))
   }
+}
+
+proof fn leaves_one_fewer(members: [Int], position: Int) {
+  claim neighbors_of(position, members).size == members.size - members.count_of(position)
 }
 
 proof fn count_without(members: [Int], position: Int, test: fn(Int) -> Bool) {

@@ -115,13 +115,7 @@ proof fn Run.stays_an_answer<A>(self, due: Due<A>, job: Job<Int, A>, sent: Int) 
   } by {
     @has_its_marks()
     streams.stays_sorted(view.sorted.entries(), @items[..sent], @items, job.before)
-    @reach().counts_entries(
-      view.sorted.entries(),
-      @items[..sent],
-      @marks()[..sent],
-      view.position,
-      job.before,
-    )
+    @reach().counts_entries(view.sorted.entries(), @items[..sent], @marks()[..sent], view.position)
     gaps.more_items_only_lengthen(@items[..sent], @items, view.position, job.longest_gap)
   }
 }

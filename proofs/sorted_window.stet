@@ -79,25 +79,72 @@ proof fn is_member<T>(sorted: SortedWindow<T>, position: Int) {
   prove range_list(sorted.span.start, sorted.span.end)[position - sorted.span.start] == position
 }
 
-proof fn slots_give_places<T>(sorted: SortedWindow<T>, before: fn(T, T) -> Bool) {
-  spec items = sorted.items
-  claim if is_order(items, before) and sorted.batch.is_sorted(items, before) {
-    every member in sorted.members() {
-      sorted.place(member) == sorted_place(items, sorted.members(), member, before)
+// Whether `kept` is its members, apart from any at `skipped`.
+internal spec fn SortedWindow.has_just(self, kept: [Int], skipped: Int) -> Bool {
+  (every member in @members() { member == skipped or kept.has(member) })
+    and every member in kept { @members().has(member) }
+}
+
+// One reading's slot is under another's just when a stable sort puts it ahead.
+proof fn SortedWindow.slots_follow_the_sort(
+  self,
+  a: Int,
+  b: Int,
+  kept: [Int],
+  skipped: Int,
+  before: fn(T, T) -> Bool,
+) {
+  spec (first, last) = (min(a, b), max(a, b))
+
+  require @is_sorted(before), can_sort(@items, kept, before), @has_just(kept, skipped)
+  require @members().has(a), @members().has(b)
+
+  claim is_under(@batch, a, @batch.slot(b) else 0) == sorts_ahead(@items, a, b, before)
+
+  prove @span.start <= first and last < @span.end
+  prove @batch.slot(a) is some(slot) and @batch.positions.get(slot) == a
+  prove @batch.slot(b) is some(slot) and @batch.positions.get(slot) == b
+  if a != b {
+    prove every between in first + 1..last {
+      if between != skipped and @items[between] is not none { kept.has(between) }
+    } by {
+      is_member(self, between)
+    }
+
+    comparisons.checked_readings_sort(@items, @is_steady, kept, first, last, skipped, before)
+  }
+}
+
+internal proof fn SortedWindow.slots_give_places(
+  self,
+  kept: [Int],
+  skipped: Int,
+  before: fn(T, T) -> Bool,
+) {
+  spec is_sortable =
+    @is_sorted(before) and can_sort(@items, kept, before) and @has_just(kept, skipped)
+
+  claim if is_sortable {
+    every member in kept {
+      kept.count(other => @is_under(other, member)) == sorted_place(@items, kept, member, before)
     }
   }
 
-  if is_order(items, before) and sorted.batch.is_sorted(items, before) {
-    prove every member in sorted.members() {
-      sorted.place(member) == sorted_place(items, sorted.members(), member, before)
+  if is_sortable {
+    prove every member in kept {
+      kept.count(other => @is_under(other, member)) == sorted_place(@items, kept, member, before)
     } by {
-      // One reading's slot is under another's just when a stable sort puts it ahead.
-      prove every other in sorted.members() {
-        is_under(sorted.batch, other, sorted.batch.slot(member) else 0)
-          == sorts_ahead(items, other, member, before)
+      prove every other in kept {
+        @is_under(other, member) == sorts_ahead(@items, other, member, before)
+      } by {
+        @slots_follow_the_sort(other, member, kept, skipped, before)
       }
     }
   }
+}
+
+internal spec fn SortedWindow.is_under(self, a: Int, b: Int) -> Bool {
+  is_under(@batch, a, @batch.slot(b) else 0)
 }
 
 internal proof fn SortedWindow.appears_once(self, position: Int) {
@@ -105,16 +152,10 @@ internal proof fn SortedWindow.appears_once(self, position: Int) {
   claim @members().count_of(position) == 1
 }
 
-internal proof fn SortedWindow.places_follow_the_sort(
-  self,
-  a: Int,
-  b: Int,
-  before: fn(T, T) -> Bool,
-) {
+internal proof fn SortedWindow.places_follow_the_slots(self, a: Int, b: Int) {
   require @members().has(a), @members().has(b)
-  claim if is_order(@items, before) and @batch.is_sorted(@items, before) {
-    sorts_ahead(@items, a, b, before) == (@place(a) < @place(b))
-  }
+  claim @is_under(a, b) == (@place(a) < @place(b))
+  claim @place(b) == @members().count(other => @is_under(other, b))
 
   tally_counts_members(self, @batch.slot(a) else 0)
   tally_counts_members(self, @batch.slot(b) else 0)

@@ -37,25 +37,40 @@ proof fn has_just<T>(entries: [Entry<T>], items: [T?], marks: [Int], end: Int, l
 
 proof fn adding<T>(
   entries: [Entry<T>],
-  place: Int,
+  longer: [Entry<T>],
   newest: Entry<T>,
   items: [T?],
   marks: [Int],
   lowest: Int,
+  sample: Sample<T>,
   before: fn(T, T) -> Bool,
 ) {
-  spec longer = entries[..place] + [newest] + entries[place..]
+  require any place in 0..=entries.size {
+    trees.is_added_at(place, newest, entries, longer, (a, b) => sample.puts_below(a, b, before))
+  }
 
-  require 0 <= place <= entries.size
-  require place == 0 or not before(newest.reading, entries[place - 1].reading)
-  require place == entries.size or before(newest.reading, entries[place].reading)
   require identical(items.get(newest.position), some(some(newest.reading)))
   require marks.get(newest.position) == Int(newest.mark)
-  require is_sorted_from(entries, items, before),
-    has_all(entries, items, marks, newest.position, lowest)
+  require sample.is_of(items, before), sample.has_sorted(entries, items, before)
+  require has_all(entries, items, marks, newest.position, lowest)
 
-  claim is_sorted_from(longer, items, before)
+  claim sample.has_sorted(longer, items, before)
   claim has_all(longer, items, marks, newest.position + 1, lowest)
+
+  prove every place in 0..=entries.size {
+    if trees.is_added_at(
+      place,
+      newest,
+      entries,
+      longer,
+      (a, b) => sample.puts_below(a, b, before),
+    ) {
+      sample.has_sorted(longer, items, before)
+        and has_all(longer, items, marks, newest.position + 1, lowest)
+    }
+  } by {
+    sample.sorts_the_newest(entries, place, newest, items, before)
+  }
 }
 
 proof fn removing<T>(
@@ -65,14 +80,12 @@ proof fn removing<T>(
   marks: [Int],
   end: Int,
   lowest: Int,
-  before: fn(T, T) -> Bool,
 ) {
   spec shorter = entries[..place] + entries[place + 1..]
 
   require 0 <= place < entries.size, entries[place].mark < lowest
-  require is_sorted_from(entries, items, before), has_all(entries, items, marks, end, lowest)
+  require has_all(entries, items, marks, end, lowest)
 
-  claim is_sorted_from(shorter, items, before)
   claim has_all(shorter, items, marks, end, lowest)
 }
 
@@ -90,6 +103,32 @@ internal proof fn stays_sorted<T>(
   require so_far.size <= items.size, identical(so_far, items[..so_far.size])
   require is_sorted_from(entries, so_far, before)
   claim is_sorted_from(entries, items, before)
+
+  places.can_sort_so_far(so_far, items, trees.positions_of(entries), before)
+}
+
+proof fn Stream.has_a_sorted_window(self) {
+  spec entries = @sorted.entries()
+
+  require @has_slid()
+
+  claim is_sorted_from(entries, @items, @job.before)
+
+  prove every a in entries {
+    every b in entries {
+      every at in a.position..=b.position {
+        @items.get(at) is not some(some(_)) or trees.positions_of(entries).has(at)
+      }
+    }
+  } by {
+    prove times_held(entries, a.position) > 0 and times_held(entries, b.position) > 0
+    prove @reach.covers(@marks, @answered, a.position)
+      and @reach.covers(@marks, @answered, b.position)
+    prove @reach.covers(@marks, @answered, at)
+    prove @items.get(at) is not some(some(_)) or times_held(entries, at) == 1
+  }
+
+  @sample.sorts_a_window(entries, @items, @job.before)
 }
 
 internal proof fn Reach.counts_entries<T>(
@@ -98,12 +137,11 @@ internal proof fn Reach.counts_entries<T>(
   items: [T?],
   marks: [Int],
   position: Int,
-  before: fn(T, T) -> Bool,
 ) {
   spec members = range_list(0, items.size)
     .filter(other => items.get(other) is some(some(_)) and @covers(marks, position, other))
 
-  require is_sorted_from(entries, items, before), @is_held_by(entries, items, marks, position)
+  require are_from(entries, items), @is_held_by(entries, items, marks, position)
 
   claim entries.size == @count_held(items, marks, position)
 

@@ -51,6 +51,21 @@ proof fn belongs_on_one_side<T>(
   }
 }
 
+// Whether `longer` is the entries with `newest` at `place`, where the two beside it agree that it
+// goes.
+internal spec fn is_added_at<T>(
+  place: Int,
+  newest: Entry<T>,
+  entries: [Entry<T>],
+  longer: [Entry<T>],
+  before: fn(Entry<T>, Entry<T>) -> Bool,
+) -> Bool {
+  0 <= place <= entries.size
+    and identical(longer, entries[..place] + [newest] + entries[place..])
+    and (place == 0 or not before(newest, entries[place - 1]))
+    and (place == entries.size or before(newest, entries[place]))
+}
+
 // Where `with_newest` puts an entry.
 internal spec fn Tree.place_for(
   self,
