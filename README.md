@@ -188,6 +188,9 @@ With any list, any window and any comparison that's a consistent order:
 - Each real reading is cleaned just as it is with no filling.
 - Sound input is never refused, and times that are out of order, or too few or too many, always are.
 
+With a comparison that's a consistent order apart from NaNs, on a list that isn't refused:
+- A window that holds no NaN gets the answers described above, however many NaNs are elsewhere in the list.
+
 With `<` on Ints:
 - At most half of a window is below its median, and at most half is above. That's also true of a replacement or a filled item, if your usual range includes the median.
 - If your usual range includes the median, a lone wild reading is never copied over another or into a gap. Lone means above all the other readings in the window, or below them all, so two that are equally wild may be copied.
@@ -200,7 +203,7 @@ With any comparison at all, even a faulty one:
 - Every call refuses a reading that ties with all the others, as a NaN does, provided that some reading differs from the first or from one of the four before it. Other NaNs get through.
 - A call doesn't sort each window afresh. It sorts a stretch of the list at a time, with at most four windows' worth of readings, plus 32. Each stretch but the last is at least half new, in positions or in readings. The rest of a call's work is only tested.
 
-For floats, it's proved that `medians` with `<` never refuses their order unless there's a NaN, and that after `nan_as_missing` it never panics or answers NaN.
+For floats, it's proved that `medians` with `<` never refuses their order unless there's a NaN, and that after `nan_as_missing` it never panics or answers NaN. If NaNs get through, at most half of a window that holds none is below its median, and at most half is above.
 
 ### Feeds
 With any job, any window and any comparison that's a consistent order:
@@ -209,6 +212,9 @@ With any job, any window and any comparison that's a consistent order:
 - A missing item waits for its gap to end exactly when no reading has followed it yet, and finishing the feed now would fill it or an earlier item of that gap.
 - Filling never holds back a real reading, and with a `longest_gap` of 0 it holds back nothing. It's only tested that 0 is a feed's default, and that the other five jobs never wait for a gap to end.
 - An item whose time is in order is never refused.
+
+With any job, any window and a comparison that's a consistent order apart from the NaNs that the feed takes:
+- A window that holds no NaN gets the answer that the call on a list would give there, if each NaN had been a sound reading.
 
 With any comparison at all, even a faulty one:
 - A refused item leaves the feed exactly as it was.
@@ -223,6 +229,7 @@ With any comparison at all, even a faulty one:
 - That the work for each item grows slowly with the window. With windows of up to 20,000 readings, and with gaps, bursts and a steady signal, each call makes under 27 comparisons for each item, and does at most twice the work that it does with a window of 10 (test/work.sh). With that window, a gap of 20,000 adds at most a tenth to the comparisons.
 - That a feed's work grows slowly too. For each job, on random, rising, falling and steady readings, a window of 10,000 takes at most 2.5 times the work of a window of 100 (test/feed_costs.sh).
 - The bytes that a feed uses. They don't grow with how long it has run, or with a million missing items in a trailing window, and the room that a gap took while it waited is given back (test/feed_costs.sh).
+- That no sound reading is refused after a NaN has got through. Also that after 50,000 NaNs, a million readings in a window of 100,001 take under 10 seconds' work, and no more memory as they go on (test/feed_costs.sh).
 - That a gap which is ten times as long takes about ten times the work to fill, and that an outage takes no more of a trailing feed's memory once it's longer than the limit (test/work.sh and test/feed_costs.sh).
 - That a gap only waits while a later item could change its first answer, and that filling leaves real readings alone even with a faulty comparison.
 - Which `Problem` a list's refusal gives, and the position that it names.

@@ -2,6 +2,7 @@
 // them. This file is only here for its proofs, and users can't import it.
 
 part proofs/proved, proved_feeds, proofs/proved_feeds, proved_gaps, proofs/proved_gaps
+part proved_nans, proofs/proved_nans
 
 import ./gaps
 import ./outliers { neighbors_of }

@@ -6,6 +6,7 @@ import ./jobs { View, is_far_in, is_lower_in }
 import ./places { is_order }
 import ./rolling { Due, Feed, Job, Problem, Rank, TimedFeed, Verdict }
 import ./streams { Reach, Stream, is_answer }
+import ./trees
 
 // Any kind of window. If `needing` is none, it's left with its own default.
 pub type Shape =
@@ -15,9 +16,17 @@ pub type Shape =
   | centered_time(radius: Duration, needing: Count?)
 
 // A feed is given the first `sent` of the items. If that's none, it's given them all and finished.
-pub data Run { shape: Shape, items: List<Int?>, times: List<Moment>, sent: Size? }
+// `with_nans` has the same gaps as the items, but may have other readings.
+pub data Run {
+  shape: Shape,
+  items: List<Int?>,
+  with_nans: List<Int?>,
+  times: List<Moment>,
+  sent: Size?,
+}
   where times.size == items.size
     and times.is_sorted()
+    and with_nans.map(item => item is none) == items.map(item => item is none)
     and (sent else 0) <= items.size
     and match shape {
       :trailing_time(length, _) => length > 0s
@@ -365,6 +374,8 @@ fn Run.agrees<A: Owned + Equal>(self, job: Job<Int, A>, window: Window, listed: 
 
   claim if is_order(@items, job.before) { succeeds and result }
 
+  // This call has the rule about NaNs proved for each job.
+  _ = @follow_with_nans(job, window, listed) catch _ {}
   @follow(job).all(due => due.answer == listed[due.position])
 }
 

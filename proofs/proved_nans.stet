@@ -1,0 +1,107 @@
+part of proved
+
+spec fn have_the_same_gaps(a: [Int?], b: [Int?]) -> Bool {
+  a.size == b.size and every at in 0..a.size { (a[at] is none) == (b[at] is none) }
+}
+
+proof fn count_the_same(a: [Int?], b: [Int?], end: Int) {
+  require have_the_same_gaps(a, b), 0 <= end <= a.size
+  decreases end
+  claim count_readings(a[..end]) == count_readings(b[..end])
+
+  if end > 0 { count_the_same(a, b, end - 1) }
+}
+
+proof fn Run.has_the_marks_of(self, other: Run) {
+  require other.shape == @shape, other.times == @times, have_the_same_gaps(@items, other.items)
+  claim other.marks() == @marks()
+
+  @has_its_marks()
+  other.has_its_marks()
+  prove every at in 0..@items.size { other.mark(at) == @mark(at) } by {
+    count_the_same(@items, other.items, at + 1)
+  }
+}
+
+proof fn gaps_are_as_short(a: [Int?], b: [Int?], position: Int, longest_gap: Int) {
+  require have_the_same_gaps(a, b)
+  claim gaps.is_in_short_gap(a, position, longest_gap)
+    == gaps.is_in_short_gap(b, position, longest_gap)
+
+  prove every start in 0..=a.size {
+    every end in 0..=a.size {
+      gaps.are_missing(a, start, end) == gaps.are_missing(b, start, end)
+    }
+  }
+}
+
+proof fn Run.spares_a_view(self, view: View<Int>, window: Window, before: fn(Int, Int) -> Bool) {
+  spec entries = view.sorted.entries()
+
+  require @is_measured_as(window), places.is_order_but_for_nans(@with_nans, before)
+  require @is_spared(view.position, window, before)
+  require @reach().frames(view, @with_nans, @marks(), before)
+
+  claim @reach().frames(view, @items, @marks(), before)
+
+  prove every entry in entries { window.holds(@items, view.position, entry.position) } by {
+    prove trees.times_held(entries, entry.position) > 0
+  }
+
+  prove @reach().covers(@marks(), view.position, view.position)
+  prove @items[view.position] is none or window.holds(@items, view.position, view.position)
+  prove places.is_clear_of_nans(@with_nans, trees.positions_of(entries), before)
+  prove every later in 0..entries.size {
+    every earlier in 0..later {
+      places.sorts_ahead(@items, entries[earlier].position, entries[later].position, before)
+    }
+  }
+}
+
+proof fn Run.spares_an_answer<A>(self, due: Due<A>, job: Job<Int, A>, window: Window) {
+  require @is_measured_as(window), places.is_order_but_for_nans(@with_nans, job.before)
+  require @is_spared(due.position, window, job.before)
+  require is_answer(due, job, @reach(), @min_readings(), @with_nans, @marks())
+  claim is_answer(due, job, @reach(), @min_readings(), @items, @marks())
+
+  gaps_are_as_short(@items, @with_nans, due.position, job.longest_gap)
+  prove every view: View<Int> {
+    if view.position == due.position and @reach().frames(view, @with_nans, @marks(), job.before) {
+      @reach().frames(view, @items, @marks(), job.before)
+    }
+  } by {
+    @spares_a_view(view, window, job.before)
+  }
+}
+
+// Floats are an order but for their NaNs, so any of them that aren't NaNs can be sorted.
+proof fn numbers_can_be_sorted(items: [F64?], members: [Int]) {
+  require every at in members {
+    items.get(at) is some(some(reading)) and not reading.is_nan()
+  }
+
+  claim places.can_sort(items, members, (a, b) => a < b)
+
+  prove every at, item in items {
+    if item is some(reading) and reading.is_nan() {
+      places.ties_with_all(items, at, (a, b) => a < b)
+    } else {
+      places.has_a_place(items, at, (a, b) => a < b)
+    }
+  }
+
+  prove places.is_clear_of_nans(items, members, (a, b) => a < b)
+}
+
+proof fn numbers_split_at(value: F64, place: Int, items: [F64?], members: [Int]) {
+  require every at in members {
+    items.get(at) is some(some(reading)) and not reading.is_nan()
+  }
+
+  require is_reading_at(value, place, items, members, (a, b) => a < b)
+  claim members.count(at => items.get(at) is some(some(reading)) and reading < value) <= place
+  claim members.count(at => items.get(at) is some(some(reading)) and reading > value)
+    < members.size - place
+
+  numbers_can_be_sorted(items, members)
+}
