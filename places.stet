@@ -116,12 +116,6 @@ internal proof fn nans_so_far<T: Exact>(so_far: [T?], items: [T?], before: fn(T,
   claim every at in 0..items.size {
     if has_a_place(items, at, before) { has_a_place(so_far, at, before) }
   }
-
-  prove every a in 0..so_far.size {
-    every b in 0..so_far.size {
-      is_lower(so_far, a, b, before) == is_lower(items, a, b, before)
-    }
-  }
 }
 
 internal proof fn can_sort_so_far<T: Exact>(

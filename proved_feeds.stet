@@ -83,7 +83,6 @@ fn Run.follow<A: Owned>(self, job: Job<Int, A>) -> List<Due<A>> fails Problem {
   }
 
   var feed = @feed(job), handed = List<Due<A>>()
-  proof @has_its_marks()
   for sent in 0..(@sent else @items.size) {
     invariant @has_fed(feed, job, sent) and handed.size == feed.stream().answered
     invariant every position in 0..handed.size { @is_settled(position, sent, job.longest_gap) }

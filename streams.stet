@@ -185,6 +185,8 @@ inline fn Stream.slide(edit self) {
       and (@entered == 0 or item.mark - own_mark <= @reach.ahead) {
     invariant @entered <= @waiting.size and sorted.size() <= position + @entered
     invariant @entered <= 1 or @marks[position + @entered - 1] - own_mark <= @reach.ahead
+
+    // The tree stays in order, and has each of the window's readings that has entered.
     invariant @sample.has_sorted(sorted.entries(), @items, @job.before)
     invariant has_all(sorted.entries(), @items, @marks, position + @entered, own_mark - @reach.back)
     decreases @waiting.size - @entered
@@ -209,6 +211,7 @@ inline fn Stream.slide(edit self) {
   }
 
   while own_mark - sorted.oldest_mark() > @reach.back {
+    // It stays in order, and only loses readings that the window has left behind.
     invariant sorted.size() <= position + @entered
     invariant @sample.has_sorted(sorted.entries(), @items, @job.before)
     invariant has_all(sorted.entries(), @items, @marks, position + @entered, own_mark - @reach.back)

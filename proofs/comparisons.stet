@@ -121,7 +121,6 @@ proof fn Sample.is_an_order(
 
   if self is :changed(change) {
     change.gives_a_place(a, items, before)
-    change.gives_a_place(b, items, before)
     change.gives_a_place(c, items, before)
   }
 }
@@ -147,18 +146,12 @@ internal proof fn Sample.sorts_the_newest(
 
   if is_order_but_for_nans(items, before) {
     prove every at in 0..place { @sorts_ahead(entries[at], newest, before) } by {
-      @is_an_order(entries[place - 1], entries[at], newest, items, before)
       @is_an_order(entries[at], entries[at], entries[place - 1], items, before)
-      @is_an_order(newest, entries[place - 1], entries[at], items, before)
     }
 
     prove every at in place..entries.size { @sorts_ahead(newest, entries[at], before) } by {
-      @is_an_order(entries[place], entries[at], newest, items, before)
       @is_an_order(entries[place], entries[at], entries[at], items, before)
-      @is_an_order(newest, entries[at], entries[place], items, before)
     }
-
-    prove @is_in_order(longer, before)
   }
 }
 
@@ -185,12 +178,6 @@ internal proof fn Sample.keeps_sorted(
   require earlier.has_sorted(entries, items, before), @is_of(items + [item], before)
   require @follows(earlier, items.size)
   claim @has_sorted(entries, items + [item], before)
-
-  places.nans_so_far(items, items + [item], before)
-  if is_order_but_for_nans(items + [item], before) {
-    if self is :changed(change) { prove not before(change.level, change.level) }
-    prove @is_in_order(entries, before)
-  }
 }
 
 // With no NaN from `first` to the change, the reading there ties with the level.
@@ -206,13 +193,6 @@ proof fn Change.is_level_with(self, first: Int, items: [T?], before: fn(T, T) ->
       is some(next) {
     @is_level_with(next, items, before)
     steady_readings_tie(items, @position, first, next, -1, before)
-    prove has_a_place(items, next, before)
-  } else {
-    prove every at in first + 1..@position { items[at] is none } by {
-      prove range_list(first + 1, @position)[at - first - 1] == at
-    }
-
-    prove count_readings(items[first + 1..@position]) == 0
   }
 }
 
@@ -233,7 +213,6 @@ internal proof fn Sample.sorts_as_the_readings(
 
   match self {
     :steady(_) => {
-      prove is_steady_until(items, items.size, before)
       steady_readings_tie(items, items.size, a.position, b.position, -1, before)
     }
     :changed(change) => {
@@ -278,8 +257,6 @@ internal proof fn Sample.sorts_a_window(
     } by {
       spec (a, b) = (entries[earlier], entries[later])
       prove @sorts_ahead(a, b, before)
-      @is_an_order(a, a, b, items, before)
-      prove a.position != b.position
       if a.position < b.position {
         @sorts_as_the_readings(a, b, items, before)
       } else {

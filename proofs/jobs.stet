@@ -139,7 +139,6 @@ internal proof fn View.gives_places(self, items: [T?], window: Window, before: f
 
   members_appear_once(items, window, @position)
   sorted_entries_are_placed(entries, items, members, before)
-  if @item is not none { prove times_held(entries, @position) == 1 }
 }
 
 // Leaving out the view's own reading moves each one above it down a place.

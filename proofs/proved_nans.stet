@@ -4,35 +4,15 @@ spec fn have_the_same_gaps(a: [Int?], b: [Int?]) -> Bool {
   a.size == b.size and every at in 0..a.size { (a[at] is none) == (b[at] is none) }
 }
 
-proof fn count_the_same(a: [Int?], b: [Int?], end: Int) {
-  require have_the_same_gaps(a, b), 0 <= end <= a.size
-  decreases end
-  claim count_readings(a[..end]) == count_readings(b[..end])
-
-  if end > 0 { count_the_same(a, b, end - 1) }
-}
-
 proof fn Run.has_the_marks_of(self, other: Run) {
   require other.shape == @shape, other.times == @times, have_the_same_gaps(@items, other.items)
   claim other.marks() == @marks()
-
-  @has_its_marks()
-  other.has_its_marks()
-  prove every at in 0..@items.size { other.mark(at) == @mark(at) } by {
-    count_the_same(@items, other.items, at + 1)
-  }
 }
 
 proof fn gaps_are_as_short(a: [Int?], b: [Int?], position: Int, longest_gap: Int) {
   require have_the_same_gaps(a, b)
   claim gaps.is_in_short_gap(a, position, longest_gap)
     == gaps.is_in_short_gap(b, position, longest_gap)
-
-  prove every start in 0..=a.size {
-    every end in 0..=a.size {
-      gaps.are_missing(a, start, end) == gaps.are_missing(b, start, end)
-    }
-  }
 }
 
 proof fn Run.spares_a_view(self, view: View<Int>, window: Window, before: fn(Int, Int) -> Bool) {
@@ -81,16 +61,6 @@ proof fn numbers_can_be_sorted(items: [F64?], members: [Int]) {
   }
 
   claim places.can_sort(items, members, (a, b) => a < b)
-
-  prove every at, item in items {
-    if item is some(reading) and reading.is_nan() {
-      places.ties_with_all(items, at, (a, b) => a < b)
-    } else {
-      places.has_a_place(items, at, (a, b) => a < b)
-    }
-  }
-
-  prove places.is_clear_of_nans(items, members, (a, b) => a < b)
 }
 
 proof fn numbers_split_at(value: F64, place: Int, items: [F64?], members: [Int]) {

@@ -122,9 +122,6 @@ proof fn Stream.has_a_sorted_window(self) {
     }
   } by {
     prove times_held(entries, a.position) > 0 and times_held(entries, b.position) > 0
-    prove @reach.covers(@marks, @answered, a.position)
-      and @reach.covers(@marks, @answered, b.position)
-    prove @reach.covers(@marks, @answered, at)
     prove @items.get(at) is not some(some(_)) or times_held(entries, at) == 1
   }
 
