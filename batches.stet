@@ -39,6 +39,8 @@ internal spec fn are_sorted<T: Exact>(
   is_steady: Bool,
   before: fn(T, T) -> Bool,
 ) -> Bool {
+  opaque
+
   if is_steady { return positions.strictly_sorted((a, b) => a < b) }
   not is_order(items, before) or every later in 0..positions.size {
     every earlier in 0..later {

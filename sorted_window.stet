@@ -143,7 +143,7 @@ internal fn SortedWindow.slide_to(edit self, position: Size, before: fn(T, T) ->
   @span = next
   @next_position += 1
   proof span_has_the_members(self, position)
-  proof @slots_give_places(@members(), -1, before)
+  proof @gives_places(before)
 }
 
 // The stretch to sort, starting with the window `first`. It's a few windows long, in positions or

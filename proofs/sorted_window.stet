@@ -143,6 +143,16 @@ internal proof fn SortedWindow.slots_give_places(
   }
 }
 
+proof fn SortedWindow.gives_places(self, before: fn(T, T) -> Bool) {
+  claim if @is_sorted(before) and can_sort(@items, @members(), before) {
+    every member in @members() {
+      @place(member) == sorted_place(@items, @members(), member, before)
+    }
+  }
+
+  @slots_give_places(@members(), -1, before)
+}
+
 internal spec fn SortedWindow.is_under(self, a: Int, b: Int) -> Bool {
   is_under(@batch, a, @batch.slot(b) else 0)
 }
