@@ -45,12 +45,12 @@ takes_no_more 'run(:replace_outliers, :random, 100, 2000)' 2000 \
   'run(:replace_outliers, :random, 100, 50_000)' 50_000
 takes_no_more 'run_by_time(2000)' 1949 'run_by_time(50_000)' 49_949
 
-# The owner's largest case: a million readings, and then a million missing items.
+# A window of 100,001 takes a million readings, and then a million missing items.
 takes_no_more 'keeps_its_median(100_001, 1_000_000, 0, 949_999)' true \
   'keeps_its_median(100_001, 1_000_000, 1_000_000, 949_999)' true
 at_most "$work" 10000000000 'units of work'
 
-# The owner's largest case with NaNs.
+# The same window takes a million readings after 50,000 NaNs have got through.
 takes_no_more 'recovers_from_nans(50_000, 200_000)' true 'recovers_from_nans(50_000, 1_000_000)' true
 at_most "$work" 10000000000 'units of work'
 

@@ -1,7 +1,6 @@
 import rolling { Problem, Window }
 import ./calls { Call }
-
-const nan = F64.nan()
+import ./helpers { nan }
 
 fn medians_of(readings: [F64?]) -> List<F64?> {
   rolling.medians(readings, Window.trailing(3), (a, b) => a < b)

@@ -2,7 +2,8 @@
 // each position is due.
 
 import random
-import rolling { Due, Feed, Job, Problem, Quantile, TimedFeed, UsualRange }
+import rolling { Due, Feed, Job, Problem, TimedFeed, UsualRange }
+import ./helpers { float_less, middle_half, nan }
 import ./model { Case, Fraction, Limit, Reading, draw_case, in_order, is_far_by_position, is_lower }
 
 // Whether `position` is due once the items up to and including `latest` have come.
@@ -123,8 +124,6 @@ test "a feed's verdicts and replacements are the list's, each when it's due" (
   )
 }
 
-const middle_half = UsualRange.between(Quantile.percent(25), Quantile.percent(75))
-
 fn cleaned(case: Case, limit: Limit) -> List<Reading?> {
   rolling.replace_outliers(case.items, case.window(), middle_half, is_lower, longest_gap: limit)
 }
@@ -160,8 +159,6 @@ test "a feed fills what a list does, as soon as no later item can change that" (
   expect feed.finish() == all_due[next..]
 }
 
-fn is_less(a: F64, b: F64) -> Bool { a < b }
-
 // Whether some reading differs from the first or from one of the four before it.
 fn has_changed(readings: [F64]) -> Bool {
   any later in 0..readings.size {
@@ -173,12 +170,12 @@ fn has_changed(readings: [F64]) -> Bool {
 
 // A NaN that's taken may spoil the answers, but it spoils both feeds' alike.
 test "just the faulty items are refused, and the feed goes on as if they'd never come" (seed: u64) {
-  (case, job) = (draw_case(seed), Job.ranks(is_less))
+  (case, job) = (draw_case(seed), Job.ranks(float_less))
   var rng = random.new(seed), feed = AnyFeed.new(case, job), spared = AnyFeed.new(case, job)
   var readings = List<F64>(), position = 0, latest = Moment.epoch()
   for _ in 0..60 {
     time = latest + [-1us, 0s, 0s, 1s, 9s][rng.below(5)]
-    choices: List<F64?> = [none, F64.nan(), F64.nan(), F64.nan(), 1.0, F64(rng.below(3))]
+    choices: List<F64?> = [none, nan, nan, nan, 1.0, F64(rng.below(3))]
     item = choices[rng.below(choices.size)]
     if feed is :by_time(_) and position > 0 and time < latest {
       expect feed.push(time, item) fails Problem.time_goes_back(at) and at == position

@@ -1,12 +1,8 @@
-// The owner's cases for feeds, and others that were worked out by hand.
+// Cases for feeds that were worked out by hand.
 
-import rolling { Due, Feed, Job, Quantile, Rank, TimedFeed, UsualRange }
-
-fn less(a: Int, b: Int) -> Bool { a < b }
-
-// Writes the positions as the owner does, with a dash for one that has no answer.
-fn show<A: Shown>(due: [Due<A>]) -> Text {
-  due.map(one => "{one.position}: {one.answer.map(answer => "{answer}") else "-"}").join(", ")
+import rolling { Due, Feed, Job, Quantile, Rank, TimedFeed }
+import ./helpers {
+  Tagged, float_less, has_lower_number, is_far, less, middle_half, minute, nan, show,
 }
 
 const spiked: List<Int?> = [20, 21, 950, none, 22, 24, 23]
@@ -37,8 +33,6 @@ test "each of many sensors has its own feed of texts" {
 
   expect heard == ["", "", "0: fig", "0: nut", "1: fig", "2: date", "1: nut"]
 }
-
-fn minute(count: Int) -> Moment { Moment.epoch() + count * 1m }
 
 test "a centered window by time waits for an item that's beyond its reach" {
   var feed = TimedFeed.centered(5m, Job.medians(less))
@@ -77,10 +71,6 @@ test "the longest windows work, from the earliest time to the latest" {
   var by_count = Feed.trailing(Int.max_value(), Job.medians(less), needing: 1)
   expect spiked[..3].map(item => show(by_count.push(item))) == ["0: 20", "1: 20", "2: 21"]
 }
-
-fn is_far(reading: Int, low: Int, high: Int) -> Bool { reading < low - 5 or reading > high + 5 }
-
-const middle_half = UsualRange.between(Quantile.percent(25), Quantile.percent(75))
 
 test "a centered window by count waits for later readings, and not for missing items" {
   var feed = Feed.centered(5, Job.replace_outliers(middle_half, less, is_far), needing: 3)
@@ -149,14 +139,10 @@ test "a refused item neither ends a gap nor adds to it" {
   expect show(feed.push(minute(4), next)) == handed
 }
 
-data Tagged { number: Int, tag: Char }
-
-fn has_lower_number(a: Tagged, b: Tagged) -> Bool { a.number < b.number }
-
 // The answers for five records that tie, in a window that hands each back one item late.
 fn answers_for_ties<A: Copy + Owned>(job: Job<Tagged, A>) -> List<A?> {
   var feed = Feed.centered(4, job, needing: 1)
-  records = [(2, 'a'), (1, 'b'), (2, 'c'), (2, 'd'), (1, 'e')]
+  records = [(2.0, 'a'), (1.0, 'b'), (2.0, 'c'), (2.0, 'd'), (1.0, 'e')]
   handed = records.map(((number, tag)) => feed.push(Tagged { number, tag })) + [feed.finish()]
   expect handed.map(due => due.map(one => Int(one.position))) == [[], [0], [1], [2], [3], [4]]
   handed[1..].map(due => copy due[0].answer)
@@ -172,14 +158,10 @@ test "records that tie keep their order" {
     == ["1b 2a 2a", "1b 2a 2c", "1b 2c 2d", "1b 2c 2d", "1e 2c 2d"]
 }
 
-fn is_less(a: F64, b: F64) -> Bool { a < b }
-
 fn is_at_most(a: F64, b: F64) -> Bool { a <= b }
 
-const nan = F64.nan()
-
 test "a NaN is refused once the readings have changed" {
-  var feed = Feed.trailing(3, Job.medians(is_less), needing: 1)
+  var feed = Feed.trailing(3, Job.medians(float_less), needing: 1)
   expect feed.push(1.0) == [Due { position: 0, answer: 1.0 }]
   expect feed.push(2.0) == [Due { position: 1, answer: 1.0 }]
   expect feed.push(nan) fails :unordered(2)
@@ -201,7 +183,7 @@ test "an item that's wrong twice over is refused for its time" {
 
 // Whether a NaN is refused after these readings, which are all taken.
 fn refuses_nan_after(readings: [F64?]) -> Bool {
-  var feed = Feed.trailing(2, Job.medians(is_less))
+  var feed = Feed.trailing(2, Job.medians(float_less))
   for reading in readings { _ = feed.push(reading) }
   _ = feed.push(nan) catch :unordered(position) { return position == readings.size }
   false

@@ -1,12 +1,7 @@
 // Two readings can't show which of them is wild, so it takes three in a window to judge one.
 
-import rolling { Quantile, UsualRange, Verdict, Window }
-
-fn less(a: Int, b: Int) -> Bool { a < b }
-
-fn is_far(reading: Int, low: Int, high: Int) -> Bool { reading < low - 5 or reading > high + 5 }
-
-const middle_half = UsualRange.between(Quantile.percent(25), Quantile.percent(75))
+import rolling { Verdict, Window }
+import ./helpers { is_far, less, middle_half, minute }
 
 fn verdicts(readings: [Int?], window: Window) -> List<Verdict?> {
   rolling.flag_outliers(readings, window, middle_half, less, is_far)
@@ -16,27 +11,23 @@ fn cleaned(readings: [Int?], window: Window) -> List<Int?> {
   rolling.replace_outliers(readings, window, middle_half, less, is_far)
 }
 
-fn at_minutes(minutes: [Int]) -> List<Moment> {
-  minutes.map(minute => Moment.epoch() + minute * 1m)
-}
-
 test "a wild first reading isn't copied over the second" {
   readings: List<Int?> = [950, 21, 22, 21, 22]
-  window = Window.trailing_time(at_minutes([0, 1, 2, 3, 4]), 10m)
+  window = Window.trailing_time([0, 1, 2, 3, 4].map(minute), 10m)
   expect cleaned(readings, window) == readings
   expect verdicts(readings, window) == [none, none, :usual, :usual, :usual]
 }
 
 test "a wild reading after an outage isn't copied over the next" {
   readings: List<Int?> = [20, 21, 22, -400, 22, 21, 22]
-  window = Window.trailing_time(at_minutes([0, 1, 2, 60, 61, 62, 63]), 10m)
+  window = Window.trailing_time([0, 1, 2, 60, 61, 62, 63].map(minute), 10m)
   expect cleaned(readings, window) == readings
   expect verdicts(readings, window) == [none, none, :usual, none, none, :usual, :usual]
 }
 
 test "a pair that's alone in its window doesn't change places" {
   readings: List<Int?> = [20, 21, 22, 950, 22, 20, 21, 22]
-  window = Window.centered_time(at_minutes([0, 1, 2, 30, 31, 60, 61, 62]), 5m)
+  window = Window.centered_time([0, 1, 2, 30, 31, 60, 61, 62].map(minute), 5m)
   expect cleaned(readings, window) == readings
   expect verdicts(readings, window) == [:usual, :usual, :usual, none, none, :usual, :usual, :usual]
 }
@@ -64,7 +55,7 @@ test "a window of two still gives medians and ranks" {
 }
 
 test "missing readings don't count toward the three" {
-  window = Window.centered_time(at_minutes([0, 1, 2, 3]), 5m)
+  window = Window.centered_time([0, 1, 2, 3].map(minute), 5m)
 
   two: List<Int?> = [21, none, none, 950]
   expect cleaned(two, window) == two
@@ -77,7 +68,7 @@ test "missing readings don't count toward the three" {
 
 test "judging starts at the third reading, or later if the window needs more" {
   readings: List<Int?> = [21, 22, 950, 21, -400]
-  window = Window.trailing_time(at_minutes([0, 1, 2, 3, 4]), 10m)
+  window = Window.trailing_time([0, 1, 2, 3, 4].map(minute), 10m)
   expect cleaned(readings, window) == [21, 22, 22, 21, 21]
   expect verdicts(readings, window) == [none, none, :too_high, :usual, :too_low]
 

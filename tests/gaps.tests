@@ -1,18 +1,11 @@
-// The owner's cases for filling gaps, and others that were worked out by hand.
+// Cases for filling gaps that were worked out by hand.
 
-import rolling { Quantile, UsualRange, Window }
-
-fn less(a: Int, b: Int) -> Bool { a < b }
-
-fn is_far(reading: Int, low: Int, high: Int) -> Bool { reading < low - 5 or reading > high + 5 }
-
-const middle_half = UsualRange.between(Quantile.percent(25), Quantile.percent(75))
+import rolling { Window }
+import ./helpers { Tagged, float_is_far, has_lower_number, is_far, less, middle_half, minute }
 
 fn cleaned(items: [Int?], window: Window, longest_gap: Int) -> List<Int?> {
   rolling.replace_outliers(items, window, middle_half, less, is_far, longest_gap)
 }
-
-fn minute(count: Int) -> Moment { Moment.epoch() + count * 1m }
 
 test "a gap is only filled if a limit is given" {
   items: List<Int?> = [20, 21, 950, none, 22, 24, 23]
@@ -48,17 +41,15 @@ test "a gap at either end counts like any other, in items and not in time" {
   expect cleaned(items, window, 2) == [12, 13, 11, 12, 12, none]
 }
 
-data Tagged { number: Int, tag: Char }
-
 test "a gap gets the very item that finding medians gives" {
-  records =
-    [(2, 'a'), (1, 'b'), (2, 'c'), (2, 'd')].map(((number, tag)) => some(Tagged { number, tag }))
+  pairs = [(2.0, 'a'), (1.0, 'b'), (2.0, 'c'), (2.0, 'd')]
+  records = pairs.map(((number, tag)) => some(Tagged { number, tag }))
   filled = rolling.replace_outliers(
     records + [none],
     Window.trailing(4),
     middle_half,
-    (a, b) => a.number < b.number,
-    (reading, low, high) => is_far(reading.number, low.number, high.number),
+    has_lower_number,
+    (reading, low, high) => float_is_far(reading.number, low.number, high.number),
     longest_gap: 1,
   )
   expect filled == records + [records[0]]

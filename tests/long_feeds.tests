@@ -1,9 +1,8 @@
 // Feeds that run for a long time. test/feed_costs.sh measures their work and their memory.
 
-import rolling { Count, Feed, Job, Quantile, TimedFeed, UsualRange }
+import rolling { Count, Feed, Job, Quantile, TimedFeed }
 import ./calls { Call }
-
-fn less(a: Int, b: Int) -> Bool { a < b }
+import ./helpers { float_less, less, middle_half, nan }
 
 type Signal = random | rising | falling | steady
 
@@ -29,14 +28,14 @@ fn count_handed_back<A: Copy + Owned>(
 
 fn run(call: Call, signal: Signal, size: Count, items: Int) -> Int {
   quartiles = [Quantile.percent(25), Quantile.percent(75)]
-  usual = UsualRange.between(quartiles[0], quartiles[1])
   match call {
     :medians => count_handed_back(Job.medians(less), signal, size, items)
     :quantile => count_handed_back(Job.quantile(quartiles[0], less), signal, size, items)
     :quantiles => count_handed_back(Job.quantiles(quartiles, less), signal, size, items)
     :ranks => count_handed_back(Job.ranks(less), signal, size, items)
-    :flag_outliers => count_handed_back(Job.flag_outliers(usual, less), signal, size, items)
-    :replace_outliers => count_handed_back(Job.replace_outliers(usual, less), signal, size, items)
+    :flag_outliers => count_handed_back(Job.flag_outliers(middle_half, less), signal, size, items)
+    :replace_outliers =>
+      count_handed_back(Job.replace_outliers(middle_half, less), signal, size, items)
   }
 }
 
@@ -61,13 +60,11 @@ test "a window by count keeps its median through a long gap" {
   expect keeps_its_median(1001, 10_000, 10_000, 9499)
 }
 
-fn is_less(a: F64, b: F64) -> Bool { a < b }
-
 // A reading each second, among them NaNs that get through, since the numbers never change.
 fn run_by_time(items: Int) -> Int {
-  var feed = TimedFeed.centered(50s, Job.medians(is_less)), handed = 0
+  var feed = TimedFeed.centered(50s, Job.medians(float_less)), handed = 0
   for second in 0..items {
-    choices: List<F64?> = [F64.nan(), 1.0, none]
+    choices: List<F64?> = [nan, 1.0, none]
     handed += feed.push(Moment.from_seconds(second), choices[second % 3]).size
   }
 
@@ -79,9 +76,9 @@ test "a long feed by time is only ever its reach behind" { expect run_by_time(10
 // Gives a trailing window of 2 * half + 1 a 5 and a NaN in turn, `half` of each, and then the whole
 // numbers in 0..readings. Returns whether each window that holds only those got its median.
 fn recovers_from_nans(half: Count, readings: Int) -> Bool {
-  var feed = Feed.trailing(2 * half + 1, Job.medians(is_less))
+  var feed = Feed.trailing(2 * half + 1, Job.medians(float_less))
   for position in 0..2 * half {
-    _ = feed.push(if position % 2 == 0 { 5.0 } else { F64.nan() })
+    _ = feed.push(if position % 2 == 0 { 5.0 } else { nan })
   }
 
   for number in 0..readings {
@@ -109,8 +106,7 @@ test "the positions of a gap are all due with the next reading" { expect outlast
 
 // Cleans ten readings, `gap` missing items and one more reading, and counts the items it fills.
 fn count_filled(gap: Int, longest_gap: Int) -> Int {
-  usual = UsualRange.between(Quantile.percent(25), Quantile.percent(75))
-  var feed = Feed.trailing(10, Job.replace_outliers(usual, less, longest_gap: longest_gap))
+  var feed = Feed.trailing(10, Job.replace_outliers(middle_half, less, longest_gap: longest_gap))
   var answers = 0
   for position in 0..gap + 11 {
     item = if 10 <= position < 10 + gap { none } else { some(7) }

@@ -1,7 +1,8 @@
 // Lists and windows that are far longer than the model's, and what they cost in comparisons.
 
-import rolling { Quantile, UsualRange, Window }
+import rolling { Window }
 import ./calls { Call }
+import ./helpers { middle_half }
 
 const size = 20_000
 
@@ -79,11 +80,10 @@ test "a long gap doesn't make the readings after it cost more" {
 // Cleans ten readings and then `gap` missing items, and counts the items it fills.
 fn count_filled(gap: Int, longest_gap: Int) -> Int {
   items = List<Int?>.filled(10, 7) + List<Int?>.filled(gap, none)
-  usual = UsualRange.between(Quantile.percent(25), Quantile.percent(75))
   cleaned = rolling.replace_outliers(
     items,
     Window.trailing(10),
-    usual,
+    middle_half,
     (a, b) => a < b,
     longest_gap: longest_gap,
   )

@@ -1,6 +1,5 @@
 import rolling { Window }
-
-fn less(a: Int, b: Int) -> Bool { a < b }
+import ./helpers { less }
 
 test "one wild reading doesn't move the median" {
   readings: List<Int?> = [20, 21, 950, 22, 21]

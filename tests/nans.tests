@@ -1,16 +1,7 @@
 // A NaN that gets through may spoil the windows that hold it, but no others.
 
-import rolling { Due, Feed, Job, Quantile, Rank, TimedFeed, UsualRange, Window }
-
-const nan = F64.nan()
-
-fn is_less(a: F64, b: F64) -> Bool { a < b }
-
-fn is_far(reading: F64, low: F64, high: F64) -> Bool { reading < low - 5.0 or reading > high + 5.0 }
-
-const middle_half = UsualRange.between(Quantile.percent(25), Quantile.percent(75))
-
-fn minute(count: Int) -> Moment { Moment.epoch() + count * 1m }
+import rolling { Due, Feed, Job, Rank, TimedFeed, Window }
+import ./helpers { Tagged, float_is_far, float_less, has_lower_number, middle_half, minute, nan }
 
 // The answer at each position, once the feed has been given these items and finished.
 fn answers<A: Copy + Owned>(take feed: Feed<F64, A>, items: [F64?]) -> List<A?> {
@@ -22,7 +13,7 @@ fn answers<A: Copy + Owned>(take feed: Feed<F64, A>, items: [F64?]) -> List<A?> 
 const waking: List<F64?> = [950.0, nan, 20.0, 21.0, 19.0, 22.0]
 
 test "a trailing feed's medians are right once a NaN has left, and the next NaN is refused" {
-  var feed = Feed.trailing(3, Job.medians(is_less))
+  var feed = Feed.trailing(3, Job.medians(float_less))
   medians = waking.map(item => copy feed.push(item)[0].answer)
   expect medians[..2] == [none, none] and medians[4..] == [20.0, 21.0]
   expect feed.push(nan) fails :unordered(6)
@@ -30,26 +21,22 @@ test "a trailing feed's medians are right once a NaN has left, and the next NaN 
 }
 
 test "a centered feed by time is right once a NaN has left" {
-  var feed = TimedFeed.centered(1m, Job.medians(is_less)), handed = List<Due<F64>>()
+  var feed = TimedFeed.centered(1m, Job.medians(float_less)), handed = List<Due<F64>>()
   for at, item in waking { handed.append(feed.push(minute(at), item)) }
   expect (handed + feed.finish())[3..].map(due => due.answer) == [20.0, 21.0, 19.0]
 }
 
 test "a feed fills a gap and replaces a wild reading once a NaN has left" {
-  job = Job.replace_outliers(middle_half, is_less, is_far, longest_gap: 1)
+  job = Job.replace_outliers(middle_half, float_less, float_is_far, longest_gap: 1)
   expect answers(Feed.trailing(3, job), [950.0, nan, 20.0, 21.0, 19.0, none, 22.0])[4..]
     == [19.0, 20.0, 22.0]
   expect answers(Feed.centered(5, job), [21.0, nan, 19.0, 20.0, 950.0, 19.0, 19.0])[4] == 19.0
 }
 
 test "a feed's ranks are right once a NaN has left" {
-  expect answers(Feed.trailing(3, Job.ranks(is_less)), [21.0, nan, 23.0, none, 19.0, 18.0])[5]
+  expect answers(Feed.trailing(3, Job.ranks(float_less)), [21.0, nan, 23.0, none, 19.0, 18.0])[5]
     == Rank { place: 0, size: 3 }
 }
-
-data Tagged { number: F64, tag: Char }
-
-fn has_lower_number(a: Tagged, b: Tagged) -> Bool { a.number < b.number }
 
 test "a feed's records that tie keep their order once the NaNs have left" {
   var feed = TimedFeed.trailing(4m, Job.medians(has_lower_number))
@@ -69,7 +56,7 @@ test "a feed's records that tie keep their order once the NaNs have left" {
 
 test "a feed is right after NaNs that hid a change" {
   items: List<F64?> = [nan, 950.0, nan, nan, nan, nan, 18.0, 21.0, 22.0, 19.0, 24.0, 23.0, 20.0]
-  expect answers(Feed.trailing(6, Job.medians(is_less)), items)[11..] == [21.0, 21.0]
+  expect answers(Feed.trailing(6, Job.medians(float_less)), items)[11..] == [21.0, 21.0]
 }
 
 fn is_lower_by_both(a: (Int, F64), b: (Int, F64)) -> Bool {

@@ -1,9 +1,7 @@
 import rolling { Quantile, UsualRange, Window }
-
-fn less(a: Int, b: Int) -> Bool { a < b }
+import ./helpers { less, middle_half }
 
 const lowest_to_highest = UsualRange.between(Quantile.percent(0), Quantile.percent(100))
-const middle_half = UsualRange.between(Quantile.percent(25), Quantile.percent(75))
 
 test "a reading is judged by the others in its window" {
   readings: List<Int?> = [20, 21, 950, 22, 21, -40, 21]

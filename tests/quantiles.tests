@@ -1,6 +1,5 @@
 import rolling { Quantile, Window }
-
-fn less(a: Int, b: Int) -> Bool { a < b }
+import ./helpers { less }
 
 test "several quantiles come in the order that they were asked for" {
   readings: List<Int?> = [50, 10, 40, 20, 30, 60]

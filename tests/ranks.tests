@@ -1,6 +1,5 @@
 import rolling { Rank, Window }
-
-fn less(a: Int, b: Int) -> Bool { a < b }
+import ./helpers { less }
 
 test "a rank says how many of the window's readings are lower" {
   readings: List<Int?> = [30, 10, none, 20, 40]
