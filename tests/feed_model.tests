@@ -2,7 +2,8 @@
 // each position is due.
 
 import random
-import rolling { Due, Feed, Job, Problem, TimedFeed, UsualRange }
+import rolling { Due, Job, Problem, UsualRange }
+import ./any_feed { AnyFeed, Played }
 import ./helpers { float_less, middle_half, nan }
 import ./model { Case, Fraction, Limit, Reading, draw_case, in_order, is_far_by_position, is_lower }
 
@@ -28,38 +29,8 @@ pub fn schedule<A: Copy>(case: Case, answers: [A?]) -> List<List<Due<A>>> {
   handed
 }
 
-// A feed of either kind, so that a test can try each shape of window.
-pub type AnyFeed<T: Copy + Owned, A: Owned> = by_count(Feed<T, A>) | by_time(TimedFeed<T, A>)
-
-pub fn AnyFeed.new(case: Case, job: Job<T, A>) -> AnyFeed<T, A> {
-  match (case.shape, case.needing) {
-    (:trailing(size), needing) => :by_count(Feed.trailing(size, job, needing))
-    (:centered(size), needing) => :by_count(Feed.centered(size, job, needing))
-    (:trailing_time(length), none) => :by_time(TimedFeed.trailing(length, job))
-    (:centered_time(radius), none) => :by_time(TimedFeed.centered(radius, job))
-    (:trailing_time(length), some(needing)) => :by_time(TimedFeed.trailing(length, job, needing))
-    (:centered_time(radius), some(needing)) => :by_time(TimedFeed.centered(radius, job, needing))
-  }
-}
-
-pub fn AnyFeed.push(edit self, time: Moment, item: T?) -> List<Due<A>> {
-  match edit self {
-    :by_count(feed) => feed.push(item)
-    :by_time(feed) => feed.push(time, item)
-  }
-}
-
-pub fn AnyFeed.finish(take self) -> List<Due<A>> {
-  match take self {
-    :by_count(feed) => feed.finish()
-    :by_time(feed) => feed.finish()
-  }
-}
-
 fn agrees<A: Copy + Owned + Equal>(case: Case, job: Job<Reading, A>, answers: [A?]) -> Bool {
-  var feed = AnyFeed.new(case, job), handed = List<List<Due<A>>>()
-  for position, item in case.items { handed.push(feed.push(case.times[position], item)) }
-  handed + [feed.finish()] == schedule(case, answers)
+  AnyFeed.new(case, job).play(case.items, case.times).handed == schedule(case, answers)
 }
 
 test "a feed's medians are the list's, each when it's due" (seed: u64) {
@@ -201,31 +172,24 @@ test "whatever the comparison, each position is handed back once, when it's due"
   case = draw_case(seed)
   before = is_before_by_chance(_, _, seed)
   for job in [Job.medians(before), Job.replace_outliers(middle_half, before)] {
-    var feed = AnyFeed.new(case, job), handed = List<List<Due<Reading>>>()
-    var taken = Case { ..case, items: [], times: [] }
-    for at, item in case.items {
-      handed.push(feed.push(case.times[at], item) catch :unordered(_) { continue })
-      taken.items.push(item)
-      taken.times.push(case.times[at])
+    played = AnyFeed.new(case, job).play(case.items, case.times, skips_unordered: true)
+    taken = Case {
+      ..case,
+      items: played.taken.map(at => copy case.items[at]),
+      times: played.taken.map(at => copy case.times[at]),
     }
 
-    handed.push(feed.finish())
-    answers = handed.flat_map(due => due.map(one => one.answer))
-    expect answers.size == taken.items.size and handed == schedule(taken, answers)
+    answers = played.answers()
+    expect answers.size == taken.items.size and played.handed == schedule(taken, answers)
   }
 }
 
-// The answers for the real readings that a feed takes, each with the push that handed it back.
-fn fed_readings(case: Case, job: Job<Reading, Reading>) -> List<(Int, Due<Reading>)> {
-  var feed = AnyFeed.new(case, job), taken = List<Reading?>(), handed = List<(Int, Due<Reading>)>()
-  for at, item in case.items {
-    now_due = feed.push(case.times[at], item) catch :unordered(_) { continue }
-    for due in now_due { handed.push((at, due)) }
-    taken.push(item)
-  }
-
-  for due in feed.finish() { handed.push((case.items.size, due)) }
-  handed.filter(((_, due)) => taken[due.position] is not none)
+// What a feed hands back, without the positions of its missing items.
+fn play_for_readings(case: Case, job: Job<Reading, Reading>) -> Played<Reading> {
+  Played { taken, handed } =
+    AnyFeed.new(case, job).play(case.items, case.times, skips_unordered: true)
+  kept = handed.map(due => due.filter(one => case.items[taken[one.position]] is not none))
+  Played { taken, handed: kept }
 }
 
 test "whatever the comparison, filling neither changes a real reading nor holds it back" (
@@ -233,8 +197,8 @@ test "whatever the comparison, filling neither changes a real reading nor holds 
   limit: Limit,
 ) {
   (case, before) = (draw_case(seed), is_before_by_chance(_, _, seed))
-  expect fed_readings(case, Job.replace_outliers(middle_half, before, longest_gap: limit))
-    == fed_readings(case, Job.replace_outliers(middle_half, before))
+  expect play_for_readings(case, Job.replace_outliers(middle_half, before, longest_gap: limit))
+    == play_for_readings(case, Job.replace_outliers(middle_half, before))
 
   unfilled = rolling.replace_outliers(
     case.items,

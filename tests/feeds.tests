@@ -1,6 +1,7 @@
 // Cases for feeds that were worked out by hand.
 
 import rolling { Due, Feed, Job, Quantile, Rank, TimedFeed }
+import ./any_feed { AnyFeed }
 import ./helpers {
   Tagged, float_less, has_lower_number, is_far, less, middle_half, minute, nan, show,
 }
@@ -141,11 +142,12 @@ test "a refused item neither ends a gap nor adds to it" {
 
 // The answers for five records that tie, in a window that hands each back one item late.
 fn answers_for_ties<A: Copy + Owned>(job: Job<Tagged, A>) -> List<A?> {
-  var feed = Feed.centered(4, job, needing: 1)
-  records = [(2.0, 'a'), (1.0, 'b'), (2.0, 'c'), (2.0, 'd'), (1.0, 'e')]
-  handed = records.map(((number, tag)) => feed.push(Tagged { number, tag })) + [feed.finish()]
-  expect handed.map(due => due.map(one => Int(one.position))) == [[], [0], [1], [2], [3], [4]]
-  handed[1..].map(due => copy due[0].answer)
+  pairs = [(2.0, 'a'), (1.0, 'b'), (2.0, 'c'), (2.0, 'd'), (1.0, 'e')]
+  records = pairs.map(((number, tag)) => some(Tagged { number, tag }))
+  played = AnyFeed.by_count(Feed.centered(4, job, needing: 1)).play(records)
+  expect played.handed.map(due => due.map(one => Int(one.position)))
+    == [[], [0], [1], [2], [3], [4]]
+  played.answers()
 }
 
 test "records that tie keep their order" {

@@ -2,8 +2,9 @@
 // with the model in model.tests, which sorts it afresh.
 
 import random
-import rolling { Due, Job, UsualRange }
-import ./feed_model { AnyFeed, schedule }
+import rolling { Job, UsualRange }
+import ./any_feed { AnyFeed }
+import ./feed_model { schedule }
 import ./model { Case, Fraction, Limit, Reading, draw_case, in_order, is_far_by_position }
 
 // A reading at this level ties with every other, as a NaN does.
@@ -45,15 +46,11 @@ fn without_nans(case: Case) -> List<Int> {
     .filter(position => case.sorted_window(position)?.any(reading => reading.level == nan) != true)
 }
 
-// All the answers that a feed gives. Unless it fills gaps, each has to come just when it's due.
+// A feed's answers. Unless it fills gaps, each has to come just when it's due.
 fn fed<A: Copy + Owned + Equal>(case: Case, job: Job<Reading, A>, fills: Bool = false) -> List<A?> {
-  var feed = AnyFeed.new(case, job), handed = List<List<Due<A>>>()
-  for position, item in case.items { handed.push(feed.push(case.times[position], item)) }
-  handed.push(feed.finish())
-
-  answers = handed.flat_map(due => due.map(one => one.answer))
-  expect fills or handed == schedule(case, answers)
-  answers
+  played = AnyFeed.new(case, job).play(case.items, case.times)
+  expect fills or played.handed == schedule(case, played.answers())
+  played.answers()
 }
 
 type Way = list | feed | feed_that_never_shows_a_change

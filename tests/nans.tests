@@ -1,13 +1,11 @@
 // A NaN that gets through may spoil the windows that hold it, but no others.
 
 import rolling { Due, Feed, Job, Rank, TimedFeed, Window }
+import ./any_feed { AnyFeed }
 import ./helpers { Tagged, float_is_far, float_less, has_lower_number, middle_half, minute, nan }
 
-// The answer at each position, once the feed has been given these items and finished.
 fn answers<A: Copy + Owned>(take feed: Feed<F64, A>, items: [F64?]) -> List<A?> {
-  var handed = List<Due<A>>()
-  for item in items { handed.append(feed.push(item)) }
-  (handed + feed.finish()).map(due => due.answer)
+  AnyFeed.by_count(feed).play(items).answers()
 }
 
 const waking: List<F64?> = [950.0, nan, 20.0, 21.0, 19.0, 22.0]
@@ -21,9 +19,8 @@ test "a trailing feed's medians are right once a NaN has left, and the next NaN 
 }
 
 test "a centered feed by time is right once a NaN has left" {
-  var feed = TimedFeed.centered(1m, Job.medians(float_less)), handed = List<Due<F64>>()
-  for at, item in waking { handed.append(feed.push(minute(at), item)) }
-  expect (handed + feed.finish())[3..].map(due => due.answer) == [20.0, 21.0, 19.0]
+  feed = AnyFeed.by_time(TimedFeed.centered(1m, Job.medians(float_less)))
+  expect feed.play(waking).answers()[3..] == [20.0, 21.0, 19.0]
 }
 
 test "a feed fills a gap and replaces a wild reading once a NaN has left" {
