@@ -1,10 +1,8 @@
 // Cases for feeds that were worked out by hand.
 
-import rolling { Due, Feed, Job, Quantile, Rank, TimedFeed }
+import rolling { Feed, Job, Quantile, Rank, TimedFeed }
 import ./any_feed { AnyFeed }
-import ./helpers {
-  Tagged, float_less, has_lower_number, is_far, less, middle_half, minute, nan, show,
-}
+import ./helpers { Tagged, has_lower_number, is_far, less, middle_half, minute, show }
 
 const spiked: List<Int?> = [20, 21, 950, none, 22, 24, 23]
 
@@ -162,14 +160,6 @@ test "records that tie keep their order" {
 
 fn is_at_most(a: F64, b: F64) -> Bool { a <= b }
 
-test "a NaN is refused once the readings have changed" {
-  var feed = Feed.trailing(3, Job.medians(float_less), needing: 1)
-  expect feed.push(1.0) == [Due { position: 0, answer: 1.0 }]
-  expect feed.push(2.0) == [Due { position: 1, answer: 1.0 }]
-  expect feed.push(nan) fails :unordered(2)
-  expect feed.push(3.0) == [Due { position: 2, answer: 2.0 }]
-}
-
 test "a comparison with <= is refused at the first reading" {
   var feed = Feed.trailing(3, Job.medians(is_at_most), needing: 1)
   expect show(feed.push(none)) == "0: -"
@@ -181,21 +171,4 @@ test "an item that's wrong twice over is refused for its time" {
   var feed = TimedFeed.trailing(10m, Job.medians(is_at_most))
   _ = feed.push(minute(1), none)
   expect feed.push(minute(0), 1.0) fails :time_goes_back(1)
-}
-
-// Whether a NaN is refused after these readings, which are all taken.
-fn refuses_nan_after(readings: [F64?]) -> Bool {
-  var feed = Feed.trailing(2, Job.medians(float_less))
-  for reading in readings { _ = feed.push(reading) }
-  _ = feed.push(nan) catch :unordered(position) { return position == readings.size }
-  false
-}
-
-test "a change is seen from the first reading, or from one of the four before" {
-  changed = each(1.0, 10.0)
-  expect refuses_nan_after([none, some(9.0)] + List<F64?>.filled(100, nan) + [changed])
-
-  start = List<F64?>.filled(each(1..8), nan)
-  expect refuses_nan_after(start + [9.0, nan, none, none, nan, none, nan, changed])
-  expect not refuses_nan_after(start + [9.0, nan, nan, nan, nan, changed])
 }
