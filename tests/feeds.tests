@@ -78,6 +78,15 @@ test "a centered window by count waits for later readings, and not for missing i
   expect show(feed.finish()) == "5: 24, 6: 23"
 }
 
+test "a centered window by count holds back a dead sensor's last readings" {
+  var feed = Feed.centered(5, Job.flag_outliers(middle_half, less, is_far), needing: 3)
+  expect [20, 21, 22, 21, 950].map(reading => show(feed.push(reading)))
+    == ["", "", "0: usual", "1: usual", "2: usual"]
+  for _ in 0..10 { expect feed.push(none).is_empty() }
+  expect show(feed.finish())
+    == "3: usual, 4: too_high, 5: -, 6: -, 7: -, 8: -, 9: -, 10: -, 11: -, 12: -, 13: -, 14: -"
+}
+
 test "a verdict takes three readings, and a replacement never affects a later window" {
   readings = [950, 20, 20, 20, 50, 50, 50]
   var flags = Feed.trailing(3, Job.flag_outliers(middle_half, less, is_far), needing: 1)

@@ -1,4 +1,5 @@
-import rolling { Window }
+import rolling { Feed, Job, Window }
+import ./any_feed { AnyFeed }
 import ./helpers { less }
 
 test "one wild reading doesn't move the median" {
@@ -12,6 +13,15 @@ test "a missing reading doesn't count toward the size or the minimum" {
   expect rolling.medians(readings, Window.trailing(3), less) == [none, none, none, none, none, 5, 7]
   expect rolling.medians(readings, Window.trailing(3).needing(2), less)
     == [none, none, 1, 1, 1, 5, 7]
+}
+
+test "a window that needs more readings than its size never answers, in a list or a feed" {
+  readings: List<Int?> = [1, 2, 3, 4, 5]
+  no_answers = List<Int?>.filled(5, none)
+  expect rolling.medians(readings, Window.trailing(3).needing(4), less) == no_answers
+
+  feed = AnyFeed.by_count(Feed.trailing(3, Job.medians(less), needing: 4))
+  expect feed.play(readings).answers() == no_answers
 }
 
 test "a list with no readings has no answers" {

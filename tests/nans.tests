@@ -3,7 +3,9 @@
 import rolling { Due, Feed, Job, Rank, TimedFeed, Window }
 import ./any_feed { AnyFeed }
 import ./calls { Call }
-import ./helpers { Tagged, float_is_far, float_less, has_lower_number, middle_half, minute, nan }
+import ./helpers {
+  Tagged, float_is_far, float_less, has_lower_number, middle_half, minute, nan, show,
+}
 
 // Which NaNs a call on a list refuses.
 
@@ -82,7 +84,33 @@ test "a change is seen from the first reading, or from one of the four before" {
   expect not refuses_nan_after(start + [9.0, nan, nan, nan, nan, changed])
 }
 
+test "a refused NaN neither ends a gap nor adds to it" {
+  job = Job.replace_outliers(middle_half, float_less, float_is_far, longest_gap: 1)
+  var feed = Feed.trailing(3, job)
+  for reading in [20.0, 21.0, 22.0] { _ = feed.push(reading) }
+  expect feed.push(none).is_empty()
+  for _ in 0..2 { expect feed.push(nan) fails :unordered(4) }
+  expect show(feed.push(23.0)) == "3: 21, 4: 23"
+}
+
+test "a refused NaN's time makes nothing due" {
+  var feed = TimedFeed.centered(5m, Job.medians(float_less))
+  expect feed.push(minute(0), 10.0).is_empty() and feed.push(minute(1), 20.0).is_empty()
+  expect feed.push(minute(60), nan) fails :unordered(2)
+  expect feed.push(minute(2), 30.0).is_empty()
+  expect show(feed.finish()) == "0: 20, 1: 20, 2: 20"
+}
+
 // A NaN that gets through may spoil the windows that hold it, but no others.
+
+test "a list is right on both sides of NaNs that hide a change" {
+  readings: List<F64?> = [nan, 20.0, 20.0, 20.0, nan, nan, nan, nan, 950.0, 950.0, 950.0]
+  medians = medians_of(readings)
+  expect medians[3] == 20.0 and medians[10] == 950.0
+
+  ranks = rolling.ranks(readings, Window.trailing(3), float_less)
+  expect ranks[each(3, 10)] == Rank { place: 2, size: 3 }
+}
 
 fn answers<A: Copy + Owned>(take feed: Feed<F64, A>, items: [F64?]) -> List<A?> {
   AnyFeed.by_count(feed).play(items).answers()

@@ -1,5 +1,5 @@
 import rolling { Quantile, UsualRange, Window }
-import ./helpers { less, middle_half }
+import ./helpers { is_far, less, middle_half }
 
 const lowest_to_highest = UsualRange.between(Quantile.percent(0), Quantile.percent(100))
 
@@ -75,4 +75,27 @@ test "a steady rise or fall is kept by a centered window, or by a margin that co
     less,
     (reading, low, high) => reading < low - 101 or reading > high + 101,
   ) == readings
+}
+
+test "two wild readings can hide each other in a short window" {
+  readings: List<Int?> = [20, 21, 22, 950, 950, 21, 20, 22]
+  expect rolling.replace_outliers(readings, Window.centered(5), middle_half, less, is_far)
+    == readings
+  expect rolling.replace_outliers(readings, Window.centered(7), middle_half, less, is_far)
+    == [20, 21, 22, 21, 22, 21, 20, 22]
+}
+
+test "a window by count reaches back past an outage, and may replace a good reading" {
+  earlier: List<Int?> = [20, 21, 22, 21, 20]
+  outage = List<Int?>.filled(10, none)
+  readings = earlier + outage + [60, 61, 62]
+  expect rolling.replace_outliers(readings, Window.trailing(5), middle_half, less, is_far)
+    == earlier + outage + [21, 61, 62]
+}
+
+test "a usual range needn't include the median, and a wild reading may then be copied" {
+  readings: List<Int?> = [20, 21, 950]
+  only_the_lowest = UsualRange.between(Quantile.percent(0), Quantile.percent(0))
+  expect rolling.replace_outliers(readings, Window.centered(3), only_the_lowest, less)
+    == [20, 950, 950]
 }
