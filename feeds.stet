@@ -5,7 +5,8 @@
 
 import ./jobs { Job }
 import ./problems { Problem }
-import ./streams { Due, Reach, Stream }
+import ./reaches { Reach }
+import ./streams { Due, Stream }
 import ./windows { Count }
 
 // A feed whose window is measured by count. It's unique so that `finish` uses it up.
@@ -15,15 +16,13 @@ pub unique type Feed<T: Copy + Owned, A: Owned> { internal readonly stream: Stre
 // A feed over the last `size` readings. Each position is due with its own item. It needs them all
 // to give an answer, unless `needing` gives another number.
 pub fn Feed.trailing(size: Count, take job: Job<T, A>, needing: Count? = none) -> Feed<T, A> {
-  Feed { stream: Stream.new(Reach { back: size - 1, ahead: 0, delay: 0 }, needing else size, job) }
+  Feed { stream: Stream.new(Reach.trailing(size), needing else size, job) }
 }
 
 // A feed over the `size` readings around each position, which is due once (size - 1) / 2 later
 // readings have come. It needs them all to give an answer, unless `needing` gives another number.
 pub fn Feed.centered(size: Count, take job: Job<T, A>, needing: Count? = none) -> Feed<T, A> {
-  later = (size - 1) / 2
-  reach = Reach { back: size / 2, ahead: later, delay: later }
-  Feed { stream: Stream.new(reach, needing else size, job) }
+  Feed { stream: Stream.new(Reach.centered(size), needing else size, job) }
 }
 
 // Takes the next item, where none is a missing reading, and returns the positions that are now due.
@@ -50,8 +49,7 @@ pub fn TimedFeed.trailing(
 ) -> TimedFeed<T, A> {
   require length > 0s
 
-  reach = Reach { back: length.micros() - 1, ahead: -1, delay: 0 }
-  TimedFeed { stream: Stream.new(reach, needing, job) }
+  TimedFeed { stream: Stream.new(Reach.trailing_time(length), needing, job) }
 }
 
 // A feed over the readings that are at most `radius` before or after each position. Times may tie,
@@ -64,8 +62,7 @@ pub fn TimedFeed.centered(
 ) -> TimedFeed<T, A> {
   require radius >= 0s
 
-  reach = Reach { back: radius.micros(), ahead: radius.micros(), delay: radius.micros() + 1 }
-  TimedFeed { stream: Stream.new(reach, needing, job) }
+  TimedFeed { stream: Stream.new(Reach.centered_time(radius), needing, job) }
 }
 
 // Takes the next item, where none is a missing reading, and returns the positions that are now due.

@@ -4,8 +4,9 @@ part of proved
 
 import ./jobs { View, is_far_in, is_lower_in }
 import ./places { is_order }
+import ./reaches { Reach }
 import ./rolling { Due, Feed, Job, Problem, Rank, TimedFeed, Verdict }
-import ./streams { Reach, Stream, is_answer }
+import ./streams { Stream, frames, is_answer }
 import ./trees
 
 // Any kind of window. If `needing` is none, it's left with its own default.

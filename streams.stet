@@ -7,17 +7,13 @@ import ./gaps { are_missing, is_gap, is_in_short_gap, is_missing }
 import ./jobs { Job, View }
 import ./places { is_lower, is_order, sorts_ahead, ties_with_all }
 import ./problems { Problem }
+import ./reaches { Reach }
 import ./trees { Entry, Mark, Tree, are_from, is_sorted_from, times_held }
 import ./windows { Count, Span, never_falls }
 
 // A position that a feed hands back. Its answer is what the same call on a list has there, so none
 // never means "not yet".
 pub data Due<A> { position: Size, answer: A? }
-
-// A window reaches `back` below its position's mark and `ahead` above it, as a Ruler's does. The
-// position is due once an item has come whose mark is at least `delay` above its own, unless it
-// has to wait for the end of its gap.
-internal data Reach { back: Int, ahead: Int, delay: Int } where back >= 0
 
 data Item<T> { mark: Mark, reading: T? }
 
@@ -252,7 +248,7 @@ fn Stream.fills_next(self) -> Bool {
   claim (result and @gap.end == @items.size)
     == @reach.is_undecided(@items, @marks, @answered, @min_readings, @job.longest_gap)
 
-  proof @reach.counts_entries(@sorted.entries(), @items, @marks, @answered)
+  proof counts_entries(@reach, @sorted.entries(), @items, @marks, @answered)
   @answered < @gap.end and gaps.can_fill(@gap, @job.longest_gap, @sorted.size(), @min_readings)
 }
 
@@ -286,40 +282,6 @@ fn Stream.answer_next(edit self) -> Due<A> {
 
 // The claims above use these definitions.
 
-// Whether a reading at `other` would be in the window at `position`.
-internal spec fn Reach.covers(self, marks: [Int], position: Int, other: Int) -> Bool {
-  0 <= position < marks.size
-    and 0 <= other < marks.size
-    and if other <= position {
-      marks[position] - marks[other] <= @back
-    } else {
-      marks[other] - marks[position] <= @ahead
-    }
-}
-
-internal spec fn Reach.is_due(self, marks: [Int], position: Int) -> Bool {
-  0 <= position < marks.size and marks[marks.size - 1] - marks[position] >= @delay
-}
-
-internal spec fn Reach.count_held<T: Exact>(self, items: [T?], marks: [Int], position: Int) -> Int {
-  range_list(0, items.size)
-    .count(other => items.get(other) is some(some(_)) and @covers(marks, position, other))
-}
-
-// Whether `position` would be filled if these items were all, but no reading has ended its gap.
-internal spec fn Reach.is_undecided<T: Exact>(
-  self,
-  items: [T?],
-  marks: [Int],
-  position: Int,
-  min_readings: Int,
-  longest_gap: Int,
-) -> Bool {
-  is_in_short_gap(items, position, longest_gap)
-    and are_missing(items, position, items.size)
-    and @count_held(items, marks, position) >= max(min_readings, 3)
-}
-
 // Whether no later item can change the answer at `position`.
 internal spec fn Stream.is_settled(self, position: Int) -> Bool {
   @reach.is_due(@marks, position)
@@ -327,29 +289,29 @@ internal spec fn Stream.is_settled(self, position: Int) -> Bool {
 }
 
 // Whether the entries are the readings of the window at `position`.
-spec fn Reach.is_held_by<T>(
-  self,
+spec fn holds_window<T>(
   entries: [Entry<T>],
+  reach: Reach,
   items: [T?],
   marks: [Int],
   position: Int,
 ) -> Bool {
   every other, item in items {
-    times_held(entries, other) == Int(item is not none and @covers(marks, position, other))
+    times_held(entries, other) == Int(item is not none and reach.covers(marks, position, other))
   }
 }
 
 // Whether it has the window and the gap of the first position that's waiting.
 spec fn Stream.has_slid(self) -> Bool {
   @entered > 0
-    and @reach.is_held_by(@sorted.entries(), @items, @marks, @answered)
+    and holds_window(@sorted.entries(), @reach, @items, @marks, @answered)
     and @sorted.oldest_mark() >= lowest_mark(@reach, @marks, @answered + 1)
     and (not is_missing(@items, @answered) or (is_gap(@gap, @items) and @answered < @gap.end))
 }
 
 // Whether `view` is the window at its position in these items.
-internal spec fn Reach.frames<T>(
-  self,
+internal spec fn frames<T>(
+  reach: Reach,
   view: View<T>,
   items: [T?],
   marks: [Int],
@@ -357,7 +319,7 @@ internal spec fn Reach.frames<T>(
 ) -> Bool {
   identical(items.get(view.position), some(view.item))
     and is_sorted_from(view.sorted.entries(), items, before)
-    and @is_held_by(view.sorted.entries(), items, marks, view.position)
+    and holds_window(view.sorted.entries(), reach, items, marks, view.position)
 }
 
 // Whether `due` has the job's answer for the window at its position in these items.
@@ -372,7 +334,7 @@ internal spec fn is_answer<T: Copy + Owned, A>(
   any view: View<T> {
     view.position == due.position
       and view.min_readings == min_readings
-      and reach.frames(view, items, marks, job.before)
+      and frames(reach, view, items, marks, job.before)
       and view.knows_its_gap(items, job.longest_gap)
       and identical(job.answer(view), due.answer)
   }

@@ -1,6 +1,7 @@
 // Says which positions of a list are in the window around each of them.
 
 import ./problems { Problem }
+import ./reaches { Reach }
 
 pub type Count = Int where it >= 1
 
@@ -8,8 +9,8 @@ pub type Count = Int where it >= 1
 pub type Window { extent: Extent, pub readonly min_readings: Count }
 
 type Extent =
-  // `so_far` counts readings up to and including the position, and `later` those after it.
-  | by_count(so_far: Count, later: Int)
+  | trailing(size: Count)
+  | centered(size: Count)
   | trailing_time(times: Times, length: Length)
   | centered_time(times: Times, radius: Radius)
 
@@ -26,13 +27,19 @@ pub spec fn Window.holds<T: Exact>(self, items: [T?], position: Int, other: Int)
   items.get(other) is some(some(_)) and @reaches(items, position, other)
 }
 
-// Whether a reading at `other` would be in the window at `position`.
+// Whether a reading at `other` would be in the window at `position`. The sums in reaches.stet are
+// proved against this, so it doesn't use them.
 pub spec fn Window.reaches<T: Exact>(self, items: [T?], position: Int, other: Int) -> Bool {
   @fits(items.size) and 0 <= position < items.size and 0 <= other < items.size and match @extent {
-    :by_count(so_far, later) => if other <= position {
-      count_readings(items[other + 1..position + 1]) < so_far
+    :trailing(size) => if other <= position {
+      count_readings(items[other + 1..position + 1]) < size
     } else {
-      count_readings(items[position + 1..other + 1]) <= later
+      count_readings(items[position + 1..other + 1]) == 0
+    }
+    :centered(size) => if other <= position {
+      count_readings(items[other + 1..position + 1]) <= size / 2
+    } else {
+      count_readings(items[position + 1..other + 1]) <= (size - 1) / 2
     }
     :trailing_time(times, length) => other <= position and times[position] - times[other] < length
     :centered_time(times, radius) => (times[position] - times[other]).abs() <= radius
@@ -42,7 +49,7 @@ pub spec fn Window.reaches<T: Exact>(self, items: [T?], position: Int, other: In
 // Whether it can be laid along a list of this size.
 pub spec fn Window.fits(self, size: Int) -> Bool {
   match @extent {
-    :by_count(_, _) => true
+    :trailing(_) | :centered(_) => true
     :trailing_time(times, _) | :centered_time(times, _) => times.size == size
   }
 }
@@ -51,7 +58,7 @@ pub spec fn count_readings<T: Exact>(items: [T?]) -> Int { items.count(item => i
 
 // The last `size` readings, up to and including each position. It needs them all to give an answer.
 pub fn Window.trailing(size: Count) -> Window {
-  Window { extent: :by_count(size, 0), min_readings: size }
+  Window { extent: :trailing(size), min_readings: size }
 }
 
 // The `size` readings around each position. It needs them all to give an answer. An even size has
@@ -59,8 +66,7 @@ pub fn Window.trailing(size: Count) -> Window {
 pub fn Window.centered(size: Count) -> Window {
   claim never panics
 
-  later = (size - 1) / 2
-  Window { extent: :by_count(size - later, later), min_readings: size }
+  Window { extent: :centered(size), min_readings: size }
 }
 
 // The readings up to and including each position that are less than `length` older than it. `times`
@@ -104,10 +110,9 @@ internal spec fn Span.count_in<T: Exact>(self, items: [T?]) -> Int {
   if @start <= @end <= items.size { count_readings(items[@start..@end]) } else { 0 }
 }
 
-// A window laid along one list. Each position has a mark, and the marks never go down. A window
-// reaches `back` below its position's mark and `ahead` above it.
-internal type Ruler { marks: List<Int>, back: Int, ahead: Int }
-  claim @back >= 0 and never_falls(@marks) and can_be_subtracted(@marks)
+// A window laid along one list, with the mark of each position.
+internal type Ruler { marks: List<Int>, reach: Reach }
+  claim never_falls(@marks) and can_be_subtracted(@marks)
 
 spec fn can_be_subtracted(marks: [Int]) -> Bool {
   every mark in marks { -(1 << 62) < mark < 1 << 62 }
@@ -122,13 +127,7 @@ internal spec fn never_falls(marks: [Int]) -> Bool {
 internal spec fn Ruler.size(self) -> Int { @marks.size }
 
 internal spec fn Ruler.reaches(self, position: Int, other: Int) -> Bool {
-  0 <= position < @marks.size
-    and 0 <= other < @marks.size
-    and if other <= position {
-      @marks[position] - @marks[other] <= @back
-    } else {
-      @marks[other] - @marks[position] <= @ahead
-    }
+  @reach.covers(@marks, position, other)
 }
 
 internal spec fn Ruler.measures<T: Exact>(self, window: Window, items: [T?]) -> Bool {
@@ -144,22 +143,15 @@ internal fn Window.lay_along<T>(self, items: [T?]) -> Ruler {
   claim if succeeds { result.measures(self, items) }
 
   match @extent {
-    :by_count(so_far, later) => Ruler {
-      marks: running_counts(items),
-      back: so_far - 1,
-      ahead: later,
-    }
-
-    // Reaching -1 ahead leaves out even the later items that have the same time.
+    :trailing(size) => Ruler { marks: running_counts(items), reach: Reach.trailing(size) }
+    :centered(size) => Ruler { marks: running_counts(items), reach: Reach.centered(size) }
     :trailing_time(times, length) => Ruler {
       marks: microseconds(times, items.size),
-      back: length.micros() - 1,
-      ahead: -1,
+      reach: Reach.trailing_time(length),
     }
     :centered_time(times, radius) => Ruler {
       marks: microseconds(times, items.size),
-      back: radius.micros(),
-      ahead: radius.micros(),
+      reach: Reach.centered_time(radius),
     }
   }
 }
@@ -217,7 +209,7 @@ internal fn Ruler.span_at(self, position: Size, previous: Span) -> Span {
 
   mark = @marks[position]
   var start = previous.start, end = max(previous.end, position + 1)
-  while mark - @marks[start] > @back { start += 1 }
-  while end < @marks.size and @marks[end] - mark <= @ahead { end += 1 }
+  while mark - @marks[start] > @reach.back { start += 1 }
+  while end < @marks.size and @marks[end] - mark <= @reach.ahead { end += 1 }
   Span { start, end }
 }

@@ -16,6 +16,7 @@ spec fn Run.min_readings(self) -> Int {
   }
 }
 
+// A feed's reach is proved against this, so it doesn't use the sums in reaches.stet.
 spec fn Run.reach(self) -> Reach {
   match @shape {
     :trailing(size, _) => Reach { back: size - 1, ahead: 0, delay: 0 }
@@ -107,15 +108,21 @@ proof fn Run.stays_an_answer<A>(self, due: Due<A>, job: Job<Int, A>, sent: Int) 
   prove every view: View<Int> {
     if view.position == due.position
         and view.min_readings == @min_readings()
-        and @reach().frames(view, @items[..sent], @marks()[..sent], job.before)
+        and frames(@reach(), view, @items[..sent], @marks()[..sent], job.before)
         and view.knows_its_gap(@items[..sent], job.longest_gap) {
-      @reach().frames(view, @items, @marks(), job.before)
+      frames(@reach(), view, @items, @marks(), job.before)
         and view.knows_its_gap(@items, job.longest_gap)
     }
   } by {
     @has_its_marks()
     streams.stays_sorted(view.sorted.entries(), @items[..sent], @items, job.before)
-    @reach().counts_entries(view.sorted.entries(), @items[..sent], @marks()[..sent], view.position)
+    streams.counts_entries(
+      @reach(),
+      view.sorted.entries(),
+      @items[..sent],
+      @marks()[..sent],
+      view.position,
+    )
     gaps.more_items_only_lengthen(@items[..sent], @items, view.position, job.longest_gap)
   }
 }

@@ -20,9 +20,9 @@ proof fn Run.spares_a_view(self, view: View<Int>, window: Window, before: fn(Int
 
   require @is_measured_as(window), places.is_order_but_for_nans(@with_nans, before)
   require @is_spared(view.position, window, before)
-  require @reach().frames(view, @with_nans, @marks(), before)
+  require frames(@reach(), view, @with_nans, @marks(), before)
 
-  claim @reach().frames(view, @items, @marks(), before)
+  claim frames(@reach(), view, @items, @marks(), before)
 
   prove every entry in entries { window.holds(@items, view.position, entry.position) } by {
     prove trees.times_held(entries, entry.position) > 0
@@ -46,8 +46,8 @@ proof fn Run.spares_an_answer<A>(self, due: Due<A>, job: Job<Int, A>, window: Wi
 
   gaps_are_as_short(@items, @with_nans, due.position, job.longest_gap)
   prove every view: View<Int> {
-    if view.position == due.position and @reach().frames(view, @with_nans, @marks(), job.before) {
-      @reach().frames(view, @items, @marks(), job.before)
+    if view.position == due.position and frames(@reach(), view, @with_nans, @marks(), job.before) {
+      frames(@reach(), view, @items, @marks(), job.before)
     }
   } by {
     @spares_a_view(view, window, job.before)

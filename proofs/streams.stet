@@ -128,19 +128,19 @@ proof fn Stream.has_a_sorted_window(self) {
   @sample.sorts_a_window(entries, @items, @job.before)
 }
 
-internal proof fn Reach.counts_entries<T>(
-  self,
+internal proof fn counts_entries<T>(
+  reach: Reach,
   entries: [Entry<T>],
   items: [T?],
   marks: [Int],
   position: Int,
 ) {
   spec members = range_list(0, items.size)
-    .filter(other => items.get(other) is some(some(_)) and @covers(marks, position, other))
+    .filter(other => items.get(other) is some(some(_)) and reach.covers(marks, position, other))
 
-  require are_from(entries, items), @is_held_by(entries, items, marks, position)
+  require are_from(entries, items), holds_window(entries, reach, items, marks, position)
 
-  claim entries.size == @count_held(items, marks, position)
+  claim entries.size == reach.count_held(items, marks, position)
 
   prove every other in 0..items.size { members.count_of(other) == times_held(entries, other) }
   prove is_permutation(entries.map(entry => Int(entry.position)), members)
