@@ -50,6 +50,22 @@ internal spec fn is_checked<T: Exact>(
   }
 }
 
+// Refuses a reading that shows either fault. `unequal` is two readings that differ, with the lower
+// first, or none while the readings are steady.
+inline fn check_reading<T>(
+  reading: T,
+  position: Size,
+  unequal: (read T, read T)?,
+  before: fn(T, T) -> Bool,
+) fails Problem {
+  if before(reading, reading) { fail :before_itself(position) }
+
+  // Anything in an order is above the lower of two readings or below the higher. A NaN is neither.
+  if unequal is some((low, high)) and not before(low, reading) and not before(reading, high) {
+    fail :unordered(position)
+  }
+}
+
 // Returns whether the readings are steady.
 internal fn check_comparison<T>(items: [T?], before: fn(T, T) -> Bool) -> Bool fails Problem {
   claim if is_order(items, before) { succeeds }
@@ -58,27 +74,20 @@ internal fn check_comparison<T>(items: [T?], before: fn(T, T) -> Bool) -> Bool f
 
   unequal = find_unequal_pair(items, before)
   for position, item in items {
-    if item is none { continue }
-    if is_before(items, position, position, before) { fail :before_itself(position) }
-
-    // Anything in an order is above the lower of two readings or below the higher. A NaN is
-    // neither.
-    if unequal is some((low, high))
-        and not is_before(items, low, position, before)
-        and not is_before(items, position, high, before) {
-      fail :unordered(position)
-    }
+    if item is some(reading) { check_reading(reading, position, unequal, before) }
   }
 
   unequal is none
 }
 
-// The positions of two readings, of which the first is lower. Comparing each with the first reading
-// finds a pair if there is one, unless that's a NaN, so each is compared with recent ones too.
-fn find_unequal_pair<T>(items: [T?], before: fn(T, T) -> Bool) -> (Size, Size)? {
-  // A user's proof that there's no panic needs this even if the prover can't read `before`.
-  claim if result is some((low, high)) { low < items.size and high < items.size }
-  claim if result is some((low, high)) { is_lower(items, low, high, before) }
+// Two readings that differ, with the lower first. Comparing each with the first reading finds a
+// pair if there is one, unless that's a NaN, so each is compared with recent ones too.
+fn find_unequal_pair<T>(items: [T?], before: fn(T, T) -> Bool) -> (read T, read T)? {
+  from items
+  claim if result is some((low, high)) {
+    before(low, high) and is_among(low, items) and is_among(high, items)
+  }
+
   claim if shows_a_change(items, before) { result is not none }
 
   first = try items.find_where(item => item is not none)
@@ -112,15 +121,19 @@ fn find_unequal_pair<T>(items: [T?], before: fn(T, T) -> Bool) -> (Size, Size)? 
   none
 }
 
-// The two positions, with that of the lower reading first, or none if the readings tie.
+// The readings at two positions, with the lower first, or none if they tie.
 inline fn unequal_pair<T>(
   items: [T?],
   a: Size,
   b: Size,
   before: fn(T, T) -> Bool,
-) -> (Size, Size)? {
-  if is_before(items, a, b, before) { return (a, b) }
-  if is_before(items, b, a, before) { (b, a) } else { none }
+) -> (read T, read T)? {
+  from items
+
+  first = try items[a]
+  second = try items[b]
+  if before(first, second) { return (first, second) }
+  if before(second, first) { (second, first) } else { none }
 }
 
 // Compares the readings at two positions.
@@ -150,11 +163,9 @@ internal spec fn Sample.is_of(self, items: [T?], before: fn(T, T) -> Bool) -> Bo
 }
 
 internal fn Sample.check(self, reading: T, position: Size, before: fn(T, T) -> Bool) fails Problem {
-  if before(reading, reading) { fail :before_itself(position) }
-  if self is :changed(Change { low, high, .. })
-      and not before(low, reading)
-      and not before(reading, high) {
-    fail :unordered(position)
+  match self {
+    :steady(_) => check_reading(reading, position, none, before)
+    :changed(Change { low, high, .. }) => check_reading(reading, position, (low, high), before)
   }
 }
 
