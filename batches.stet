@@ -1,7 +1,6 @@
 // Stably sorts the readings in one stretch of a list. A reading's place in that order is its slot.
 
-import ./comparisons { is_before }
-import ./places { is_order, sorts_ahead }
+import ./orders { ListOrder }
 import ./windows { Span }
 
 internal type Batch {
@@ -31,24 +30,6 @@ internal spec fn Batch.covers<T: Exact>(self, items: [T?]) -> Bool {
   }
 }
 
-// Whether the positions are in stably sorted order, given a comparison that can sort. Those of
-// steady readings are just in order.
-internal spec fn are_sorted<T: Exact>(
-  positions: [Size],
-  items: [T?],
-  is_steady: Bool,
-  before: fn(T, T) -> Bool,
-) -> Bool {
-  opaque
-
-  if is_steady { return positions.strictly_sorted((a, b) => a < b) }
-  not is_order(items, before) or every later in 0..positions.size {
-    every earlier in 0..later {
-      sorts_ahead(items, positions[earlier], positions[later], before)
-    }
-  }
-}
-
 internal fn Batch.empty() -> Batch {
   Batch { span: Span { start: 0, end: 0 }, positions: [], slots: [] }
 }
@@ -56,15 +37,15 @@ internal fn Batch.empty() -> Batch {
 internal fn Batch.sort<T>(
   items: [T?],
   span: Span,
-  is_steady: Bool,
+  order: ListOrder,
   before: fn(T, T) -> Bool,
 ) -> Batch {
   require span.start <= span.end <= items.size
   claim result.span == span
     and result.covers(items)
-    and are_sorted(result.positions, items, is_steady, before)
+    and order.has_sorted(result.positions, items, before)
 
-  positions = sorted_positions(items, span, is_steady, before)
+  positions = sorted_positions(items, span, order, before)
   var slots = List<Size?>.filled(span.end - span.start, none)
   for slot, position in positions { slots[position - span.start] = slot }
 
@@ -74,7 +55,7 @@ internal fn Batch.sort<T>(
 fn sorted_positions<T>(
   items: [T?],
   span: Span,
-  is_steady: Bool,
+  order: ListOrder,
   before: fn(T, T) -> Bool,
 ) -> List<Size> {
   require span.start <= span.end <= items.size
@@ -84,7 +65,7 @@ fn sorted_positions<T>(
 
   claim every position in span.start..span.end { items[position] is none or result.has(position) }
   claim result.all_distinct(position => position)
-  claim are_sorted(result, items, is_steady, before)
+  claim order.has_sorted(result, items, before)
 
   var positions = List<Size>()
   for position in span.start..span.end {
@@ -98,12 +79,7 @@ fn sorted_positions<T>(
     if items[position] is not none { positions.push(position) }
   }
 
-  // Steady readings are in order already, as far as any window with no NaN can tell. There may be
-  // NaNs among them, and then a sort would be free to put them in any order.
-  if not is_steady {
-    positions.sort_with((a, b) => is_before(items, a, b, before))
-  }
-
+  order.sort(edit positions, items, before)
   positions
 }
 

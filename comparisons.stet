@@ -35,21 +35,6 @@ pub spec fn shows_a_change<T: Exact>(items: [T?], before: fn(T, T) -> Bool) -> B
   }
 }
 
-// Whether any NaNs got through only because the readings are steady.
-internal spec fn is_checked<T: Exact>(
-  items: [T?],
-  is_steady: Bool,
-  before: fn(T, T) -> Bool,
-) -> Bool {
-  opaque
-
-  if is_steady {
-    is_steady_until(items, items.size, before)
-  } else {
-    is_order(items, before) or not is_order_but_for_nans(items, before)
-  }
-}
-
 // Refuses a reading that shows either fault. `unequal` is two readings that differ, with the lower
 // first, or none while the readings are steady.
 inline fn check_reading<T>(
@@ -66,29 +51,29 @@ inline fn check_reading<T>(
   }
 }
 
-// Returns whether the readings are steady.
-internal fn check_comparison<T>(items: [T?], before: fn(T, T) -> Bool) -> Bool fails Problem {
-  claim if is_order(items, before) { succeeds }
-  claim if succeeds { not is_plainly_faulty(items, before) }
-  claim if succeeds { is_checked(items, result, before) }
+// Checks each of a list's readings, given what `find_unequal_pair` found among them.
+internal fn check_list<T>(items: [T?], unequal: (read T, read T)?, before: fn(T, T) -> Bool)
+    fails Problem {
+  spec is_found = is_found_in(unequal, items, before)
 
-  unequal = find_unequal_pair(items, before)
+  claim if is_found and is_order(items, before) { succeeds }
+  claim if is_found and succeeds { not is_plainly_faulty(items, before) }
+
+  // With two readings that differ, no NaN gets through.
+  claim if is_found and succeeds and unequal is not none {
+    is_order(items, before) or not is_order_but_for_nans(items, before)
+  }
+
   for position, item in items {
     if item is some(reading) { check_reading(reading, position, unequal, before) }
   }
-
-  unequal is none
 }
 
 // Two readings that differ, with the lower first. Comparing each with the first reading finds a
 // pair if there is one, unless that's a NaN, so each is compared with recent ones too.
-fn find_unequal_pair<T>(items: [T?], before: fn(T, T) -> Bool) -> (read T, read T)? {
+internal fn find_unequal_pair<T>(items: [T?], before: fn(T, T) -> Bool) -> (read T, read T)? {
   from items
-  claim if result is some((low, high)) {
-    before(low, high) and is_among(low, items) and is_among(high, items)
-  }
-
-  claim if shows_a_change(items, before) { result is not none }
+  claim is_found_in(result, items, before)
 
   first = try items.find_where(item => item is not none)
   var recent = [first; look_back], seen = 0
@@ -134,11 +119,6 @@ inline fn unequal_pair<T>(
   second = try items[b]
   if before(first, second) { return (first, second) }
   if before(second, first) { (second, first) } else { none }
-}
-
-// Compares the readings at two positions.
-internal inline fn is_before<T>(items: [T?], a: Size, b: Size, before: fn(T, T) -> Bool) -> Bool {
-  items[a] is some(x) and items[b] is some(y) and before(x, y)
 }
 
 // What a feed remembers of the readings that it has taken, to make the same checks on the next.

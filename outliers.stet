@@ -3,7 +3,7 @@
 part proofs/outliers
 
 import ./fractions { Quantile }
-import ./places { is_order, is_placed, is_reading_at, sorted_place, sorts_ahead }
+import ./places { is_placed, is_reading_at }
 import ./sorted_window { SortedWindow }
 
 // The stretch between two quantiles of a reading's neighbors, including both ends. An end that

@@ -5,7 +5,7 @@ part of proved
 import ./jobs { View, is_far_in, is_lower_in }
 import ./places { is_order }
 import ./reaches { Reach }
-import ./rolling { Due, Feed, Job, Problem, Rank, TimedFeed, Verdict }
+import ./rolling { Due, Feed, Job, Problem, TimedFeed, Verdict }
 import ./streams { Stream, frames, is_answer }
 import ./trees
 

@@ -6,11 +6,12 @@
 
 part proofs/sorted_window
 
-import ./batches { Batch, are_sorted }
-import ./comparisons { check_comparison, is_checked, is_plainly_faulty }
+import ./batches { Batch }
+import ./comparisons { check_list, find_unequal_pair, is_plainly_faulty }
+import ./orders { ListOrder }
 import ./places { can_sort, is_order, sorted_place, sorts_ahead }
 import ./tally { Tally }
-import ./windows { Ruler, Span, Window, count_readings }
+import ./windows { Ruler, Span, Window }
 
 // Each batch sorts one window again, so longer ones repeat less work, but take more memory.
 const windows_per_batch = 4
@@ -19,7 +20,7 @@ const shortest_batch = 32
 internal type SortedWindow<T> {
   pub readonly items: [T?],
   pub readonly window: ProofOnly<Window>,
-  is_steady: Bool,
+  order: ListOrder,
   ruler: Ruler,
   next_position: Size,
   span: Span,
@@ -61,8 +62,7 @@ internal spec fn SortedWindow.is_ready_for(
 
 // Whether its batch was sorted by this comparison.
 internal spec fn SortedWindow.is_sorted(self, before: fn(T, T) -> Bool) -> Bool {
-  is_checked(@items, @is_steady, before)
-    and are_sorted(@batch.positions, @items, @is_steady, before)
+  @order.suits(@items, before) and @order.has_sorted(@batch.positions, @items, before)
 }
 
 // Whether `position` is between the two ends of what it holds.
@@ -93,12 +93,14 @@ internal fn SortedWindow.new(
   claim if succeeds { not is_plainly_faulty(items, before) }
 
   ruler = window.lay_along(items)
-  is_steady = check_comparison(items, before)
+  unequal = find_unequal_pair(items, before)
+  check_list(items, unequal, before)
+
   span = Span { start: 0, end: 0 }
   SortedWindow {
     items,
     window: proof_only(window),
-    is_steady,
+    order: ListOrder.given(unequal),
     ruler,
     next_position: 0,
     span,
@@ -134,7 +136,7 @@ internal fn SortedWindow.slide_to(edit self, position: Size, before: fn(T, T) ->
 
   next = @ruler.span_at(position, @span)
   if next.end > @batch.span.end {
-    @batch = Batch.sort(@items, plan_batch(@items, next), @is_steady, before)
+    @batch = Batch.sort(@items, plan_batch(@items, next), @order, before)
     @tally = Tally.new(@batch.positions.size)
     @span = Span { start: next.start, end: next.start }
   }

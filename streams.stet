@@ -5,7 +5,7 @@ part proofs/streams
 import ./comparisons { Sample, shows_a_change }
 import ./gaps { are_missing, is_gap, is_in_short_gap, is_missing }
 import ./jobs { Job, View }
-import ./places { is_lower, is_order, sorts_ahead, ties_with_all }
+import ./places { is_lower, is_order, ties_with_all }
 import ./problems { Problem }
 import ./reaches { Reach }
 import ./trees { Entry, Mark, Tree, are_from, is_sorted_from, times_held }

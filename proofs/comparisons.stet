@@ -4,6 +4,16 @@ spec fn is_among<T>(reading: T, items: [T?]) -> Bool {
   any position in 0..items.size { identical(items[position], some(reading)) }
 }
 
+// Whether it's two of the readings, with the lower first, or is none and they show no change.
+internal spec fn is_found_in<T>(
+  unequal: (read T, read T)?,
+  items: [T?],
+  before: fn(T, T) -> Bool,
+) -> Bool {
+  (low, high) = unequal else return not shows_a_change(items, before)
+  before(low, high) and is_among(low, items) and is_among(high, items)
+}
+
 spec fn has_first_and_latest<T>(seen: [T], items: [T?]) -> Bool {
   total = count_readings(items)
   seen.size == min(total, look_back + 1) and every position, item in items {
@@ -285,7 +295,11 @@ internal proof fn Sample.tells_nans(self, items: [T?], reading: T, before: fn(T,
 }
 
 // Whether each reading before `end` ties with the two before it.
-spec fn is_steady_until<T: Exact>(items: [T?], end: Int, before: fn(T, T) -> Bool) -> Bool {
+internal spec fn is_steady_until<T: Exact>(
+  items: [T?],
+  end: Int,
+  before: fn(T, T) -> Bool,
+) -> Bool {
   0 <= end <= items.size and every later in 0..end {
     every earlier in 0..later {
       if count_readings(items[earlier..later]) <= 2 { not differ(items, earlier, later, before) }
@@ -294,7 +308,7 @@ spec fn is_steady_until<T: Exact>(items: [T?], end: Int, before: fn(T, T) -> Boo
 }
 
 // Ties carry along steady readings that aren't NaNs, even past one at `skipped` that may be.
-proof fn steady_readings_tie<T: Exact>(
+internal proof fn steady_readings_tie<T: Exact>(
   items: [T?],
   end: Int,
   first: Int,
@@ -328,32 +342,5 @@ proof fn steady_readings_tie<T: Exact>(
     }
 
     prove count_readings(items[first..last]) <= 2
-  }
-}
-
-// Two of the readings at `members`, which have all of those between them but one at `skipped`.
-internal proof fn checked_readings_sort<T: Exact>(
-  items: [T?],
-  is_steady: Bool,
-  members: [Int],
-  first: Int,
-  last: Int,
-  skipped: Int,
-  before: fn(T, T) -> Bool,
-) {
-  require is_checked(items, is_steady, before), places.can_sort(items, members, before)
-  require 0 <= first < last < items.size
-  require every between in first + 1..last {
-    between == skipped or items[between] is none or members.has(between)
-  }
-
-  claim if is_steady { not differ(items, first, last, before) } else { is_order(items, before) }
-
-  if is_steady {
-    prove every between in first + 1..last {
-      between == skipped or has_a_place(items, between, before)
-    }
-
-    steady_readings_tie(items, items.size, first, last, skipped, before)
   }
 }

@@ -111,7 +111,7 @@ proof fn SortedWindow.slots_follow_the_sort(
       is_member(self, between)
     }
 
-    comparisons.checked_readings_sort(@items, @is_steady, kept, first, last, skipped, before)
+    @order.sorts_two(@items, kept, first, last, skipped, before)
   }
 }
 
