@@ -1,15 +1,14 @@
-// Catches the two usual ways in which a comparison isn't an order: `<=` in place of `<`, and a NaN
-// among floats. Either would silently give wrong answers, and a NaN could spoil windows that it
-// isn't even in. To catch every faulty comparison, we'd have to try every three readings.
+// Says what's refused. These checks catch the two usual ways in which a comparison isn't an order:
+// `<=` in place of `<`, and a NaN among floats. Either would silently give wrong answers. To catch
+// every faulty comparison, we'd have to try every three readings.
 //
 // A NaN only gets through while the readings are steady, which means that none has been seen to
-// differ from another. So steady readings are never sorted by their own values.
+// differ from another. orders.stet says how readings are ordered then.
 
 part proofs/comparisons
 
 import ./places { differ, has_a_place, is_lower, is_order, is_order_but_for_nans, ties_with_all }
 import ./problems { Problem }
-import ./trees { Entry, are_from, is_sorted_from }
 import ./windows { count_readings }
 
 // A NaN ties with everything, so it only stands out beside two readings that differ. To be sure of
@@ -127,9 +126,18 @@ internal type Sample<T> =
   | steady(List<T>)
   | changed(Change<T>)
 
-// The reading at `position` was the first to differ, and `level` is the steady one that it differed
-// from. `low` and `high` are those two in order, so neither is a NaN.
-data Change<T> { position: Size, level: T, low: T, high: T }
+// The reading at `position` was the first to differ from a steady one. `low` and `high` are those
+// two in order, so neither is a NaN. In a rise, the steady one is `low`.
+internal data Change<T> { position: Size, low: T, high: T, is_rise: Bool }
+
+// The steady reading that it changed from.
+internal fn Change.level(self) -> read T {
+  if @is_rise { @low } else { @high }
+}
+
+internal fn Sample.change(self) -> read Change<T>? {
+  if self is :changed(change) { change } else { none }
+}
 
 // Whether it's what's remembered of these items.
 internal spec fn Sample.is_of(self, items: [T?], before: fn(T, T) -> Bool) -> Bool {
@@ -162,29 +170,15 @@ internal fn Sample.add<T: Copy + Owned>(
     @is_of(taken + [some(reading)], before)
   }
 
-  claim @follows(old self, position)
+  claim follows(@change(), (old self).change(), position)
 
   :steady(seen) = edit self else return
   if seen.first_where(other => before(other, reading)) is some(lower) {
-    self = :changed(Change { position, level: copy lower, low: copy lower, high: reading })
+    self = :changed(Change { position, low: copy lower, high: reading, is_rise: true })
   } else if seen.first_where(other => before(reading, other)) is some(higher) {
-    self = :changed(Change { position, level: copy higher, low: reading, high: copy higher })
+    self = :changed(Change { position, low: reading, high: copy higher, is_rise: false })
   } else {
     if seen.size > look_back { seen.remove(1) }
     seen.push(reading)
   }
-}
-
-// Whether a feed puts `later` below `earlier` in its window. A steady reading may be a NaN, which
-// would send later ones to the wrong places, so each counts as being at the level. That's true of
-// those in a window with no NaN, since each ties with the next, and the last with the level.
-internal inline fn Sample.puts_below(
-  self,
-  later: Entry<T>,
-  earlier: Entry<T>,
-  before: fn(T, T) -> Bool,
-) -> Bool {
-  :changed(change) = self else return false
-  if earlier.position >= change.position { return before(later.reading, earlier.reading) }
-  later.position >= change.position and before(later.reading, change.level)
 }

@@ -7,8 +7,9 @@
 
 part proofs/orders
 
-import ./comparisons { is_steady_until }
+import ./comparisons { Change, is_first_change, is_steady_until }
 import ./places { differ, has_a_place, is_order, is_order_but_for_nans, sorts_ahead }
+import ./trees { Entry, are_from, is_sorted_from }
 
 // A list is checked as a whole. So either it's steady throughout, or it has no NaN.
 internal type ListOrder = as_they_came | by_value
@@ -41,6 +42,26 @@ internal fn ListOrder.sort<T>(
 // Compares the readings at two positions.
 inline fn is_before<T>(items: [T?], a: Size, b: Size, before: fn(T, T) -> Bool) -> Bool {
   items[a] is some(x) and items[b] is some(y) and before(x, y)
+}
+
+// Whether a feed puts `later` below `earlier` in its window, given the first change in its
+// readings.
+//
+// A feed can't take back the NaNs that came before that change. So it counts every steady reading
+// as being at the level that the change left. That's true of those in a window with no NaN, since
+// each ties with the next, and the last with the level.
+//
+// In such a window, then, this is the very order that `before` gives, and a tree that was built by
+// it can be searched by `before`. In a window with a NaN, a search may end at the wrong place.
+internal inline fn puts_below<T>(
+  later: Entry<T>,
+  earlier: Entry<T>,
+  first_change: read Change<T>?,
+  before: fn(T, T) -> Bool,
+) -> Bool {
+  change = first_change else return false
+  if earlier.position >= change.position { return before(later.reading, earlier.reading) }
+  later.position >= change.position and before(later.reading, change.level())
 }
 
 // The claims about sorting use these definitions.

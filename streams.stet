@@ -5,6 +5,7 @@ part proofs/streams
 import ./comparisons { Sample, shows_a_change }
 import ./gaps { are_missing, is_gap, is_in_short_gap, is_missing }
 import ./jobs { Job, View }
+import ./orders { has_sorted, puts_below }
 import ./places { is_lower, is_order, ties_with_all }
 import ./problems { Problem }
 import ./reaches { Reach }
@@ -47,7 +48,7 @@ internal type Stream<T: Copy + Owned, A: Owned> {
   claim @sample.is_of(@items, @job.before)
   // Besides that sample, it holds just the items that are waiting, and one window in its tree.
   claim are_waiting(@waiting.items(), @answered, @items, @marks)
-  claim @sample.has_sorted(@sorted.entries(), @items, @job.before)
+  claim has_sorted(@sample.change(), @sorted.entries(), @items, @job.before)
   claim has_all(
     @sorted.entries(),
     @items,
@@ -109,7 +110,14 @@ internal fn Stream.push(edit self, mark: Mark, take reading: T?) -> List<Due<A>>
     proof @sample.ignores_a_gap(@items, @job.before)
   }
 
-  proof @sample.keeps_sorted(earlier, @sorted.entries(), @items, reading, @job.before)
+  proof orders.keeps_sorted(
+    @sample.change(),
+    earlier.change(),
+    @sorted.entries(),
+    @items,
+    reading,
+    @job.before,
+  )
   @items = proof_only(@items + [reading])
   @marks = proof_only(@marks + [Int(mark)])
   @waiting.push_back(Item { mark, reading })
@@ -183,14 +191,14 @@ inline fn Stream.slide(edit self) {
     invariant @entered <= 1 or @marks[position + @entered - 1] - own_mark <= @reach.ahead
 
     // The tree stays in order, and has each of the window's readings that has entered.
-    invariant @sample.has_sorted(sorted.entries(), @items, @job.before)
+    invariant has_sorted(@sample.change(), sorted.entries(), @items, @job.before)
     invariant has_all(sorted.entries(), @items, @marks, position + @entered, own_mark - @reach.back)
     decreases @waiting.size - @entered
 
     if item.reading is some(reading) {
       entry = Entry { position: position + @entered, mark: item.mark, reading }
       spec (shorter, newest) = (sorted.entries(), entry)
-      sorted = sorted.with_newest(entry, (a, b) => @sample.puts_below(a, b, @job.before))
+      sorted = sorted.with_newest(entry, (a, b) => puts_below(a, b, @sample.change(), @job.before))
       proof adding(
         shorter,
         sorted.entries(),
@@ -209,7 +217,7 @@ inline fn Stream.slide(edit self) {
   while own_mark - sorted.oldest_mark() > @reach.back {
     // It stays in order, and only loses readings that the window has left behind.
     invariant sorted.size() <= position + @entered
-    invariant @sample.has_sorted(sorted.entries(), @items, @job.before)
+    invariant has_sorted(@sample.change(), sorted.entries(), @items, @job.before)
     invariant has_all(sorted.entries(), @items, @marks, position + @entered, own_mark - @reach.back)
     decreases sorted.size()
 
@@ -221,7 +229,13 @@ inline fn Stream.slide(edit self) {
       position + @entered,
       own_mark - @reach.back,
     )
-    proof @sample.sorts_the_rest(sorted.entries(), sorted.place_of_oldest(), @items, @job.before)
+    proof orders.sorts_the_rest(
+      @sample.change(),
+      sorted.entries(),
+      sorted.place_of_oldest(),
+      @items,
+      @job.before,
+    )
     sorted = sorted.without_oldest()
   }
 

@@ -91,8 +91,10 @@ internal fn Tree.reading_at(self, place: Int) -> read T {
   node.entry.reading
 }
 
-// The place of `reading`, which came at `position` and is in the tree. A faulty comparison may lead
-// the search astray, and the answer is then the place where it ended.
+// The place of `reading`, which came at `position` and is in the tree. This compares readings,
+// though `with_newest` compared entries, and `orders.puts_below` says why the two agree in a window
+// with no NaN. Where they don't, the search may go astray, and the answer is then the place where
+// it ended.
 internal fn Tree.place_of(self, position: Size, reading: T, before: fn(T, T) -> Bool) -> Int {
   proved require @size() > 0
   claim 0 <= result < @size()
@@ -127,29 +129,29 @@ internal fn Tree.place_of(self, position: Size, reading: T, before: fn(T, T) -> 
 internal fn Tree.with_newest(
   take self,
   take newest: Entry<T>,
-  before: fn(Entry<T>, Entry<T>) -> Bool,
+  goes_below: fn(Entry<T>, Entry<T>) -> Bool,
 ) -> Tree<T> {
   require @size() < 1 << 56
   claim result.size() == (old self).size() + 1
   claim is_added_at(
-    (old self).place_for(old newest, before),
+    (old self).place_for(old newest, goes_below),
     old newest,
     (old self).entries(),
     result.entries(),
-    before,
+    goes_below,
   )
 
   // A caller's proof can't name that place, since it can't pass the same closure twice.
   claim any place in 0..=(old self).size() {
-    is_added_at(place, old newest, (old self).entries(), result.entries(), before)
+    is_added_at(place, old newest, (old self).entries(), result.entries(), goes_below)
   }
 
   :node(node) = take self else return join(:empty, newest, :empty)
   Node { left, entry, right, .. } = take node
-  if before(newest, entry) {
-    balance(left.with_newest(newest, before), entry, right)
+  if goes_below(newest, entry) {
+    balance(left.with_newest(newest, goes_below), entry, right)
   } else {
-    balance(left, entry, right.with_newest(newest, before))
+    balance(left, entry, right.with_newest(newest, goes_below))
   }
 }
 

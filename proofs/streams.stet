@@ -46,15 +46,21 @@ proof fn adding<T>(
   before: fn(T, T) -> Bool,
 ) {
   require any place in 0..=entries.size {
-    trees.is_added_at(place, newest, entries, longer, (a, b) => sample.puts_below(a, b, before))
+    trees.is_added_at(
+      place,
+      newest,
+      entries,
+      longer,
+      (a, b) => puts_below(a, b, sample.change(), before),
+    )
   }
 
   require identical(items.get(newest.position), some(some(newest.reading)))
   require marks.get(newest.position) == Int(newest.mark)
-  require sample.is_of(items, before), sample.has_sorted(entries, items, before)
+  require sample.is_of(items, before), has_sorted(sample.change(), entries, items, before)
   require has_all(entries, items, marks, newest.position, lowest)
 
-  claim sample.has_sorted(longer, items, before)
+  claim has_sorted(sample.change(), longer, items, before)
   claim has_all(longer, items, marks, newest.position + 1, lowest)
 
   prove every place in 0..=entries.size {
@@ -63,13 +69,13 @@ proof fn adding<T>(
       newest,
       entries,
       longer,
-      (a, b) => sample.puts_below(a, b, before),
+      (a, b) => puts_below(a, b, sample.change(), before),
     ) {
-      sample.has_sorted(longer, items, before)
+      has_sorted(sample.change(), longer, items, before)
         and has_all(longer, items, marks, newest.position + 1, lowest)
     }
   } by {
-    sample.sorts_the_newest(entries, place, newest, items, before)
+    orders.sorts_the_newest(sample.change(), entries, place, newest, items, before)
   }
 }
 
@@ -125,7 +131,7 @@ proof fn Stream.has_a_sorted_window(self) {
     prove @items.get(at) is not some(some(_)) or times_held(entries, at) == 1
   }
 
-  @sample.sorts_a_window(entries, @items, @job.before)
+  orders.sorts_a_window(@sample.change(), entries, @items, @job.before)
 }
 
 internal proof fn counts_entries<T>(

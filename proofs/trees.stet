@@ -58,27 +58,27 @@ internal spec fn is_added_at<T>(
   newest: Entry<T>,
   entries: [Entry<T>],
   longer: [Entry<T>],
-  before: fn(Entry<T>, Entry<T>) -> Bool,
+  goes_below: fn(Entry<T>, Entry<T>) -> Bool,
 ) -> Bool {
   0 <= place <= entries.size
     and identical(longer, entries[..place] + [newest] + entries[place..])
-    and (place == 0 or not before(newest, entries[place - 1]))
-    and (place == entries.size or before(newest, entries[place]))
+    and (place == 0 or not goes_below(newest, entries[place - 1]))
+    and (place == entries.size or goes_below(newest, entries[place]))
 }
 
 // Where `with_newest` puts an entry.
 internal spec fn Tree.place_for(
   self,
   newest: Entry<T>,
-  before: fn(Entry<T>, Entry<T>) -> Bool,
+  goes_below: fn(Entry<T>, Entry<T>) -> Bool,
 ) -> Int {
   claim 0 <= result <= @size()
-  claim result == 0 or not before(newest, @entries()[result - 1])
-  claim result == @size() or before(newest, @entries()[result])
+  claim result == 0 or not goes_below(newest, @entries()[result - 1])
+  claim result == @size() or goes_below(newest, @entries()[result])
 
   :node(node) = self else return 0
-  if before(newest, node.entry) { return node.left.place_for(newest, before) }
-  node.left.size() + 1 + node.right.place_for(newest, before)
+  if goes_below(newest, node.entry) { return node.left.place_for(newest, goes_below) }
+  node.left.size() + 1 + node.right.place_for(newest, goes_below)
 }
 
 // The place of the entry that `without_oldest` removes.
