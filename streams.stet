@@ -176,32 +176,54 @@ internal fn Stream.finish(edit self) -> List<Due<A>> {
 }
 
 // Slides the window to the first position that's waiting, and measures its gap. Doing that again
-// only takes in the items that have come since. It's inline to save a call for each item.
+// only takes in the items that have come since. It and its steps are inline to save calls.
 inline fn Stream.slide(edit self) {
   proved require @waiting.size > 0
   claim @has_taken_as(old self) and @answered == old @answered and @has_slid()
 
-  (position, own_mark) = (@answered, @waiting[0].mark)
-  var sorted = replace(edit @sorted, :empty)
+  @let_in()
+  @let_out()
+  if @waiting[0].reading is none { @measure_gap() }
+}
+
+// Adds the readings that the window now reaches.
+inline fn Stream.let_in(edit self) {
+  proved require @waiting.size > 0
+  claim identical(self, Stream { ..old self, entered: @entered, sorted: @sorted })
+  claim @has_let_in()
+
+  own_mark = @waiting[0].mark
+  proof @sorted.none_is_older()
 
   // The position's own item always enters, even if the window reaches -1 ahead.
   while @waiting.get(@entered) is some(item)
       and (@entered == 0 or item.mark - own_mark <= @reach.ahead) {
-    invariant @entered <= @waiting.size and sorted.size() <= position + @entered
-    invariant @entered <= 1 or @marks[position + @entered - 1] - own_mark <= @reach.ahead
+    invariant @entered <= @waiting.size and @sorted.size() <= @answered + @entered
+    invariant @entered <= 1 or @marks[@answered + @entered - 1] - own_mark <= @reach.ahead
 
     // The tree stays in order, and has each of the window's readings that has entered.
-    invariant has_sorted(@sample.change(), sorted.entries(), @items, @job.before)
-    invariant has_all(sorted.entries(), @items, @marks, position + @entered, own_mark - @reach.back)
+    invariant has_sorted(@sample.change(), @sorted.entries(), @items, @job.before)
+    invariant has_all(
+      @sorted.entries(),
+      @items,
+      @marks,
+      @answered + @entered,
+      own_mark - @reach.back,
+    )
+    invariant every held in @sorted.entries() {
+      held.mark >= lowest_mark(@reach, @marks, @answered)
+    }
+
     decreases @waiting.size - @entered
 
     if item.reading is some(reading) {
-      entry = Entry { position: position + @entered, mark: item.mark, reading }
-      spec (shorter, newest) = (sorted.entries(), entry)
-      sorted = sorted.with_newest(entry, (a, b) => puts_below(a, b, @sample.change(), @job.before))
+      entry = Entry { position: @answered + @entered, mark: item.mark, reading }
+      spec (shorter, newest) = (@sorted.entries(), entry)
+      @sorted =
+        @sorted.with_newest(entry, (a, b) => puts_below(a, b, @sample.change(), @job.before))
       proof adding(
         shorter,
-        sorted.entries(),
+        @sorted.entries(),
         newest,
         @items,
         @marks,
@@ -214,40 +236,45 @@ inline fn Stream.slide(edit self) {
     @entered += 1
   }
 
-  while own_mark - sorted.oldest_mark() > @reach.back {
-    // It stays in order, and only loses readings that the window has left behind.
-    invariant sorted.size() <= position + @entered
-    invariant has_sorted(@sample.change(), sorted.entries(), @items, @job.before)
-    invariant has_all(sorted.entries(), @items, @marks, position + @entered, own_mark - @reach.back)
-    decreases sorted.size()
+  prove @sorted.size() == 0
+    or @sorted.entries()[@sorted.place_of_oldest()].mark == @sorted.oldest_mark()
+}
 
-    proof removing(
-      sorted.entries(),
-      sorted.place_of_oldest(),
-      @items,
-      @marks,
-      position + @entered,
-      own_mark - @reach.back,
-    )
-    proof orders.sorts_the_rest(
-      @sample.change(),
-      sorted.entries(),
-      sorted.place_of_oldest(),
-      @items,
-      @job.before,
-    )
-    sorted = sorted.without_oldest()
+// Removes the readings that the window has left behind.
+inline fn Stream.let_out(edit self) {
+  proved require @has_let_in()
+  claim identical(self, Stream { ..old self, sorted: @sorted })
+  claim @has_its_window()
+
+  lowest = @waiting[0].mark - @reach.back
+  spec end = @answered + @entered
+  while @sorted.oldest_mark() < lowest {
+    // It stays in order, and loses none of the window's readings.
+    invariant @sorted.size() <= end
+    invariant has_sorted(@sample.change(), @sorted.entries(), @items, @job.before)
+    invariant has_all(@sorted.entries(), @items, @marks, end, lowest)
+    decreases @sorted.size()
+
+    spec (entries, oldest) = (@sorted.entries(), @sorted.place_of_oldest())
+    proof removing(entries, oldest, @items, @marks, end, lowest)
+    proof orders.sorts_the_rest(@sample.change(), entries, oldest, @items, @job.before)
+    @sorted = @sorted.without_oldest()
   }
 
-  proof sorted.none_is_older()
-  proof has_just(sorted.entries(), @items, @marks, position + @entered, own_mark - @reach.back)
-  @sorted = sorted
+  proof @sorted.none_is_older()
+  proof has_just(@sorted.entries(), @items, @marks, end, lowest)
+}
 
-  if @waiting[0].reading is not none { return }
-  if @gap.end < position { @gap = Span { start: position, end: position } }
-  while @waiting.get(@gap.end - position) is some(item) and item.reading is none {
-    invariant position <= @gap.end and are_missing(@items, @gap.start, @gap.end)
-    decreases position + @waiting.size - @gap.end
+// Finds the gap that the first waiting item is in, as far as that has come.
+inline fn Stream.measure_gap(edit self) {
+  proved require is_missing(@items, @answered)
+  claim identical(self, Stream { ..old self, gap: @gap })
+  claim is_gap(@gap, @items) and @answered < @gap.end
+
+  if @gap.end < @answered { @gap = Span { start: @answered, end: @answered } }
+  while @waiting.get(@gap.end - @answered) is some(item) and item.reading is none {
+    invariant @answered <= @gap.end and are_missing(@items, @gap.start, @gap.end)
+    decreases @answered + @waiting.size - @gap.end
 
     @gap.end += 1
   }
@@ -315,11 +342,23 @@ spec fn holds_window<T>(
   }
 }
 
-// Whether it has the window and the gap of the first position that's waiting.
-spec fn Stream.has_slid(self) -> Bool {
+// Whether every item has entered that the window of the first waiting position reaches.
+spec fn Stream.has_let_in(self) -> Bool {
+  @entered > 0
+    and (@entered == @waiting.size
+      or @marks[@answered + @entered] - @marks[@answered] > @reach.ahead)
+}
+
+// Whether its tree has just that window.
+spec fn Stream.has_its_window(self) -> Bool {
   @entered > 0
     and holds_window(@sorted.entries(), @reach, @items, @marks, @answered)
     and @sorted.oldest_mark() >= lowest_mark(@reach, @marks, @answered + 1)
+}
+
+// Whether it has that position's gap too.
+spec fn Stream.has_slid(self) -> Bool {
+  @has_its_window()
     and (not is_missing(@items, @answered) or (is_gap(@gap, @items) and @answered < @gap.end))
 }
 
