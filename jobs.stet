@@ -20,9 +20,9 @@ pub type Job<T: Copy + Owned, A> {
   internal readonly longest_gap: GapLength = 0,  // The longest that it fills.
 }
 
-// The window around the position that's being answered.
+// The window around the position that's being answered. It borrows the feed's tree.
 internal data View<T> {
-  sorted: Tree<T>,
+  sorted: read Tree<T>,
   position: Size,
   item: T?,
   min_readings: Count,

@@ -246,9 +246,9 @@ inline fn Stream.let_out(edit self) {
   claim identical(self, Stream { ..old self, sorted: @sorted })
   claim @has_its_window()
 
-  lowest = @waiting[0].mark - @reach.back
-  spec end = @answered + @entered
-  while @sorted.oldest_mark() < lowest {
+  own_mark = @waiting[0].mark
+  spec (end, lowest) = (@answered + @entered, own_mark - @reach.back)
+  while own_mark - @sorted.oldest_mark() > @reach.back {
     // It stays in order, and loses none of the window's readings.
     invariant @sorted.size() <= end
     invariant has_sorted(@sample.change(), @sorted.entries(), @items, @job.before)
@@ -307,18 +307,15 @@ fn Stream.answer_next(edit self) -> Due<A> {
   @entered -= 1
   @answered += 1
 
-  sorted = replace(edit @sorted, :empty)
   view = View {
-    sorted,
+    sorted: @sorted,
     position,
     item: take own.reading,
     min_readings: @min_readings,
     is_to_be_filled,
   }
 
-  answer = @job.answer(view)
-  @sorted = take view.sorted
-  Due { position, answer }
+  Due { position, answer: @job.answer(view) }
 }
 
 // The claims above use these definitions.
