@@ -65,7 +65,7 @@ internal fn Stream.new(reach: Reach, min_readings: Count, take job: Job<T, A>) -
   Stream { reach, min_readings, job }
 }
 
-// Takes an item, and returns the positions that are now due.
+// Takes an item, and returns the positions that are now due. Its steps are inline to save calls.
 internal fn Stream.push(edit self, mark: Mark, take reading: T?) -> List<Due<A>> fails Problem {
   spec next = old @items.size
   spec longer = old @items + [old reading]
@@ -99,12 +99,32 @@ internal fn Stream.push(edit self, mark: Mark, take reading: T?) -> List<Due<A>>
       and not @is_settled(@answered)
   }
 
-  spec earlier = @sample
   position = @next_position()
+  @check(position, mark, reading)
+  @record(position, mark, reading)
+  due = @hand_back(mark)
+  @free_spare_room()
+  due
+}
+
+// Makes every refusal, before anything has changed.
+inline fn Stream.check(self, position: Size, mark: Mark, reading: T?) fails Problem {
   if @latest_mark is some(latest) and mark < latest { fail :time_goes_back(position) }
   if reading is some(value) {
     proof @sample.tells_nans(@items, value, @job.before)
     @sample.check(value, position, @job.before)
+  }
+}
+
+// Remembers an item that has passed those checks, and leaves it waiting.
+inline fn Stream.record(edit self, position: Size, mark: Mark, take reading: T?) {
+  proved require position == @items.size and position < 1 << 56 and mark >= (@latest_mark else mark)
+  proved require not (reading is some(value) and @sample.refuses(value, @job.before))
+  claim @is_set_like(old self) and @answered == old @answered
+  claim identical(@items, old @items + [old reading]) and @marks == old @marks + [Int(mark)]
+
+  spec earlier = @sample
+  if reading is some(value) {
     @sample.add(value, position, @items, @job.before)
   } else {
     proof @sample.ignores_a_gap(@items, @job.before)
@@ -123,29 +143,39 @@ internal fn Stream.push(edit self, mark: Mark, take reading: T?) -> List<Due<A>>
   @waiting.push_back(Item { mark, reading })
   @most_waiting = max(@most_waiting, @waiting.size)
   @latest_mark = mark
+}
 
-  spec taken = self
+// Answers the waiting positions that are due, now that an item with the `latest` mark has come.
+inline fn Stream.hand_back(edit self, latest: Mark) -> List<Due<A>> {
+  proved require @latest_mark == latest
+  claim @has_taken_as(old self) and @has_handed(result, old @answered)
+  claim (every position in old @answered..@answered { @is_settled(position) })
+    and not @is_settled(@answered)
+
   var due = List<Due<A>>()
-  while @waiting.first() is some(first) and mark - first.mark >= @reach.delay {
+  while @waiting.first() is some(first) and latest - first.mark >= @reach.delay {
     // All that's been handed back so far is right, and was due.
-    invariant @has_taken_as(taken) and @has_handed(due, taken.answered)
-    invariant every done in taken.answered..@answered { taken.is_settled(done) }
+    invariant @has_taken_as(old self) and @has_handed(due, old @answered)
+    invariant every done in old @answered..@answered { (old self).is_settled(done) }
     decreases @waiting.size
 
     @slide()
-
-    // If no reading has ended its gap yet, that may still turn out to be too long.
-    if @fills_next() and @gap.end == @answered + @waiting.size { break }
+    if @fills_next() and @is_gap_unfinished() { break }
     due.push(@answer_next())
   }
 
-  // Otherwise one long gap would take up memory for good.
+  due
+}
+
+// Whether no reading has ended the gap yet, so that it may still turn out to be too long.
+inline fn Stream.is_gap_unfinished(self) -> Bool { @gap.end == @answered + @waiting.size }
+
+// Without this, one long gap would take up memory for good.
+inline fn Stream.free_spare_room(edit self) {
   if @waiting.size < @most_waiting / 4 {
     @waiting.shrink_to_fit()
     @most_waiting = @waiting.size
   }
-
-  due
 }
 
 internal fn Stream.next_position(self) -> Size {
@@ -286,7 +316,7 @@ fn Stream.fills_next(self) -> Bool {
   claim result
     == (is_in_short_gap(@items, @answered, @job.longest_gap)
       and @sorted.size() >= max(@min_readings, 3))
-  claim (result and @gap.end == @items.size)
+  claim (result and @is_gap_unfinished())
     == @reach.is_undecided(@items, @marks, @answered, @min_readings, @job.longest_gap)
 
   proof counts_entries(@reach, @sorted.entries(), @items, @marks, @answered)
