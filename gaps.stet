@@ -1,5 +1,7 @@
 // Decides which missing items cleaning fills. A gap is a whole run of missing items in a row.
 
+part proofs/gaps
+
 import ./outliers { fewest_to_judge }
 import ./windows { Count, Span }
 
@@ -51,32 +53,4 @@ internal spec fn is_gap<T: Exact>(gap: Span, items: [T?]) -> Bool {
   are_missing(items, gap.start, gap.end)
     and not is_missing(items, gap.start - 1)
     and not is_missing(items, gap.end)
-}
-
-internal proof fn length_decides<T: Exact>(
-  gap: Span,
-  items: [T?],
-  position: Int,
-  longest_gap: Int,
-) {
-  require is_gap(gap, items), gap.start <= position < gap.end
-  claim is_in_short_gap(items, position, longest_gap) == (gap.end - gap.start <= longest_gap)
-}
-
-// A gap that's too long stays so, and so does a short one that a reading has ended.
-internal proof fn more_items_only_lengthen<T: Exact>(
-  so_far: [T?],
-  items: [T?],
-  position: Int,
-  longest_gap: Int,
-) {
-  require 0 <= position < so_far.size <= items.size, identical(so_far, items[..so_far.size])
-  claim if is_in_short_gap(items, position, longest_gap) {
-    is_in_short_gap(so_far, position, longest_gap)
-  }
-
-  claim if is_in_short_gap(so_far, position, longest_gap)
-      and not are_missing(so_far, position, so_far.size) {
-    is_in_short_gap(items, position, longest_gap)
-  }
 }

@@ -1,5 +1,7 @@
 // What it means to stably sort some of a list's readings. Only claims use these definitions.
 
+part proofs/places
+
 // Whether the comparison is one that can sort the readings: a strict weak order on them.
 pub spec fn is_order<T: Exact>(items: [T?], before: fn(T, T) -> Bool) -> Bool {
   every a in 0..items.size {
@@ -107,25 +109,4 @@ pub spec fn is_reading_at<T: Exact>(
     identical(items.get(position), some(some(answer)))
       and is_placed(position, place, items, members, before)
   }
-}
-
-// What holds of a list's NaNs holds of those in its first part.
-internal proof fn nans_so_far<T: Exact>(so_far: [T?], items: [T?], before: fn(T, T) -> Bool) {
-  require so_far.size <= items.size, identical(so_far, items[..so_far.size])
-  claim if is_order_but_for_nans(items, before) { is_order_but_for_nans(so_far, before) }
-  claim every at in 0..items.size {
-    if has_a_place(items, at, before) { has_a_place(so_far, at, before) }
-  }
-}
-
-internal proof fn can_sort_so_far<T: Exact>(
-  so_far: [T?],
-  items: [T?],
-  members: [Int],
-  before: fn(T, T) -> Bool,
-) {
-  require so_far.size <= items.size, identical(so_far, items[..so_far.size])
-  claim if can_sort(items, members, before) { can_sort(so_far, members, before) }
-
-  nans_so_far(so_far, items, before)
 }

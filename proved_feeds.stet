@@ -92,7 +92,7 @@ fn Run.follow<A: Owned>(self, job: Job<Int, A>) -> List<Due<A>> fails Problem {
       due.position == position and is_answer(due, job, @reach(), @min_readings(), @items, @marks())
     }
 
-    proof streams.is_order_so_far(@items[..sent] + [@items[sent]], @items, job.before)
+    proof places.is_order_so_far(@items[..sent] + [@items[sent]], @items, job.before)
     proof @is_due_by_marks(sent + 1)
     prove every position in 0..handed.size { @is_settled(position, sent + 1, job.longest_gap) } by {
       @stays_settled(position, sent, job.longest_gap)

@@ -1,5 +1,7 @@
 // Says which positions of a list are in the window around each of them.
 
+part proofs/windows
+
 import ./problems { Problem }
 import ./reaches { Reach }
 

@@ -120,12 +120,6 @@ proof fn sorted_entries_are_placed<T>(
   }
 }
 
-proof fn members_appear_once<T>(items: [T?], window: Window, position: Int) {
-  claim every other in 0..items.size {
-    window.members(items, position).count_of(other) == Int(window.holds(items, position, other))
-  }
-}
-
 internal proof fn View.gives_places(self, items: [T?], window: Window, before: fn(T, T) -> Bool) {
   spec entries = @sorted.entries()
   spec members = window.members(items, @position)
@@ -137,7 +131,7 @@ internal proof fn View.gives_places(self, items: [T?], window: Window, before: f
   claim @is_searchable(before)
   claim @item is none or entries[@own_place()].position == @position
 
-  members_appear_once(items, window, @position)
+  windows.members_appear_once(items, window, @position)
   sorted_entries_are_placed(entries, items, members, before)
 }
 
@@ -163,22 +157,12 @@ proof fn View.gives_neighbor(
     }
   }
 
-  members_appear_once(items, window, @position)
+  windows.members_appear_once(items, window, @position)
   prove every other in 0..items.size {
     times_held(others, other) == times_held(entries, other) - Int(other == @position)
   }
 
   sorted_entries_are_placed(others, items, neighbors, before)
-}
-
-internal proof fn ends_are_in_order(usual: UsualRange, size: Int) {
-  spec (low, high) = (usual.low, usual.high)
-  spec (bottom, top) = (low.place(size, :floor), high.place(size, :ceiling))
-  spec steps = max(size - 1, 0)
-
-  claim bottom <= top
-
-  prove bottom * low.denominator <= steps * low.numerator
 }
 
 // No reading is both below one neighbor and above a later one.
@@ -237,7 +221,7 @@ internal proof fn View.has_the_only_verdict(
   if @item is not none {
     @gives_neighbor(low, items, window, before)
     @gives_neighbor(high, items, window, before)
-    ends_are_in_order(usual, @sorted.size() - 1)
+    outliers.ends_are_in_order(usual, @sorted.size() - 1)
     @is_not_beyond_both(low, high, items, window, before)
   }
 }

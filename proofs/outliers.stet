@@ -45,3 +45,14 @@ proof fn count_without(members: [Int], position: Int, test: fn(Int) -> Bool) {
   claim neighbors_of(position, members).count(test)
     == members.count(test) - if test(position) { members.count_of(position) } else { 0 }
 }
+
+// The low end of a usual range is never placed above the high end.
+internal proof fn ends_are_in_order(usual: UsualRange, size: Int) {
+  spec (low, high) = (usual.low, usual.high)
+  spec (bottom, top) = (low.place(size, :floor), high.place(size, :ceiling))
+  spec steps = max(size - 1, 0)
+
+  claim bottom <= top
+
+  prove bottom * low.denominator <= steps * low.numerator
+}

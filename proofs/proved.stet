@@ -105,3 +105,38 @@ proof fn counts_without(value: Int, items: [Int?], members: [Int], position: Int
         == count_above(value, items, neighbors) + Int(own > value)
   }
 }
+
+spec fn count_held(items: [Int?], window: Window, position: Int, start: Int, end: Int) -> Int {
+  range_list(start, end).count(other => window.holds(items, position, other))
+}
+
+proof fn counting_back(items: [Int?], window: Window, limit: Int, position: Int, start: Int) {
+  require 0 <= start <= position + 1 <= items.size, limit >= 0
+  require every other in 0..position + 1 {
+    window.reaches(items, position, other)
+      == (count_readings(items[other + 1..position + 1]) < limit)
+  }
+
+  decreases position + 1 - start
+  claim count_held(items, window, position, start, position + 1)
+    == min(limit, count_readings(items[start..position + 1]))
+
+  if start <= position {
+    counting_back(items, window, limit, position, start + 1)
+    range_list_join(start, start + 1, position + 1)
+  }
+}
+
+proof fn counting_ahead(items: [Int?], window: Window, limit: Int, position: Int, end: Int) {
+  require 0 <= position < end <= items.size, limit >= 0
+  require every other in position + 1..items.size {
+    window.reaches(items, position, other)
+      == (count_readings(items[position + 1..other + 1]) <= limit)
+  }
+
+  decreases end
+  claim count_held(items, window, position, position + 1, end)
+    == min(limit, count_readings(items[position + 1..end]))
+
+  if end > position + 1 { counting_ahead(items, window, limit, position, end - 1) }
+}

@@ -115,7 +115,7 @@ proof fn Run.stays_an_answer<A>(self, due: Due<A>, job: Job<Int, A>, sent: Int) 
     }
   } by {
     @has_its_marks()
-    streams.stays_sorted(view.sorted.entries(), @items[..sent], @items, job.before)
+    trees.stays_sorted(view.sorted.entries(), @items[..sent], @items, job.before)
     streams.counts_entries(
       @reach(),
       view.sorted.entries(),

@@ -1,18 +1,5 @@
 part of proved
 
-// Whatever sorts ahead of the first of two readings sorts ahead of the second, as does the first.
-proof fn places_follow_the_order<T>(items: [T?], members: [Int], before: fn(T, T) -> Bool) {
-  require is_order(items, before), every member in members { items.get(member) is some(some(_)) }
-  claim every a in members {
-    every b in members {
-      if places.sorts_ahead(items, a, b, before) {
-        places.sorted_place(items, members, a, before)
-          < places.sorted_place(items, members, b, before)
-      }
-    }
-  }
-}
-
 // The reading that a stable sort of those at `members` puts at `place`.
 spec fn reading_at<T>(place: Int, items: [T?], members: [Int], before: fn(T, T) -> Bool) -> T? {
   opaque
@@ -37,7 +24,7 @@ proof fn one_reading_is_at<T>(place: Int, items: [T?], members: [Int], before: f
     }
   }
 
-  places_follow_the_order(items, members, before)
+  places.places_follow_the_order(items, members, before)
 }
 
 // What cleaning gives for the real reading at `position`, whatever the limit on gaps.
@@ -84,7 +71,7 @@ proof fn is_not_beyond_both<T>(
     not (before(reading, bottom) and before(top, reading))
   }
 
-  places_follow_the_order(items, members, before)
+  places.places_follow_the_order(items, members, before)
 }
 
 // What a call on a list claims of a real reading leaves only one answer.
@@ -106,7 +93,7 @@ proof fn has_one_answer<T>(
 
   claim identical(answer, cleaned_reading(position, items, window, usual, before, is_far))
 
-  jobs.ends_are_in_order(usual, neighbors.size)
+  outliers.ends_are_in_order(usual, neighbors.size)
   is_not_beyond_both(position, low, high, items, neighbors, before)
   one_reading_is_at(low, items, neighbors, before)
   one_reading_is_at(high, items, neighbors, before)

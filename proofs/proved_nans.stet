@@ -1,18 +1,8 @@
 part of proved
 
-spec fn have_the_same_gaps(a: [Int?], b: [Int?]) -> Bool {
-  a.size == b.size and every at in 0..a.size { (a[at] is none) == (b[at] is none) }
-}
-
 proof fn Run.has_the_marks_of(self, other: Run) {
-  require other.shape == @shape, other.times == @times, have_the_same_gaps(@items, other.items)
+  require other.shape == @shape, other.times == @times, gaps.have_the_same_gaps(@items, other.items)
   claim other.marks() == @marks()
-}
-
-proof fn gaps_are_as_short(a: [Int?], b: [Int?], position: Int, longest_gap: Int) {
-  require have_the_same_gaps(a, b)
-  claim gaps.is_in_short_gap(a, position, longest_gap)
-    == gaps.is_in_short_gap(b, position, longest_gap)
 }
 
 proof fn Run.spares_a_view(self, view: View<Int>, window: Window, before: fn(Int, Int) -> Bool) {
@@ -44,7 +34,7 @@ proof fn Run.spares_an_answer<A>(self, due: Due<A>, job: Job<Int, A>, window: Wi
   require is_answer(due, job, @reach(), @min_readings(), @with_nans, @marks())
   claim is_answer(due, job, @reach(), @min_readings(), @items, @marks())
 
-  gaps_are_as_short(@items, @with_nans, due.position, job.longest_gap)
+  gaps.gaps_are_as_short(@items, @with_nans, due.position, job.longest_gap)
   prove every view: View<Int> {
     if view.position == due.position and frames(@reach(), view, @with_nans, @marks(), job.before) {
       frames(@reach(), view, @items, @marks(), job.before)

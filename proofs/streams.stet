@@ -95,24 +95,6 @@ proof fn removing<T>(
   claim has_all(shorter, items, marks, end, lowest)
 }
 
-internal proof fn is_order_so_far<T: Exact>(so_far: [T?], items: [T?], before: fn(T, T) -> Bool) {
-  require so_far.size <= items.size, identical(so_far, items[..so_far.size])
-  claim if is_order(items, before) { is_order(so_far, before) }
-}
-
-internal proof fn stays_sorted<T>(
-  entries: [Entry<T>],
-  so_far: [T?],
-  items: [T?],
-  before: fn(T, T) -> Bool,
-) {
-  require so_far.size <= items.size, identical(so_far, items[..so_far.size])
-  require is_sorted_from(entries, so_far, before)
-  claim is_sorted_from(entries, items, before)
-
-  places.can_sort_so_far(so_far, items, trees.positions_of(entries), before)
-}
-
 proof fn Stream.has_a_sorted_window(self) {
   spec entries = @sorted.entries()
 

@@ -99,3 +99,16 @@ internal proof fn Tree.none_is_older(self) {
     node.right.none_is_older()
   }
 }
+
+internal proof fn stays_sorted<T>(
+  entries: [Entry<T>],
+  so_far: [T?],
+  items: [T?],
+  before: fn(T, T) -> Bool,
+) {
+  require so_far.size <= items.size, identical(so_far, items[..so_far.size])
+  require is_sorted_from(entries, so_far, before)
+  claim is_sorted_from(entries, items, before)
+
+  places.can_sort_so_far(so_far, items, positions_of(entries), before)
+}
