@@ -2,6 +2,7 @@
 
 part proofs/jobs
 
+import ./answers
 import ./fractions { Quantile }
 import ./gaps { GapLength, is_in_short_gap }
 import ./outliers { UsualRange, Verdict, neighbor_place }

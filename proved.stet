@@ -1,9 +1,9 @@
 // Rules that a user relies on, stated without the definitions that the package's own claims use for
 // them. This file is only here for its proofs, and users can't import it.
 
-part proofs/proved, proved_feeds, proofs/proved_feeds, proved_gaps, proofs/proved_gaps
-part proved_nans, proofs/proved_nans
+part proofs/proved, proved_feeds, proofs/proved_feeds, proved_gaps, proved_nans, proofs/proved_nans
 
+import ./answers
 import ./gaps
 import ./outliers { neighbors_of }
 import ./places { is_reading_at }

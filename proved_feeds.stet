@@ -279,11 +279,9 @@ pub fn Run.has_the_replacements_of_a_list(
 ) -> Bool fails Problem {
   claim if is_order(@items, (a, b) => is_lower_in(a, b, lower)) { succeeds and result }
 
-  (job, window) = (
-    Job.replace_outliers(usual, is_lower_in(_, _, lower), is_far_in(_, _, _, far), longest_gap),
-    @window(),
-  )
-  listed = list_replacements(
+  job = Job.replace_outliers(usual, is_lower_in(_, _, lower), is_far_in(_, _, _, far), longest_gap)
+  window = @window()
+  listed = list_cleaned(
     @items,
     window,
     usual,
@@ -302,62 +300,6 @@ pub fn Run.has_the_replacements_of_a_list(
   }
 
   @agrees(job, window, listed)
-}
-
-fn list_verdicts(
-  items: [Int?],
-  window: Window,
-  usual: UsualRange,
-  before: fn(Int, Int) -> Bool,
-  is_far: fn(Int, Int, Int) -> Bool,
-) -> List<Verdict?> fails Problem {
-  claim if window.fits(items.size) and is_order(items, before) { succeeds }
-  claim if succeeds { result.size == items.size }
-  claim every view: View<Int> {
-    if succeeds and is_order(items, before) and view.shows(items, window, before) {
-      result[view.position] == view.verdict(usual, before, is_far)
-    }
-  } by {
-    view.has_the_only_verdict(result[view.position], items, window, usual, before, is_far)
-  }
-
-  rolling.flag_outliers(items, window, usual, before, is_far)
-}
-
-fn list_replacements(
-  items: [Int?],
-  window: Window,
-  usual: UsualRange,
-  before: fn(Int, Int) -> Bool,
-  is_far: fn(Int, Int, Int) -> Bool,
-  longest_gap: GapLength,
-) -> List<Int?> fails Problem {
-  claim if window.fits(items.size) and is_order(items, before) { succeeds }
-  claim if succeeds { result.size == items.size }
-  claim every view: View<Int> {
-    if succeeds
-        and is_order(items, before)
-        and view.shows(items, window, before)
-        and view.knows_its_gap(items, longest_gap) {
-      result[view.position] == view.cleaned(usual, before, is_far)
-    }
-  } by {
-    if view.item is none {
-      view.has_the_only_filling(
-        result[view.position],
-        items,
-        window,
-        usual,
-        before,
-        is_far,
-        longest_gap,
-      )
-    } else {
-      view.has_the_only_replacement(result[view.position], items, window, usual, before, is_far)
-    }
-  }
-
-  rolling.replace_outliers(items, window, usual, before, is_far, longest_gap)
 }
 
 // Whether each answer that the feed hands back is the one in `listed`.

@@ -106,10 +106,7 @@ proof fn sorted_entries_are_placed<T>(
 
   require every member in members { 0 <= member < items.size }
 
-  claim are_placed(entries, items, members, before)
-
-  prove is_permutation(positions, members)
-  prove every place, entry in entries {
+  claim every place, entry in entries {
     sorted_place(items, members, entry.position, before) == place
   } by {
     prove every at, other in positions {
@@ -118,6 +115,31 @@ proof fn sorted_entries_are_placed<T>(
 
     prove positions[place..].count(other => sorts_ahead(items, other, entry.position, before)) == 0
   }
+
+  claim are_placed(entries, items, members, before)
+
+  prove is_permutation(positions, members)
+}
+
+proof fn entry_is_at<T>(
+  place: Int,
+  entries: [Entry<T>],
+  items: [T?],
+  members: [Int],
+  before: fn(T, T) -> Bool,
+) {
+  require is_order(items, before), is_sorted_from(entries, items, before), 0 <= place < entries.size
+  require every position in 0..items.size {
+    times_held(entries, position) == members.count_of(position)
+  }
+
+  require every member in members { items.get(member) is some(some(_)) }
+
+  claim identical(answers.reading_at(place, items, members, before), some(entries[place].reading))
+
+  sorted_entries_are_placed(entries, items, members, before)
+  prove members.has(entries[place].position)
+  answers.one_reading_is_at(place, items, members, before)
 }
 
 internal proof fn View.gives_places(self, items: [T?], window: Window, before: fn(T, T) -> Bool) {
@@ -151,10 +173,9 @@ proof fn View.gives_neighbor(
   require is_order(items, before), @shows(items, window, before), @item is not none
 
   claim neighbors.size == @sorted.size() - 1
-  claim every member in neighbors {
-    if is_placed(member, place, items, neighbors, before) {
-      identical(items.get(member), some(@neighbor(place)))
-    }
+  claim if 0 <= place < neighbors.size {
+    @neighbor(place) is not none
+      and identical(@neighbor(place), answers.reading_at(place, items, neighbors, before))
   }
 
   windows.members_appear_once(items, window, @position)
@@ -163,23 +184,66 @@ proof fn View.gives_neighbor(
   }
 
   sorted_entries_are_placed(others, items, neighbors, before)
+  if 0 <= place < neighbors.size { entry_is_at(place, others, items, neighbors, before) }
 }
 
-// No reading is both below one neighbor and above a later one.
-proof fn View.is_not_beyond_both(
+// A view gives the one right answer.
+
+internal proof fn View.gives_the_verdict(
   self,
-  low: Int,
-  high: Int,
   items: [T?],
   window: Window,
+  usual: UsualRange,
   before: fn(T, T) -> Bool,
+  is_far: fn(T, T, T) -> Bool,
 ) {
-  require is_order(items, before), @shows(items, window, before), low <= high
+  require is_order(items, before), @shows(items, window, before)
+  claim @verdict(usual, before, is_far)
+    == answers.verdict_at(@position, items, window, usual, before, is_far)
 
-  claim if @item is some(reading)
-      and @neighbor(low) is some(bottom)
-      and @neighbor(high) is some(top) {
-    not (before(reading, bottom) and before(top, reading))
+  @gives_places(items, window, before)
+  if @item is not none and @sorted.size() >= 3 {
+    spec neighbors = outliers.neighbors_of(@position, window.members(items, @position))
+    spec (low, high) =
+      (usual.low.place(neighbors.size, :floor), usual.high.place(neighbors.size, :ceiling))
+    @gives_neighbor(low, items, window, before)
+    @gives_neighbor(high, items, window, before)
+    prove 0 <= low < neighbors.size and 0 <= high < neighbors.size
+  }
+}
+
+internal proof fn View.gives_the_cleaning(
+  self,
+  items: [T?],
+  window: Window,
+  usual: UsualRange,
+  before: fn(T, T) -> Bool,
+  is_far: fn(T, T, T) -> Bool,
+  longest_gap: Int,
+) {
+  require is_order(items, before), @shows(items, window, before), @knows_its_gap(items, longest_gap)
+  claim identical(
+    @cleaned(usual, before, is_far),
+    if @item is none {
+      answers.filled_at(@position, items, window, before, longest_gap)
+    } else {
+      answers.cleaned_at(@position, items, window, usual, before, is_far)
+    },
+  )
+
+  @gives_places(items, window, before)
+  @gives_the_verdict(items, window, usual, before, is_far)
+  if @item is not none {
+    @gives_neighbor((@sorted.size() - 2) / 2, items, window, before)
+    @gives_neighbor((@sorted.size() - 1) / 2, items, window, before)
+  } else if @is_to_be_filled {
+    entry_is_at(
+      (@sorted.size() - 1) / 2,
+      @sorted.entries(),
+      items,
+      window.members(items, @position),
+      before,
+    )
   }
 }
 
@@ -195,72 +259,6 @@ internal proof fn View.has_the_only_rank(
   require is_order(items, before), @shows(items, window, before)
   require rolling.is_rank(answer, @position, items, window, before)
   claim answer == @rank()
-
-  @gives_places(items, window, before)
-}
-
-internal proof fn View.has_the_only_verdict(
-  self,
-  answer: Verdict?,
-  items: [T?],
-  window: Window,
-  usual: UsualRange,
-  before: fn(T, T) -> Bool,
-  is_far: fn(T, T, T) -> Bool,
-) {
-  spec low = usual.low.place(@sorted.size() - 1, :floor)
-  spec high = usual.high.place(@sorted.size() - 1, :ceiling)
-
-  require is_order(items, before), @shows(items, window, before)
-
-  claim if rolling.is_verdict(answer, @position, items, window, usual, before, is_far) {
-    answer == @verdict(usual, before, is_far)
-  }
-
-  @gives_places(items, window, before)
-  if @item is not none {
-    @gives_neighbor(low, items, window, before)
-    @gives_neighbor(high, items, window, before)
-    outliers.ends_are_in_order(usual, @sorted.size() - 1)
-    @is_not_beyond_both(low, high, items, window, before)
-  }
-}
-
-internal proof fn View.has_the_only_replacement(
-  self,
-  answer: T?,
-  items: [T?],
-  window: Window,
-  usual: UsualRange,
-  before: fn(T, T) -> Bool,
-  is_far: fn(T, T, T) -> Bool,
-) {
-  require is_order(items, before), @shows(items, window, before)
-  require rolling.is_cleaned(answer, @position, items, window, usual, before, is_far)
-  require not @is_to_be_filled
-  claim identical(answer, @cleaned(usual, before, is_far))
-
-  @has_the_only_verdict(none, items, window, usual, before, is_far)
-  if @item is not none {
-    @gives_neighbor((@sorted.size() - 2) / 2, items, window, before)
-    @gives_neighbor((@sorted.size() - 1) / 2, items, window, before)
-  }
-}
-
-internal proof fn View.has_the_only_filling(
-  self,
-  answer: T?,
-  items: [T?],
-  window: Window,
-  usual: UsualRange,
-  before: fn(T, T) -> Bool,
-  is_far: fn(T, T, T) -> Bool,
-  longest_gap: Int,
-) {
-  require is_order(items, before), @shows(items, window, before), @item is none
-  require @knows_its_gap(items, longest_gap)
-  require rolling.is_filled(answer, @position, items, window, before, longest_gap)
-  claim identical(answer, @cleaned(usual, before, is_far))
 
   @gives_places(items, window, before)
 }

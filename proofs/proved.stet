@@ -140,3 +140,89 @@ proof fn counting_ahead(items: [Int?], window: Window, limit: Int, position: Int
 
   if end > position + 1 { counting_ahead(items, window, limit, position, end - 1) }
 }
+
+// These make the real calls, and claim the one answer at each position, so that a call can be
+// compared with another, or with a feed.
+
+fn list_medians(items: [Int?], window: Window, before: fn(Int, Int) -> Bool) -> List<Int?>
+    fails Problem {
+  claim if succeeds { result.size == items.size }
+  claim every position in 0..items.size {
+    if succeeds and is_order(items, before) {
+      result[position] == answers.median_at(position, items, window, before)
+    }
+  } by {
+    answers.has_one_median(position, items, window, before)
+  }
+
+  rolling.medians(items, window, before)
+}
+
+fn list_verdicts(
+  items: [Int?],
+  window: Window,
+  usual: UsualRange,
+  before: fn(Int, Int) -> Bool,
+  is_far: fn(Int, Int, Int) -> Bool,
+) -> List<Verdict?> fails Problem {
+  claim if window.fits(items.size) and is_order(items, before) { succeeds }
+  claim if succeeds { result.size == items.size }
+  claim every view: View<Int> {
+    if succeeds and is_order(items, before) and view.shows(items, window, before) {
+      result[view.position] == view.verdict(usual, before, is_far)
+    }
+  } by {
+    answers.has_one_verdict(
+      result[view.position],
+      view.position,
+      items,
+      window,
+      usual,
+      before,
+      is_far,
+    )
+    view.gives_the_verdict(items, window, usual, before, is_far)
+  }
+
+  rolling.flag_outliers(items, window, usual, before, is_far)
+}
+
+fn list_cleaned(
+  items: [Int?],
+  window: Window,
+  usual: UsualRange,
+  before: fn(Int, Int) -> Bool,
+  is_far: fn(Int, Int, Int) -> Bool,
+  longest_gap: GapLength,
+) -> List<Int?> fails Problem {
+  claim if window.fits(items.size) and is_order(items, before) { succeeds }
+  claim if succeeds { result.size == items.size }
+  claim every position, item in items {
+    if succeeds and is_order(items, before) and item is not none {
+      result[position] == answers.cleaned_at(position, items, window, usual, before, is_far)
+    }
+  } by {
+    answers.has_one_cleaning(result[position], position, items, window, usual, before, is_far)
+  }
+
+  claim every position, item in items {
+    if succeeds and is_order(items, before) and item is none {
+      result[position] == answers.filled_at(position, items, window, before, longest_gap)
+    }
+  } by {
+    answers.has_one_median(position, items, window, before)
+  }
+
+  claim every view: View<Int> {
+    if succeeds
+        and is_order(items, before)
+        and view.shows(items, window, before)
+        and view.knows_its_gap(items, longest_gap) {
+      result[view.position] == view.cleaned(usual, before, is_far)
+    }
+  } by {
+    view.gives_the_cleaning(items, window, usual, before, is_far, longest_gap)
+  }
+
+  rolling.replace_outliers(items, window, usual, before, is_far, longest_gap)
+}
