@@ -1,7 +1,8 @@
 // Rules that a user relies on, stated without the definitions that the package's own claims use for
 // them. This file is only here for its proofs, and users can't import it.
 
-part proofs/proved, proved_feeds, proofs/proved_feeds, proved_gaps, proved_nans, proofs/proved_nans
+part proved_feeds, proved_gaps, proved_nans
+part proofs/proved, proofs/proved_feeds, proofs/proved_nans, proofs/pairs
 
 import ./answers
 import ./gaps

@@ -5,7 +5,7 @@ part of proved
 import ./jobs { View, is_far_in, is_lower_in }
 import ./places { is_order }
 import ./reaches { Reach }
-import ./rolling { Due, Feed, Job, Problem, TimedFeed, Verdict }
+import ./rolling { Due, Feed, Job, Problem, Rank, TimedFeed, Verdict }
 import ./streams { Stream, frames, is_answer }
 import ./trees
 
@@ -17,17 +17,9 @@ pub type Shape =
   | centered_time(radius: Duration, needing: Count?)
 
 // A feed is given the first `sent` of the items. If that's none, it's given them all and finished.
-// `with_nans` has the same gaps as the items, but may have other readings.
-pub data Run {
-  shape: Shape,
-  items: List<Int?>,
-  with_nans: List<Int?>,
-  times: List<Moment>,
-  sent: Size?,
-}
+pub data Run { shape: Shape, items: List<Int?>, times: List<Moment>, sent: Size? }
   where times.size == items.size
     and times.is_sorted()
-    and with_nans.map(item => item is none) == items.map(item => item is none)
     and (sent else 0) <= items.size
     and match shape {
       :trailing_time(length, _) => length > 0s
@@ -173,19 +165,9 @@ fn Run.window(self) -> Window fails Problem {
 // With a sound comparison, each answer that a feed hands back is the one that the whole list gets.
 // That's stated for each job in turn, where the table `lower` can stand for any comparison.
 pub fn Run.has_the_medians_of_a_list(self, lower: Set<(Int, Int)>) -> Bool fails Problem {
-  claim if is_order(@items, (a, b) => is_lower_in(a, b, lower)) { succeeds and result }
+  claim if @is_sound(lower) { succeeds and result }
 
-  (job, window) = (Job.medians(is_lower_in(_, _, lower)), @window())
-  listed = rolling.medians(@items, window, job.before)
-  prove every view: View<Int> {
-    if is_order(@items, job.before) and view.shows(@items, window, job.before) {
-      job.answer(view) == listed[view.position]
-    }
-  } by {
-    view.gives_places(@items, window, job.before)
-  }
-
-  @agrees(job, window, listed)
+  @agrees(@pair_medians(lower))
 }
 
 pub fn Run.has_the_quantile_of_a_list(
@@ -194,19 +176,9 @@ pub fn Run.has_the_quantile_of_a_list(
   rounding: Round,
   lower: Set<(Int, Int)>,
 ) -> Bool fails Problem {
-  claim if is_order(@items, (a, b) => is_lower_in(a, b, lower)) { succeeds and result }
+  claim if @is_sound(lower) { succeeds and result }
 
-  (job, window) = (Job.quantile(wanted, is_lower_in(_, _, lower), rounding), @window())
-  listed = rolling.quantile(@items, window, wanted, job.before, rounding)
-  prove every view: View<Int> {
-    if is_order(@items, job.before) and view.shows(@items, window, job.before) {
-      job.answer(view) == listed[view.position]
-    }
-  } by {
-    view.gives_places(@items, window, job.before)
-  }
-
-  @agrees(job, window, listed)
+  @agrees(@pair_quantile(wanted, rounding, lower))
 }
 
 pub fn Run.has_the_quantiles_of_a_list(
@@ -215,36 +187,15 @@ pub fn Run.has_the_quantiles_of_a_list(
   rounding: Round,
   lower: Set<(Int, Int)>,
 ) -> Bool fails Problem {
-  claim if is_order(@items, (a, b) => is_lower_in(a, b, lower)) { succeeds and result }
+  claim if @is_sound(lower) { succeeds and result }
 
-  (job, window) = (Job.quantiles(wanted, is_lower_in(_, _, lower), rounding), @window())
-  listed = rolling.quantiles(@items, window, wanted, job.before, rounding)
-  prove every view: View<Int> {
-    if is_order(@items, job.before) and view.shows(@items, window, job.before) {
-      job.answer(view) == listed[view.position]
-    }
-  } by {
-    view.has_the_only_quantiles(listed[view.position], @items, window, wanted, job.before, rounding)
-  }
-
-  @agrees(job, window, listed)
+  @agrees(@pair_quantiles(wanted, rounding, lower))
 }
 
 pub fn Run.has_the_ranks_of_a_list(self, lower: Set<(Int, Int)>) -> Bool fails Problem {
-  claim if is_order(@items, (a, b) => is_lower_in(a, b, lower)) { succeeds and result }
+  claim if @is_sound(lower) { succeeds and result }
 
-  (job, window) = (Job.ranks(is_lower_in(_, _, lower)), @window())
-  listed = rolling.ranks(@items, window, job.before)
-  prove every view: View<Int> {
-    if is_order(@items, job.before) and view.shows(@items, window, job.before) {
-      job.answer(view) == listed[view.position]
-    }
-  } by {
-    view.gives_places(@items, window, job.before)
-    view.has_the_only_rank(listed[view.position], @items, window, job.before)
-  }
-
-  @agrees(job, window, listed)
+  @agrees(@pair_ranks(lower))
 }
 
 pub fn Run.has_the_verdicts_of_a_list(
@@ -253,21 +204,9 @@ pub fn Run.has_the_verdicts_of_a_list(
   lower: Set<(Int, Int)>,
   far: Set<(Int, Int, Int)>,
 ) -> Bool fails Problem {
-  claim if is_order(@items, (a, b) => is_lower_in(a, b, lower)) { succeeds and result }
+  claim if @is_sound(lower) { succeeds and result }
 
-  (job, window) =
-    (Job.flag_outliers(usual, is_lower_in(_, _, lower), is_far_in(_, _, _, far)), @window())
-  listed =
-    list_verdicts(@items, window, usual, job.before, (x, low, high) => is_far_in(x, low, high, far))
-  prove every view: View<Int> {
-    if is_order(@items, job.before) and view.shows(@items, window, job.before) {
-      job.answer(view) == listed[view.position]
-    }
-  } by {
-    view.gives_places(@items, window, job.before)
-  }
-
-  @agrees(job, window, listed)
+  @agrees(@pair_verdicts(usual, lower, far))
 }
 
 pub fn Run.has_the_replacements_of_a_list(
@@ -277,48 +216,21 @@ pub fn Run.has_the_replacements_of_a_list(
   far: Set<(Int, Int, Int)>,
   longest_gap: GapLength,
 ) -> Bool fails Problem {
-  claim if is_order(@items, (a, b) => is_lower_in(a, b, lower)) { succeeds and result }
+  claim if @is_sound(lower) { succeeds and result }
 
-  job = Job.replace_outliers(usual, is_lower_in(_, _, lower), is_far_in(_, _, _, far), longest_gap)
-  window = @window()
-  listed = list_cleaned(
-    @items,
-    window,
-    usual,
-    job.before,
-    (x, low, high) => is_far_in(x, low, high, far),
-    longest_gap,
-  )
-  prove every view: View<Int> {
-    if is_order(@items, job.before)
-        and view.shows(@items, window, job.before)
-        and view.knows_its_gap(@items, longest_gap) {
-      job.answer(view) == listed[view.position]
-    }
-  } by {
-    view.gives_places(@items, window, job.before)
-  }
-
-  @agrees(job, window, listed)
+  @agrees(@pair_replacements(usual, lower, far, longest_gap))
 }
 
-// Whether each answer that the feed hands back is the one in `listed`.
-fn Run.agrees<A: Owned + Equal>(self, job: Job<Int, A>, window: Window, listed: [A?]) -> Bool
-    fails Problem {
-  proved require @is_measured_as(window) and listed.size == @items.size
-  proved require every view: View<Int> {
-    if is_order(@items, job.before)
-        and view.shows(@items, window, job.before)
-        and view.knows_its_gap(@items, job.longest_gap) {
-      job.answer(view) == listed[view.position]
-    }
-  }
+spec fn Run.is_sound(self, lower: Set<(Int, Int)>) -> Bool {
+  is_order(@items, (a, b) => is_lower_in(a, b, lower))
+}
 
-  claim if is_order(@items, job.before) { succeeds and result }
+// Whether each answer that the feed hands back is the one that's listed.
+fn Run.agrees<A: Owned + Equal>(self, pair: Pair<A>) -> Bool fails Problem {
+  proved require @matches(pair)
+  claim if is_order(@items, pair.job.before) { succeeds and result }
 
-  // This call has the rule about NaNs proved for each job.
-  _ = @follow_with_nans(job, window, listed) catch _ {}
-  @follow(job).all(due => due.answer == listed[due.position])
+  @follow(pair.job).all(due => due.answer == pair.listed[due.position])
 }
 
 // Even if the tables are no order at all, a feed returns or refuses each item. It only recurses

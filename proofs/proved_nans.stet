@@ -5,42 +5,43 @@ proof fn Run.has_the_marks_of(self, other: Run) {
   claim other.marks() == @marks()
 }
 
-proof fn Run.spares_a_view(self, view: View<Int>, window: Window, before: fn(Int, Int) -> Bool) {
+proof fn NanRun.spares_a_view(self, view: View<Int>, before: fn(Int, Int) -> Bool) {
+  spec (items, reach, marks) = (@sound.items, @sound.reach(), @sound.marks())
   spec entries = view.sorted.entries()
 
-  require @is_measured_as(window), places.is_order_but_for_nans(@with_nans, before)
-  require @is_spared(view.position, window, before)
-  require frames(@reach(), view, @with_nans, @marks(), before)
+  require view.position == @position, @is_spared_by(before)
+  require frames(reach, view, @with_nans, marks, before)
 
-  claim frames(@reach(), view, @items, @marks(), before)
+  claim frames(reach, view, items, marks, before)
 
-  prove every entry in entries { window.holds(@items, view.position, entry.position) } by {
+  prove every entry in entries { reach.covers(marks, @position, entry.position) } by {
     prove trees.times_held(entries, entry.position) > 0
   }
 
-  prove @reach().covers(@marks(), view.position, view.position)
-  prove @items[view.position] is none or window.holds(@items, view.position, view.position)
+  prove reach.covers(marks, @position, @position)
   prove places.is_clear_of_nans(@with_nans, trees.positions_of(entries), before)
   prove every later in 0..entries.size {
     every earlier in 0..later {
-      places.sorts_ahead(@items, entries[earlier].position, entries[later].position, before)
+      places.sorts_ahead(items, entries[earlier].position, entries[later].position, before)
     }
   }
 }
 
-proof fn Run.spares_an_answer<A>(self, due: Due<A>, job: Job<Int, A>, window: Window) {
-  require @is_measured_as(window), places.is_order_but_for_nans(@with_nans, job.before)
-  require @is_spared(due.position, window, job.before)
-  require is_answer(due, job, @reach(), @min_readings(), @with_nans, @marks())
-  claim is_answer(due, job, @reach(), @min_readings(), @items, @marks())
+proof fn NanRun.spares_an_answer<A>(self, due: Due<A>, job: Job<Int, A>) {
+  spec (items, reach, marks) = (@sound.items, @sound.reach(), @sound.marks())
 
-  gaps.gaps_are_as_short(@items, @with_nans, due.position, job.longest_gap)
+  require due.position == @position, @is_spared_by(job.before)
+  require is_answer(due, job, reach, @sound.min_readings(), @with_nans, marks)
+
+  claim is_answer(due, job, reach, @sound.min_readings(), items, marks)
+
+  gaps.gaps_are_as_short(items, @with_nans, @position, job.longest_gap)
   prove every view: View<Int> {
-    if view.position == due.position and frames(@reach(), view, @with_nans, @marks(), job.before) {
-      frames(@reach(), view, @items, @marks(), job.before)
+    if view.position == @position and frames(reach, view, @with_nans, marks, job.before) {
+      frames(reach, view, items, marks, job.before)
     }
   } by {
-    @spares_a_view(view, window, job.before)
+    @spares_a_view(view, job.before)
   }
 }
 
