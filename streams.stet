@@ -279,14 +279,14 @@ inline fn Stream.let_out(edit self) {
   own_mark = @waiting[0].mark
   spec (end, lowest) = (@answered + @entered, own_mark - @reach.back)
   while own_mark - @sorted.oldest_mark() > @reach.back {
-    // It stays in order, and loses none of the window's readings.
     invariant @sorted.size() <= end
+
+    // It stays in order, and loses none of the window's readings.
     invariant has_sorted(@sample.change(), @sorted.entries(), @items, @job.before)
     invariant has_all(@sorted.entries(), @items, @marks, end, lowest)
     decreases @sorted.size()
 
     spec (entries, oldest) = (@sorted.entries(), @sorted.place_of_oldest())
-    proof removing(entries, oldest, @items, @marks, end, lowest)
     proof orders.sorts_the_rest(@sample.change(), entries, oldest, @items, @job.before)
     @sorted = @sorted.without_oldest()
   }
@@ -303,7 +303,6 @@ inline fn Stream.measure_gap(edit self) {
 
   if @gap.end < @answered { @gap = Span { start: @answered, end: @answered } }
   while @waiting.get(@gap.end - @answered) is some(item) and item.reading is none {
-    invariant @answered <= @gap.end and are_missing(@items, @gap.start, @gap.end)
     decreases @answered + @waiting.size - @gap.end
 
     @gap.end += 1

@@ -85,6 +85,7 @@ internal proof fn has_one_cleaning<T>(
 
   claim identical(answer, cleaned_at(position, items, window, usual, before, is_far))
 
+  // `is_cleaned` has a case for each of these, and only one of them can hold.
   has_one_verdict(none, position, items, window, usual, before, is_far)
   has_one_verdict(:usual, position, items, window, usual, before, is_far)
   has_one_verdict(:too_low, position, items, window, usual, before, is_far)

@@ -123,6 +123,7 @@ proof fn is_an_order<T>(
     puts_below(c, a, first_change, before) == is_put_lower(first_change, c, a, before)
   }
 
+  // Neither end is sorted by a NaN.
   if first_change is some(change) {
     gives_a_place(change, a, items, before)
     gives_a_place(change, c, items, before)
@@ -215,7 +216,6 @@ proof fn sorts_as_the_readings<T>(
         comparisons.steady_readings_tie(items, change.position, a.position, b.position, -1, before)
       } else if a.position < change.position {
         change.is_level_with(a.position, items, before)
-        prove has_a_place(items, a.position, before)
       }
     }
   }

@@ -79,22 +79,6 @@ proof fn adding<T>(
   }
 }
 
-proof fn removing<T>(
-  entries: [Entry<T>],
-  place: Int,
-  items: [T?],
-  marks: [Int],
-  end: Int,
-  lowest: Int,
-) {
-  spec shorter = entries[..place] + entries[place + 1..]
-
-  require 0 <= place < entries.size, entries[place].mark < lowest
-  require has_all(entries, items, marks, end, lowest)
-
-  claim has_all(shorter, items, marks, end, lowest)
-}
-
 proof fn Stream.has_a_sorted_window(self) {
   spec entries = @sorted.entries()
 
