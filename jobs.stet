@@ -6,7 +6,7 @@ import ./answers
 import ./fractions { Quantile }
 import ./gaps { GapLength, is_in_short_gap }
 import ./outliers { UsualRange, Verdict, neighbor_place }
-import ./places { is_order, is_placed, sorted_place, sorts_ahead }
+import ./places { is_order, sorted_place, sorts_ahead }
 import ./rolling { Rank, any_distance }
 import ./trees { Entry, Tree, belongs_at, is_sorted_from, times_held }
 import ./windows { Count, Window }
